@@ -1,0 +1,13 @@
+# Notes
+
+## Open questions
+- **What happens to a deleted name whose spelling is reused?** If `t2` is deleted and `t3` becomes `t2`, leaving the old `t2` alone would map two names to one. So renaming gives it the spelling that fell free (`t3`), and the edits then remove it. The table doesn't list that move, since the name didn't become anything.
+- **May another name be renamed to a pinned one?** No, even if the first sequence doesn't use the pinned name. A temporary that turns into `stdout` is a real change.
+
+## Rules that must always hold
+1. Renaming my first sequence and then applying the edits gives exactly my second.
+2. Two different names are never mapped to one.
+3. A name that I pinned is never renamed, and nor is a fixed token.
+4. If my sequences differ only by a consistent renaming, there are no edits.
+5. No change is hidden from me: each one is in the table of renamings or in the edits.
+6. Where I'm told that a name breaks the pattern, it really does.
