@@ -62,8 +62,11 @@ pub fn Renaming.new_token(self, token: Token) -> Token {
 }
 
 pub fn Renaming.rename(self, tokens: [Token]) -> List<Token> {
-  claim result.size == tokens.size
-  claim every i in 0..tokens.size { result[i] == @new_token(tokens[i]) }
+  claim result == @renamed(tokens)
 
+  tokens.map(token => @new_token(token))
+}
+
+pub spec fn Renaming.renamed(self, tokens: [Token]) -> [Token] {
   tokens.map(token => @new_token(token))
 }

@@ -1,3 +1,5 @@
+import ./helpers { Letter }
+
 test "a name whose spelling is taken moves to the one that fell free" {
   var renaming = Renaming.new([])
   renaming.settle("t3", "t2")
@@ -13,8 +15,6 @@ test "a pinned name is neither renamed nor taken" {
   expect renaming.new_name("out") == "out" and renaming.new_name("b") == "b"
 }
 
-type Letter = a | b | c | d
-
 test "the first decision about a name stands, and no two names merge" (steps: [(Letter, Letter)]) {
   var renaming = Renaming.new([]), accepted = List<(Letter, Letter)>()
   for (from, to) in steps {
@@ -23,5 +23,6 @@ test "the first decision about a name stands, and no two names merge" (steps: [(
   }
 
   for (from, to) in accepted { expect renaming.new_name(from.name) == to.name }
-  expect Letter.all.map(letter => renaming.new_name(letter.name)).sorted() == ["a", "b", "c", "d"]
+  expect Letter.all.map(letter => renaming.new_name(letter.name)).sorted()
+    == ["a", "b", "c", "d", "e"]
 }

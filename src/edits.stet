@@ -1,0 +1,118 @@
+// The changes that remain after renaming: reading them off an alignment, and applying them.
+
+import ./renaming { Renaming }
+import ./token { Token }
+
+// The index of a token in the first sequence, and of the one that stands in its place in the
+// second. An alignment is a list of these, in which both indexes rise.
+pub data Link { before: Size, after: Size }
+
+// Replaces a run of tokens with another. `removed` starts at `before_index` in the first sequence,
+// and is spelled as it was there. `added` starts at `after_index` in the second.
+pub data Edit { before_index: Size, after_index: Size, removed: List<Token>, added: List<Token> }
+
+// The tokens at this index aren't the ones that an edit was made for.
+pub data Mismatch { index: Size }
+
+pub Mismatch is Shown {
+  fn text(self) -> Text { "the edit at token {@index} doesn't fit these tokens" }
+}
+
+// Returns edits for everything but the linked tokens that are equal once they're renamed. They're
+// right for any alignment, so a poor one only makes them longer.
+pub fn find(before: [Token], after: [Token], renaming: Renaming, links: [Link]) -> List<Edit> {
+  claim lead_to(result, renaming, before, after)
+  claim every change in result { quotes(change, before, after) }
+
+  var edits = List<Edit>(), next = Link { before: 0, after: 0 }
+  for link in links {
+    invariant next.before <= before.size and next.after <= after.size
+    invariant end_of(edits) <= next.before and are_in_order(edits)
+    invariant every change in edits { quotes(change, before, after) }
+    invariant edited(renaming.renamed(before), edits, next.before) == after[..next.after]
+
+    if renaming.new_token(before[link.before]) != after[link.after] { continue }
+    if link != next { edits.push(replacement(before, after, next, link)) }
+    next = Link { before: link.before + 1, after: link.after + 1 }
+  }
+
+  end = Link { before: before.size, after: after.size }
+  if end != next { edits.push(replacement(before, after, next, end)) }
+  edits
+}
+
+fn replacement(before: [Token], after: [Token], start: Link, end: Link) -> Edit {
+  Edit {
+    before_index: start.before,
+    after_index: start.after,
+    removed: before[start.before..end.before],
+    added: after[start.after..end.after],
+  }
+}
+
+// Applies edits to tokens that have already been renamed.
+pub fn apply(edits: [Edit], renaming: Renaming, tokens: [Token]) -> List<Token> fails Mismatch {
+  claim succeeds
+    == (are_in_order(edits) and every change in edits { fits(change, renaming, tokens) })
+  claim if succeeds { result == edited(tokens, edits, tokens.size) }
+
+  var output = List<Token>(), next = 0
+  for done, change in edits {
+    invariant next == end_of(edits[..done]) and next <= tokens.size
+    invariant are_in_order(edits[..done])
+    invariant every earlier in edits[..done] { fits(earlier, renaming, tokens) }
+    invariant output == edited(tokens, edits[..done], next)
+
+    start = change.before_index
+    end = start + change.removed.size
+    if start < next or end > tokens.size or tokens[start..end] != renaming.rename(change.removed) {
+      fail Mismatch { index: start }
+    }
+
+    output.extend(tokens[next..start])
+    output.extend(change.added)
+    next = end
+  }
+
+  output.extend(tokens[next..])
+  output
+}
+
+// Whether renaming `before` and then making the edits gives `after`.
+pub spec fn lead_to(edits: [Edit], renaming: Renaming, before: [Token], after: [Token]) -> Bool {
+  are_in_order(edits) and edited(renaming.renamed(before), edits, before.size) == after
+}
+
+// Whether an edit has some tokens, and they stand in the two sequences where it says.
+pub spec fn quotes(change: Edit, before: [Token], after: [Token]) -> Bool {
+  change.removed.size + change.added.size > 0
+    and stand_at(change.removed, before, change.before_index)
+    and stand_at(change.added, after, change.after_index)
+}
+
+pub spec fn fits(change: Edit, renaming: Renaming, tokens: [Token]) -> Bool {
+  stand_at(renaming.renamed(change.removed), tokens, change.before_index)
+}
+
+spec fn stand_at(run: [Token], tokens: [Token], index: Int) -> Bool {
+  0 <= index <= tokens.size - run.size and tokens[index..index + run.size] == run
+}
+
+pub spec fn are_in_order(edits: [Edit]) -> Bool {
+  every i in 1..edits.size {
+    edits[i - 1].before_index + edits[i - 1].removed.size <= edits[i].before_index
+  }
+}
+
+spec fn end_of(edits: [Edit]) -> Int {
+  if edits.last() is some(last) { last.before_index + last.removed.size } else { 0 }
+}
+
+// What the edits make of the tokens that come before `end`.
+pub spec fn edited(tokens: [Token], edits: [Edit], end: Int) -> [Token] {
+  if not (0 <= end_of(edits) <= end <= tokens.size) { return [] }
+  last = edits.last() else return tokens[..end]
+  edited(tokens, edits[..edits.size - 1], last.before_index)
+    + last.added
+    + tokens[end_of(edits)..end]
+}
