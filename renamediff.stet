@@ -3,6 +3,52 @@
 
 pub module
 
+import ./src/edits
+import ./src/findings
+import ./src/renaming { Renaming }
+import ./src/search
 import ./src/token
 
 pub type Token = token.Token
+pub type Rename = findings.Rename
+pub type Edit = edits.Edit
+pub type Mismatch = edits.Mismatch
+
+// How one sequence differs from another. Each list is in the order of the sequences.
+pub type Comparison {
+  pub readonly renames: List<Rename>,
+  pub readonly edits: List<Edit>,
+  renaming: Renaming,
+}
+  claim every row in @renames {
+    row.to == @renaming.new_name(row.from) and row.to != row.from
+  }
+
+// Finds a renaming and edits that turn `before` into `after`. A pinned name is never renamed, and
+// no other name is renamed to it.
+pub fn compare(before: [Token], after: [Token], pinned: [Text] = []) -> Comparison {
+  claim edits.lead_to(result.edits, result.renaming, before, after)
+  claim every change in result.edits { edits.quotes(change, before, after) }
+  claim every name in pinned { result.new_name(name) == name }
+
+  proposal = search.propose(before, after, pinned)
+  renaming = Renaming.of_pairs(pinned, proposal.pairs)
+  kept = findings.kept_uses(before, after, renaming, proposal.links)
+  Comparison {
+    renames: findings.renames(renaming, kept),
+    edits: edits.find(before, after, renaming, proposal.links),
+    renaming,
+  }
+}
+
+// Returns what renaming makes of a name. One that isn't in `renames` keeps its spelling, unless
+// another name took that. Then it gets a spelling that fell free, so that the two don't merge.
+pub fn Comparison.new_name(self, name: Str) -> Str { @renaming.new_name(name) }
+
+// Gives each name its new spelling, all at once.
+pub fn Comparison.rename(self, tokens: [Token]) -> List<Token> { @renaming.rename(tokens) }
+
+// Makes the edits to the result of `rename`. It fails if the tokens that one removes aren't there.
+pub fn Comparison.apply_edits(self, renamed: [Token]) -> List<Token> fails Mismatch {
+  edits.apply(@edits, @renaming, renamed)
+}

@@ -5,7 +5,11 @@ import ./token { Token }
 
 // The index of a token in the first sequence, and of the one that stands in its place in the
 // second. An alignment is a list of these, in which both indexes rise.
-pub data Link { before: Size, after: Size }
+pub data Link { before: Int, after: Int }
+
+pub fn Link.plus(self, offset: Int) -> Link {
+  Link { before: @before + offset, after: @after + offset }
+}
 
 // Replaces a run of tokens with another. `removed` starts at `before_index` in the first sequence,
 // and is spelled as it was there. `added` starts at `after_index` in the second.
@@ -26,14 +30,14 @@ pub fn find(before: [Token], after: [Token], renaming: Renaming, links: [Link]) 
 
   var edits = List<Edit>(), next = Link { before: 0, after: 0 }
   for link in links {
-    invariant next.before <= before.size and next.after <= after.size
+    invariant 0 <= next.before <= before.size and 0 <= next.after <= after.size
     invariant end_of(edits) <= next.before and are_in_order(edits)
     invariant every change in edits { quotes(change, before, after) }
     invariant edited(renaming.renamed(before), edits, next.before) == after[..next.after]
 
     if renaming.new_token(before[link.before]) != after[link.after] { continue }
     if link != next { edits.push(replacement(before, after, next, link)) }
-    next = Link { before: link.before + 1, after: link.after + 1 }
+    next = link.plus(1)
   }
 
   end = Link { before: before.size, after: after.size }

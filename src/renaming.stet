@@ -23,6 +23,22 @@ pub fn Renaming.new(pinned: [Text]) -> Renaming {
   Renaming { forward: Map(), backward: Map(), settled: Set.of(pinned) }
 }
 
+// Settles each pair of an old name and a new one, in turn.
+pub fn Renaming.of_pairs(pinned: [Text], pairs: [(Text, Text)]) -> Renaming {
+  claim every name in pinned { result.new_name(name) == name }
+
+  var renaming = Renaming.new(pinned)
+  for (from, to) in pairs {
+    invariant every name in pinned {
+      renaming.is_settled(name) and renaming.new_name(name) == name
+    }
+
+    renaming.settle(from, to)
+  }
+
+  renaming
+}
+
 pub fn Renaming.new_name(self, name: Str) -> Str { look_up(@forward, name) }
 
 pub fn Renaming.old_name(self, name: Str) -> Str { look_up(@backward, name) }

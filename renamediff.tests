@@ -1,0 +1,84 @@
+import ./src/helpers { Letter, Symbol, tokens_of, words }
+
+fn spelled(tokens: [Token]) -> Text { tokens.map(token => token.spelling()).join(" ") }
+
+fn Comparison.table_text(self) -> Text { @renames.map(row => "{row.from}>{row.to}").join(" ") }
+
+fn Comparison.edits_text(self) -> Text {
+  @edits.map(change => "[{spelled(change.removed)}|{spelled(change.added)}]").join(" ")
+}
+
+test "an added line is one edit, and the renumbering is in the table" {
+  comparison = compare(
+    words("t1 = LOAD x ; t2 = t1 * t1 ; t3 = t2 + t2 ; RETURN t3"),
+    words("t1 = LOAD x ; CHECK t2 ; t3 = t1 * t1 ; t4 = t3 + t3 ; RETURN t4"),
+  )
+
+  expect comparison.renames
+    == [Rename { from: "t2", to: "t3", uses: 3 }, Rename { from: "t3", to: "t4", uses: 2 }]
+  expect comparison.edits
+    == [Edit { before_index: 5, after_index: 5, removed: [], added: words("CHECK t2 ;") }]
+}
+
+test "a deleted name doesn't merge with the one that takes its spelling" {
+  before = words("CHECK t1 ; t2 = 5 ; RETURN t2")
+  comparison = compare(before, words("t1 = 5 ; RETURN t1"))
+  expect comparison.table_text() == "t2>t1" and comparison.edits_text() == "[CHECK t1 ;|]"
+  expect spelled(comparison.rename(before)) == "CHECK t2 ; t1 = 5 ; RETURN t1"
+}
+
+test "a change to or from a pinned name is an edit" {
+  comparison = compare(words("sin ( a )"), words("cos ( b )"), [each("sin", "cos")])
+  expect comparison.table_text() == "a>b" and comparison.edits_text() == "[sin|cos]"
+}
+
+test "a fixed token isn't a name, however it's spelled" {
+  expect compare([:fixed("a")], [:name("a")]).edits_text() == "[a|a]"
+}
+
+test "either sequence may be empty" {
+  expect compare([], []).edits_text() == ""
+  expect compare(words("a +"), []).edits_text() == "[a +|]"
+  expect compare([], words("a +")).edits_text() == "[|a +]"
+}
+
+test "renaming and then editing gives the second sequence" (
+  first: [Symbol],
+  second: [Symbol],
+  pin: Letter?,
+) {
+  (before, after) = (tokens_of(first), tokens_of(second))
+  comparison = compare(before, after, pins(pin))
+  expect comparison.apply_edits(comparison.rename(before)) == after
+}
+
+fn pins(pin: Letter?) -> List<Text> {
+  if pin is some(letter) { [letter.name] } else { [] }
+}
+
+test "the table and the edits are enough to do that by hand" (
+  first: [Symbol],
+  second: [Symbol],
+  pin: Letter?,
+) {
+  comparison = compare(tokens_of(first), tokens_of(second), pins(pin))
+  rows = comparison.renames
+  expect Set.of(rows.map(row => row.from)).size == rows.size
+  expect Set.of(rows.map(row => row.to)).size == rows.size
+
+  var tokens = tokens_of(first), untouched = tokens_of(first)
+  for edit token in tokens {
+    if rows.find_where(row => token == :name(row.from)) is some(i) { token = :name(rows[i].to) }
+  }
+
+  for change in reverse comparison.edits {
+    end = change.before_index + change.removed.size
+    tokens = tokens[..change.before_index] + change.added + tokens[end..]
+    untouched.remove_range(change.before_index, end)
+  }
+
+  expect tokens == tokens_of(second)
+  for row in rows {
+    expect 0 < row.uses == untouched.count(token => token == :name(row.from))
+  }
+}

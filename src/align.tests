@@ -1,0 +1,27 @@
+test "an insertion isn't split by a key that happens to match inside it" {
+  expect equal_keys([1, 2, 3], [9, 1, 9, 1, 2, 3, 9]).map(link => link.after) == [3, 4, 5]
+  expect equal_keys([1, 2, 3], [9, 1, 2, 3, 9, 3]).map(link => link.after) == [1, 2, 3]
+}
+
+type SmallKey = Int where 0 <= it <= 3
+
+fn longest_common(before: [Int], after: [Int]) -> Int {
+  var best = List.filled(before.size + 1, List.filled(after.size + 1, 0))
+  for i, x in before {
+    for j, y in after {
+      best[i + 1][j + 1] = if x == y { best[i][j] + 1 } else { max(best[i][j + 1], best[i + 1][j]) }
+    }
+  }
+
+  best[before.size][after.size]
+}
+
+test "it links as many equal keys as can be, in order" (first: [SmallKey], second: [SmallKey]) {
+  (before, after) = (first.map(key => Int(key)), second.map(key => Int(key)))
+  links = equal_keys(before, after)
+  expect links.size == longest_common(before, after)
+  expect links.all(link => before[link.before] == after[link.after])
+  for i in 1..links.size {
+    expect links[i - 1].before < links[i].before and links[i - 1].after < links[i].after
+  }
+}
