@@ -2,6 +2,7 @@
 // here for its proofs.
 
 import ./renamediff { Comparison, Token, compare }
+import ./src/exact { differ_only_by_renaming }
 
 pub fn renaming_then_editing_gives_the_second(
   before: [Token],
@@ -36,5 +37,11 @@ pub proof fn pinned_names_stay(before: [Token], after: [Token], pinned: [Text], 
   claim if compare(before, after, pinned) returns comparison {
     comparison.new_name(name) == name
       and every row in comparison.renames { row.from != name and row.to != name }
+  }
+}
+
+pub proof fn only_a_renaming_has_no_edits(before: [Token], after: [Token], pinned: [Text]) {
+  claim if compare(before, after, pinned) returns comparison {
+    comparison.edits.is_empty() == differ_only_by_renaming(before, after, pinned)
   }
 }

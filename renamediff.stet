@@ -4,6 +4,7 @@
 pub module
 
 import ./src/edits
+import ./src/exact
 import ./src/findings
 import ./src/renaming { Renaming }
 import ./src/search
@@ -30,13 +31,19 @@ pub fn compare(before: [Token], after: [Token], pinned: [Text] = []) -> Comparis
   claim edits.lead_to(result.edits, result.renaming, before, after)
   claim every change in result.edits { edits.quotes(change, before, after) }
   claim every name in pinned { result.new_name(name) == name }
+  claim if exact.differ_only_by_renaming(before, after, pinned) { result.edits.is_empty() }
 
-  proposal = search.propose(before, after, pinned)
-  renaming = Renaming.of_pairs(pinned, proposal.pairs)
-  kept = findings.kept_uses(before, after, renaming, proposal.links)
+  (renaming, links) = if exact.find_renaming(before, after, pinned) is some(found) {
+    (found, List.filled_by(before.size, i => edits.Link { before: i, after: i }))
+  } else {
+    proposal = search.propose(before, after, pinned)
+    (Renaming.of_pairs(pinned, proposal.pairs), proposal.links)
+  }
+
+  kept = findings.kept_uses(before, after, renaming, links)
   Comparison {
     renames: findings.renames(renaming, kept),
-    edits: edits.find(before, after, renaming, proposal.links),
+    edits: edits.find(before, after, renaming, links),
     renaming,
   }
 }

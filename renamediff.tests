@@ -1,3 +1,4 @@
+import random
 import ./src/helpers { Letter, Symbol, tokens_of, words }
 
 fn spelled(tokens: [Token]) -> Text { tokens.map(token => token.spelling()).join(" ") }
@@ -81,4 +82,27 @@ test "the table and the edits are enough to do that by hand" (
   for row in rows {
     expect 0 < row.uses == untouched.count(token => token == :name(row.from))
   }
+}
+
+test "names may trade places" {
+  comparison = compare(words("a + b + c + a + d"), words("b + c + a + b + d"))
+  expect comparison.table_text() == "a>b b>c c>a" and comparison.edits.is_empty()
+}
+
+test "merging two names, or splitting one, isn't a renaming" {
+  expect compare(words("a + a - b"), words("c + c - c")).edits_text() == "[b|c]"
+  expect compare(words("c + c - c"), words("a + a - b")).edits_text() == "[c|b]"
+}
+
+test "a consistent renaming leaves no edits" (symbols: [Symbol], seed: u32) {
+  var spellings: List<Text> = ["b", "c", "d", "e", "x", "y"], rng = random.new(seed)
+  rng.shuffle(edit spellings)
+  spellings.insert(0, "a")
+
+  var after = tokens_of(symbols)
+  for i, symbol in symbols {
+    if symbol is :name(letter) { after[i] = :name(spellings[Int(letter)]) }
+  }
+
+  expect compare(tokens_of(symbols), after, ["a"]).edits.is_empty()
 }

@@ -28,8 +28,17 @@ pub fn find(before: [Token], after: [Token], renaming: Renaming, links: [Link]) 
   claim lead_to(result, renaming, before, after)
   claim every change in result { quotes(change, before, after) }
 
+  spec keeps_all = renaming.renamed(before) == after
+    and links.size == before.size
+    and every i, link in links { link.before == i and link.after == i }
+  claim if keeps_all { result.is_empty() }
+
   var edits = List<Edit>(), next = Link { before: 0, after: 0 }
-  for link in links {
+  for done, link in links {
+    invariant if keeps_all {
+      edits.is_empty() and next.before == done and next.after == done
+    }
+
     invariant 0 <= next.before <= before.size and 0 <= next.after <= after.size
     invariant end_of(edits) <= next.before and are_in_order(edits)
     invariant every change in edits { quotes(change, before, after) }
