@@ -13,12 +13,15 @@ import ./src/token
 pub type Token = token.Token
 pub type Rename = findings.Rename
 pub type Edit = edits.Edit
+pub type Break = findings.Break
 pub type Mismatch = edits.Mismatch
 
 // How one sequence differs from another. Each list is in the order of the sequences.
 pub type Comparison {
   pub readonly renames: List<Rename>,
   pub readonly edits: List<Edit>,
+  // These are part of the edits too, so they only explain, and needn't be applied.
+  pub readonly breaks: List<Break>,
   renaming: Renaming,
 }
   claim every row in @renames {
@@ -30,6 +33,7 @@ pub type Comparison {
 pub fn compare(before: [Token], after: [Token], pinned: [Text] = []) -> Comparison {
   claim edits.lead_to(result.edits, result.renaming, before, after)
   claim every change in result.edits { edits.quotes(change, before, after) }
+  claim every place in result.breaks { findings.is_real(place, result.renaming, before, after) }
   claim every name in pinned { result.new_name(name) == name }
   claim if exact.differ_only_by_renaming(before, after, pinned) { result.edits.is_empty() }
 
@@ -44,6 +48,7 @@ pub fn compare(before: [Token], after: [Token], pinned: [Text] = []) -> Comparis
   Comparison {
     renames: findings.renames(renaming, kept),
     edits: edits.find(before, after, renaming, links),
+    breaks: findings.breaks(before, after, renaming, links, Set.of(kept.keys() + pinned)),
     renaming,
   }
 }

@@ -106,3 +106,57 @@ test "a consistent renaming leaves no edits" (symbols: [Symbol], seed: u32) {
 
   expect compare(tokens_of(symbols), after, ["a"]).edits.is_empty()
 }
+
+test "a use that was left behind breaks the pattern" {
+  comparison = compare(words("a = a + a * a"), words("b = b + a * b"))
+  expect comparison.table_text() == "a>b" and comparison.edits_text() == "[a|a]"
+  expect comparison.breaks
+    == [Break { before_index: 4, after_index: 4, name: "a", expected: "b", found: "a" }]
+}
+
+test "swapped operands are two breaks" {
+  between = each("", "-")
+  comparison = compare(
+    words("a = 1 ; b = a ; PRINT b ; SUB a {between} b ;"),
+    words("x = 1 ; y = x ; PRINT y ; SUB y {between} x ;"),
+  )
+
+  expect comparison.table_text() == "a>x b>y"
+  expect comparison.breaks.map(place => "{place.name}>{place.found}") == ["a>y", "b>x"]
+}
+
+test "a name that was merged into another has nothing to expect" {
+  expect compare(words("a + a - b"), words("c + c - c")).breaks
+    == [Break { before_index: 4, after_index: 4, name: "b", expected: none, found: "c" }]
+}
+
+test "a pinned name is expected to stay" {
+  expect compare(words("sin ( a )"), words("cos ( b )"), ["sin"]).breaks
+    == [Break { before_index: 0, after_index: 0, name: "sin", expected: "sin", found: "cos" }]
+}
+
+test "a name that's added, or replaced by a fixed token, isn't a break" {
+  expect compare(words("a + a ;"), words(each("a + a b ;", "a + 1 ;"))).breaks.is_empty()
+}
+
+test "a break is inside an edit, and one of its names is taken" (
+  first: [Symbol],
+  second: [Symbol],
+  pin: Letter?,
+) {
+  comparison = compare(tokens_of(first), tokens_of(second), pins(pin))
+  var taken = tokens_of(first)
+  for change in reverse comparison.edits {
+    taken.remove_range(change.before_index, change.before_index + change.removed.size)
+  }
+
+  for name in pins(pin) { taken.push(:name(name)) }
+  for place in comparison.breaks {
+    expect (place.expected is not none) == taken.has(:name(place.name))
+    expect place.expected is not none or comparison.rename(taken).has(:name(place.found))
+    expect comparison.edits.any(change => {
+      0 <= place.before_index - change.before_index < change.removed.size
+        and 0 <= place.after_index - change.after_index < change.added.size
+    })
+  }
+}

@@ -8,6 +8,10 @@ import ./token { Token }
 // `to`. A row with only one may just as well be a real change.
 pub data Rename { from: Text, to: Text, uses: Int }
 
+// A place where the old `name` lines up with a new one, `found`, that the renaming doesn't give it.
+// `expected` is what it became elsewhere, or none if it's unpinned and none of its uses were kept.
+pub data Break { before_index: Size, after_index: Size, name: Text, expected: Text?, found: Text }
+
 // Counts the uses of each old name that no edit touches, in order of the first such use.
 pub fn kept_uses(
   before: [Token],
@@ -34,4 +38,40 @@ pub fn renames(renaming: Renaming, kept: Map<Text, Int>) -> List<Rename> {
   }
 
   rows
+}
+
+// `known` has the old names that have a counterpart in the second sequence.
+pub fn breaks(
+  before: [Token],
+  after: [Token],
+  renaming: Renaming,
+  links: [Link],
+  known: Set<Text>,
+) -> List<Break> {
+  claim every place in result { is_real(place, renaming, before, after) }
+
+  var places = List<Break>()
+  for link in links {
+    invariant every place in places { is_real(place, renaming, before, after) }
+
+    :name(name) = before[link.before] else continue
+    :name(found) = after[link.after] else continue
+    renamed: Text = renaming.new_name(name)
+    if renamed == found { continue }
+
+    expected: Text? = if known.has(name) { renamed } else { none }
+    places.push(Break { before_index: link.before, after_index: link.after, name, expected, found })
+  }
+
+  places
+}
+
+// Whether a break's names stand where it says, and the renaming doesn't turn one into the other.
+pub spec fn is_real(place: Break, renaming: Renaming, before: [Token], after: [Token]) -> Bool {
+  before.get(place.before_index) is some(:name(name))
+    and name == place.name
+    and after.get(place.after_index) is some(:name(found))
+    and found == place.found
+    and renaming.new_name(name) != found
+    and if place.expected is some(expected) { expected == renaming.new_name(name) }
 }

@@ -4,6 +4,7 @@
 import ./align
 import ./edits { Link }
 import ./evidence { Pairing }
+import ./replacements
 import ./sequences { Sequences, any_name }
 import ./token { Token }
 
@@ -18,7 +19,7 @@ pub fn propose(before: [Token], after: [Token], pinned: [Text]) -> Proposal {
   )
 
   first_guess = evidence.by_majority(sequences, evidence.gather(sequences, by_shape))
-  links = realign(sequences, first_guess)
+  links = replacements.link_up(sequences, realign(sequences, first_guess))
   pairing = evidence.by_majority(sequences, evidence.gather(sequences, links))
   Proposal { pairs: spell_out(sequences, pairing), links }
 }
