@@ -39,3 +39,8 @@ pub fn Pairing.new(sequences: Sequences, ranked: [Vote]) -> Pairing {
 pub fn by_majority(sequences: Sequences, votes: [Vote]) -> Pairing {
   Pairing(sequences, votes.sorted_by(vote => (-vote.count, vote.from != vote.to)))
 }
+
+// The same, except that a tie goes against the pair in `current`.
+pub fn favoring_rivals(sequences: Sequences, votes: [Vote], current: Pairing) -> Pairing {
+  Pairing(sequences, votes.sorted_by(vote => (-vote.count, current.new_of[vote.from] == vote.to)))
+}

@@ -3,13 +3,23 @@
 
 import ./align
 import ./edits { Link }
-import ./evidence { Pairing }
+import ./evidence { Pairing, Vote }
 import ./replacements
 import ./sequences { Sequences, any_name }
 import ./token { Token }
 
+// Related sequences settle in a few rounds. Unrelated ones could go on gaining a token at a time.
+const max_rounds = 8
+
 // `pairs` has the old and new spellings of each name that has a counterpart.
 pub data Proposal { pairs: List<(Text, Text)>, links: List<Link> }
+
+// `distance` counts the tokens that are removed, added or replaced. Renames only break ties.
+type Cost { distance: Int, renames: Int }
+
+Cost is Ordered
+
+type Candidate { cost: Cost, links: List<Link>, votes: List<Vote>, pairing: Pairing }
 
 pub fn propose(before: [Token], after: [Token], pinned: [Text]) -> Proposal {
   sequences = Sequences(before, after, pinned)
@@ -18,10 +28,50 @@ pub fn propose(before: [Token], after: [Token], pinned: [Text]) -> Proposal {
     sequences.after.map(id => sequences.shape(id)),
   )
 
-  first_guess = evidence.by_majority(sequences, evidence.gather(sequences, by_shape))
-  links = replacements.link_up(sequences, realign(sequences, first_guess))
-  pairing = evidence.by_majority(sequences, evidence.gather(sequences, links))
-  Proposal { pairs: spell_out(sequences, pairing), links }
+  best = refine(sequences, judge(sequences, by_shape))
+  Proposal { pairs: spell_out(sequences, best.pairing), links: best.links }
+}
+
+// Alternates between realigning and pairing, until that stops helping.
+fn refine(sequences: Sequences, take start: Candidate) -> Candidate {
+  var best = start
+  for _ in 0..max_rounds { best = improve(sequences, best) else break }
+
+  best
+}
+
+fn improve(sequences: Sequences, current: Candidate) -> Candidate? {
+  realigned = judge(sequences, realign(sequences, current.pairing))
+  if realigned.cost < current.cost { return realigned }
+
+  // An alignment favors the pairs that it was made for, so a rival that still ties is often right.
+  rivals = evidence.favoring_rivals(sequences, current.votes, current.pairing)
+  if rivals == current.pairing { return none }
+  challenger = judge(sequences, realign(sequences, rivals))
+  if challenger.cost < current.cost { challenger } else { none }
+}
+
+// Pairs the names as an alignment suggests, and works out what that leaves to report.
+fn judge(sequences: Sequences, matches: [Link]) -> Candidate {
+  links = replacements.link_up(sequences, matches)
+  votes = evidence.gather(sequences, links)
+  pairing = evidence.by_majority(sequences, votes)
+  Candidate { cost: cost_of(sequences, links, pairing), links, votes, pairing }
+}
+
+fn cost_of(sequences: Sequences, links: [Link], pairing: Pairing) -> Cost {
+  unlinked = sequences.before.size + sequences.after.size - 2 * links.size
+  replaced = links.count(link => {
+    id = sequences.before[link.before]
+    (pairing.new_of[id] else id) != sequences.after[link.after]
+  })
+
+  var renames = 0
+  for from, to in pairing.new_of {
+    if to is not none and to != from { renames += 1 }
+  }
+
+  Cost { distance: unlinked + replaced, renames }
 }
 
 // A paired name matches only its counterpart, and the unpaired ones all match each other.

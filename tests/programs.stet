@@ -1,0 +1,76 @@
+// Generates two versions of a program with numbered temporaries. The changes between them are
+// known, so a comparison can be measured against those.
+
+import random
+import renamediff { Comparison, Token }
+
+pub data Recipe {
+  lines: Size,
+  // How many times a block of lines is added or removed, or an operand is replaced.
+  changes: Size,
+  block_size: Size = 1,
+  // With just one operation, every line has the same shape.
+  operations: Size = 8,
+  // An operand is one of this many latest values.
+  reach: Size = 6,
+}
+
+// `distance` counts the tokens that were removed, added or replaced.
+pub data Versions { before: List<Token>, after: List<Token>, distance: Int }
+
+// `numbers` has the number of the temporary that holds each value.
+type Listing { tokens: List<Token> = [], numbers: Map<Int, Int> = Map() }
+
+fn Listing.add_line(edit self, value: Int, operation: Int, operands: [Int]) {
+  @add_value(value)
+  @tokens.extend([:fixed("="), :fixed("op{operation}")])
+  for operand in operands { @add_value(operand) }
+  @tokens.push(:fixed("\n"))
+}
+
+fn Listing.add_value(edit self, value: Int) {
+  @tokens.push(:name("t{@numbers.get_or_insert(value, @numbers.size)}"))
+}
+
+pub fn generate(recipe: Recipe, seed: Int) -> Versions {
+  var rng = random.new(seed), listings = [Listing {}, Listing {}], distance = 0
+  changed_lines = Set.of(rng.sample(List.filled_by(recipe.lines, i => i + 1), recipe.changes))
+
+  // Line n of both versions makes the value n. A line that only one has makes a negative value.
+  var extra_value = 0
+  for line in 1..=recipe.lines {
+    (operation, operands) = draw_line(edit rng, recipe, line)
+    var operands_by_side = [operands, operands]
+    if changed_lines.has(line) {
+      side = rng.below(2)
+      has_block = rng.below(3) > 0
+      size_before = listings[side].tokens.size
+      for _ in 0..if has_block { recipe.block_size } else { 0 } {
+        extra_value -= 1
+        (extra_operation, extra_operands) = draw_line(edit rng, recipe, line)
+        listings[side].add_line(extra_value, extra_operation, extra_operands)
+      }
+
+      distance += listings[side].tokens.size - size_before
+      operands_by_side[side][0] = if has_block { extra_value } else { rng.below(line) }
+      if operands_by_side[0] != operands_by_side[1] { distance += 1 }
+    }
+
+    for side in 0..2 {
+      listings[side].add_line(line, operation, operands_by_side[side])
+    }
+  }
+
+  Versions { before: listings[0].tokens, after: listings[1].tokens, distance }
+}
+
+fn draw_line(edit rng: random.Rng, recipe: Recipe, line: Int) -> (Int, List<Int>) {
+  operation = rng.below(recipe.operations)
+  count = [2, 1, 2, 3][operation % 4]
+  (operation, List.filled_by(count, _ => line - 1 - rng.below(min(line, recipe.reach))))
+}
+
+// Counts the tokens that a comparison removes, adds or replaces. A break is one replacement.
+pub fn distance_of(comparison: Comparison) -> Int {
+  comparison.edits.sum(change => change.removed.size + change.added.size) - comparison.breaks.size
+}

@@ -1,0 +1,20 @@
+import renamediff { compare }
+import ./programs { Recipe, distance_of, generate }
+
+// The size of the reported changes, as a percentage of those that were really made.
+fn percent_reported(recipe: Recipe, samples: Int) -> Int {
+  var made = 0, reported = 0
+  for seed in 0..samples {
+    versions = generate(recipe, seed)
+    comparison = compare(versions.before, versions.after)
+    expect comparison.apply_edits(comparison.rename(versions.before)) == versions.after
+    made += versions.distance
+    reported += distance_of(comparison)
+  }
+
+  (100 * reported).ceil_div(made)
+}
+
+test "scattered changes are reported at their true size" {
+  expect percent_reported(Recipe { lines: 50, changes: 5, reach: each(6, 1000) }, 50) <= 100
+}
