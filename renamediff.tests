@@ -1,3 +1,4 @@
+import diff
 import random
 import ./src/helpers { Letter, Symbol, tokens_of, words }
 
@@ -159,4 +160,35 @@ test "a break is inside an edit, and one of its names is taken" (
         and 0 <= place.after_index - change.after_index < change.added.size
     })
   }
+}
+
+test "a removed line takes its own name with it" {
+  comparison = compare(
+    words("t0 = 1 ; t1 = NEG t0 ; t2 = ABS t1 ; t3 = t2 + t2 ;"),
+    words("t0 = 1 ; t1 = ABS t0 ; t2 = t1 + t1 ;"),
+  )
+
+  expect comparison.table_text() == "t2>t1 t3>t2"
+  expect comparison.edits_text() == "[t1 = NEG t0 ;|] [t1|t0]"
+}
+
+test "an added line is reported from its start, though the next one starts alike" {
+  line_end = [Token.fixed("\n")]
+  first = words("PUSH a") + line_end
+  added = words("POP 1") + line_end
+  last = words("POP a") + line_end
+  expect compare(first + last, first + added + last).edits
+    == [Edit { before_index: 3, after_index: 3, removed: [], added }]
+}
+
+test "it never reports more than an ordinary diff" (
+  first: [Symbol],
+  second: [Symbol],
+  pin: Letter?,
+) {
+  (before, after) = (tokens_of(first), tokens_of(second))
+  comparison = compare(before, after, pins(pin))
+  edited = comparison.edits.sum(change => change.removed.size + change.added.size)
+  expect edited - comparison.breaks.size
+    <= diff.items(before, after).count(change => change is not :same(_, _))
 }

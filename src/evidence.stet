@@ -44,3 +44,8 @@ pub fn by_majority(sequences: Sequences, votes: [Vote]) -> Pairing {
 pub fn favoring_rivals(sequences: Sequences, votes: [Vote], current: Pairing) -> Pairing {
   Pairing(sequences, votes.sorted_by(vote => (-vote.count, current.new_of[vote.from] == vote.to)))
 }
+
+// Pairs each name that ever lines up with itself, and then the rest by majority.
+pub fn favoring_spelling(sequences: Sequences, votes: [Vote]) -> Pairing {
+  Pairing(sequences, votes.sorted_by(vote => (vote.from != vote.to, -vote.count)))
+}

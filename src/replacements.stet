@@ -6,7 +6,7 @@ import ./sequences { Sequences }
 
 // Adds links between tokens that stand in the same place in a gap and are alike.
 pub fn link_up(sequences: Sequences, links: [Link]) -> List<Link> {
-  end = Link { before: sequences.before.size, after: sequences.after.size }
+  end = sequences.end()
   var linked = List<Link>(), rest = links, gap_start = Link { before: 0, after: 0 }
   while not rest.is_empty() {
     run = rest[..align.run_size(rest)]
@@ -41,12 +41,6 @@ fn link_gap(edit linked: List<Link>, sequences: Sequences, start: Link, end: Lin
 
 fn alike_count(sequences: Sequences, from: Link, step: Int, limit: Int) -> Int {
   var count = 0
-  while count < limit and are_alike(sequences, from.plus(count * step)) { count += 1 }
+  while count < limit and sequences.are_alike(from.plus(count * step)) { count += 1 }
   count
-}
-
-// Whether two tokens are equal, or are both names.
-fn are_alike(sequences: Sequences, link: Link) -> Bool {
-  (from, to) = (sequences.before[link.before], sequences.after[link.after])
-  from == to or (sequences.roles[from] != :fixed and sequences.roles[to] != :fixed)
 }

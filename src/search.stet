@@ -6,6 +6,8 @@ import ./edits { Link }
 import ./evidence { Pairing, Vote }
 import ./replacements
 import ./sequences { Sequences, any_name }
+import ./shapes
+import ./slide
 import ./token { Token }
 
 // Related sequences settle in a few rounds. Unrelated ones could go on gaining a token at a time.
@@ -23,13 +25,29 @@ type Candidate { cost: Cost, links: List<Link>, votes: List<Vote>, pairing: Pair
 
 pub fn propose(before: [Token], after: [Token], pinned: [Text]) -> Proposal {
   sequences = Sequences(before, after, pinned)
-  by_shape = align.equal_keys(
-    sequences.before.map(id => sequences.shape(id)),
-    sequences.after.map(id => sequences.shape(id)),
-  )
+  var best = refine(sequences, start_from_spelling(sequences))
+  for detail in shapes.Detail.all {
+    candidate = refine(sequences, start_from_shape(sequences, detail))
+    if candidate.cost < best.cost { best = candidate }
+  }
 
-  best = refine(sequences, judge(sequences, by_shape))
   Proposal { pairs: spell_out(sequences, best.pairing), links: best.links }
+}
+
+// This is an ordinary diff, so the result is never longer than one.
+fn start_from_spelling(sequences: Sequences) -> Candidate {
+  links = link_by(sequences, sequences.before, sequences.after)
+  votes = evidence.gather(sequences, links)
+  pairing = evidence.favoring_spelling(sequences, votes)
+  Candidate { cost: cost_of(sequences, links, pairing), links, votes, pairing }
+}
+
+fn start_from_shape(sequences: Sequences, detail: shapes.Detail) -> Candidate {
+  judge(
+    sequences,
+    shapes.describe(sequences, sequences.before, detail),
+    shapes.describe(sequences, sequences.after, detail),
+  )
 }
 
 // Alternates between realigning and pairing, until that stops helping.
@@ -41,29 +59,43 @@ fn refine(sequences: Sequences, take start: Candidate) -> Candidate {
 }
 
 fn improve(sequences: Sequences, current: Candidate) -> Candidate? {
-  realigned = judge(sequences, realign(sequences, current.pairing))
+  realigned = realign(sequences, current.pairing)
   if realigned.cost < current.cost { return realigned }
 
   // An alignment favors the pairs that it was made for, so a rival that still ties is often right.
   rivals = evidence.favoring_rivals(sequences, current.votes, current.pairing)
   if rivals == current.pairing { return none }
-  challenger = judge(sequences, realign(sequences, rivals))
+  challenger = realign(sequences, rivals)
   if challenger.cost < current.cost { challenger } else { none }
 }
 
-// Pairs the names as an alignment suggests, and works out what that leaves to report.
-fn judge(sequences: Sequences, matches: [Link]) -> Candidate {
-  links = replacements.link_up(sequences, matches)
+// A name that the guide pairs matches only its counterpart, and the others all match each other.
+fn realign(sequences: Sequences, guide: Pairing) -> Candidate {
+  before = sequences.before.map(id => guide.new_of[id] else sequences.shape(id))
+  after = sequences.after.map(id => if guide.old_of[id] is none { sequences.shape(id) } else { id })
+  judge(sequences, before, after)
+}
+
+// Aligns the sequences by these keys, and then pairs the names as that alignment suggests.
+fn judge(sequences: Sequences, before: [Int], after: [Int]) -> Candidate {
+  links = link_by(sequences, before, after)
   votes = evidence.gather(sequences, links)
   pairing = evidence.by_majority(sequences, votes)
   Candidate { cost: cost_of(sequences, links, pairing), links, votes, pairing }
 }
 
+// Aligns the sequences, given a key for each of their tokens.
+fn link_by(sequences: Sequences, before: [Int], after: [Int]) -> List<Link> {
+  var links = replacements.link_up(sequences, align.equal_keys(before, after))
+  slide.gaps(edit links, sequences, link => before[link.before] == after[link.after])
+  links
+}
+
 fn cost_of(sequences: Sequences, links: [Link], pairing: Pairing) -> Cost {
   unlinked = sequences.before.size + sequences.after.size - 2 * links.size
   replaced = links.count(link => {
-    id = sequences.before[link.before]
-    (pairing.new_of[id] else id) != sequences.after[link.after]
+    (from, to) = (sequences.before[link.before], sequences.after[link.after])
+    if sequences.is_renamable(from) { pairing.new_of[from] != to } else { from != to }
   })
 
   var renames = 0
@@ -72,14 +104,6 @@ fn cost_of(sequences: Sequences, links: [Link], pairing: Pairing) -> Cost {
   }
 
   Cost { distance: unlinked + replaced, renames }
-}
-
-// A paired name matches only its counterpart, and the unpaired ones all match each other.
-fn realign(sequences: Sequences, pairing: Pairing) -> List<Link> {
-  align.equal_keys(
-    sequences.before.map(id => pairing.new_of[id] else sequences.shape(id)),
-    sequences.after.map(id => if pairing.old_of[id] is none { sequences.shape(id) } else { id }),
-  )
 }
 
 fn spell_out(sequences: Sequences, pairing: Pairing) -> List<(Text, Text)> {

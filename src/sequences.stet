@@ -1,5 +1,6 @@
 // The two sequences with a number in place of each token, which is how the search sees them.
 
+import ./edits { Link }
 import ./token { Token }
 
 // Equal tokens have the same id, whichever sequence they're in.
@@ -32,3 +33,11 @@ pub fn Sequences.is_renamable(self, id: Id) -> Bool { @roles[id] == :renamable }
 pub fn Sequences.shape(self, id: Id) -> Int {
   if @is_renamable(id) { any_name } else { id }
 }
+
+// Whether two tokens are equal, or are both names.
+pub fn Sequences.are_alike(self, link: Link) -> Bool {
+  (from, to) = (@before[link.before], @after[link.after])
+  from == to or (@roles[from] != :fixed and @roles[to] != :fixed)
+}
+
+pub fn Sequences.end(self) -> Link { Link { before: @before.size, after: @after.size } }

@@ -18,3 +18,12 @@ fn percent_reported(recipe: Recipe, samples: Int) -> Int {
 test "scattered changes are reported at their true size" {
   expect percent_reported(Recipe { lines: 50, changes: 5, reach: each(6, 1000) }, 50) <= 100
 }
+
+test "so are changes among lines that all have one shape" {
+  recipe = Recipe { lines: 200, changes: 8, operations: 1, reach: each(2, 6, 1000) }
+  expect percent_reported(recipe, 10) <= 100
+}
+
+test "so is a single change" {
+  expect percent_reported(Recipe { lines: 8, changes: 1 }, 500) <= 100
+}

@@ -1,0 +1,40 @@
+// Ways to describe a sequence that no renaming can change. In generated code many lines have the
+// same fixed tokens, and only the way that their names are used tells them apart.
+
+import ./sequences { Id, Sequences, any_name }
+
+// What's kept of each name. An edit spoils the distances that span it, and the counts of the names
+// that are in it, so neither is always the better one.
+pub type Detail = nothing | distance_to_last_use | number_of_uses
+
+// Returns a key for each token. A renamable name's is negative, so that it can't equal an id.
+pub fn describe(sequences: Sequences, ids: [Id], detail: Detail) -> List<Int> {
+  details = match detail {
+    :nothing => List.filled(ids.size, 0)
+    :distance_to_last_use => distances(ids, sequences.tokens.size)
+    :number_of_uses => use_counts(ids, sequences.tokens.size)
+  }
+
+  List.filled_by(ids.size, i => if sequences.is_renamable(ids[i]) {
+    any_name - details[i]
+  } else {
+    ids[i]
+  })
+}
+
+// A first use has the distance 0.
+fn distances(ids: [Id], id_count: Size) -> List<Int> {
+  var last_use = List<Int?>.filled(id_count, none), found = List<Int>()
+  for i, id in ids {
+    found.push(i - (last_use[id] else i))
+    last_use[id] = i
+  }
+
+  found
+}
+
+fn use_counts(ids: [Id], id_count: Size) -> List<Int> {
+  var counts = List.filled(id_count, 0)
+  for id in ids { counts[id] += 1 }
+  ids.map(id => counts[id])
+}
