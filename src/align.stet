@@ -1,17 +1,40 @@
 // Lines up two lists of keys.
 
 import diff
+import ./anchors
 import ./edits { Link }
 
+// The diff package promises a shortest diff only up to this many changes.
+const exact_diff_limit = 500
+
 pub fn equal_keys(before: [Int], after: [Int]) -> List<Link> {
-  var links = diff.items(before, after).filter_map(change => {
-    if change is :same(i, j) { Link { before: i, after: j } } else { none }
-  })
+  var links = diff_in_pieces(before, after, [])
+  if before.size + after.size - 2 * links.size > exact_diff_limit {
+    cuts = anchors.find(before, after)
+    if not cuts.is_empty() {
+      anchored = diff_in_pieces(before, after, cuts)
+      if anchored.size > links.size { links = anchored }
+    }
+  }
 
   join_runs(edit links, before, after, Link { before: -1, after: -1 }, 1)
   links.reverse()
   join_runs(edit links, before, after, Link { before: before.size, after: after.size }, -1)
   links.reverse()
+  links
+}
+
+fn diff_in_pieces(before: [Int], after: [Int], cuts: [Link]) -> List<Link> {
+  var links = List<Link>(), start = Link { before: 0, after: 0 }
+  for end in cuts + [Link { before: before.size, after: after.size }] {
+    for change in diff.items(before[start.before..end.before], after[start.after..end.after]) {
+      :same(i, j) = change else continue
+      links.push(Link { before: start.before + i, after: start.after + j })
+    }
+
+    start = end
+  }
+
   links
 }
 

@@ -1,3 +1,5 @@
+import random
+
 test "an insertion isn't split by a key that happens to match inside it" {
   expect equal_keys([1, 2, 3], [9, 1, 9, 1, 2, 3, 9]).map(link => link.after) == [3, 4, 5]
   expect equal_keys([1, 2, 3], [9, 1, 2, 3, 9, 3]).map(link => link.after) == [1, 2, 3]
@@ -24,4 +26,14 @@ test "it links as many equal keys as can be, in order" (first: [SmallKey], secon
   for i in 1..links.size {
     expect links[i - 1].before < links[i].before and links[i - 1].after < links[i].after
   }
+}
+
+test "it finds its place again after a large insertion, though no key is rare" {
+  var rng = random.new(1)
+  keys = List.filled_by(12_000, _ => rng.below(8))
+  (added, removed, body) = (keys[..1000], keys[1000..2000], keys[2000..])
+
+  // With two copies of the body, no stretch is unique either.
+  common = List.filled(each(1, 2), body).flat_map(part => copy part)
+  expect equal_keys(common + removed, added + common).size >= common.size
 }

@@ -27,3 +27,8 @@ test "so are changes among lines that all have one shape" {
 test "so is a single change" {
   expect percent_reported(Recipe { lines: 8, changes: 1 }, 500) <= 100
 }
+
+test "so are large blocks of added and removed lines" {
+  recipe = Recipe { lines: 4000, changes: 5, block_size: 150, operations: each(1, 8) }
+  expect percent_reported(recipe, 1) <= 100
+}
