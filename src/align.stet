@@ -64,3 +64,31 @@ pub fn run_size(links: [Link], step: Int = 1) -> Int {
   while size < links.size and links[size] == links[size - 1].plus(step) { size += 1 }
   size
 }
+
+// Combines two alignments. Wherever they part ways, it follows one of them until they meet again.
+pub fn splice(
+  first: [Link],
+  second: [Link],
+  prefers_first: fn([Link], [Link]) -> Bool,
+) -> List<Link> {
+  var links = List<Link>(), one = first, other = second
+  while not (one.is_empty() and other.is_empty()) {
+    (i, j) = sizes_through_meeting(one, other)
+    links.extend(if prefers_first(one[..i], other[..j]) { one[..i] } else { other[..j] })
+    one = one[i..]
+    other = other[j..]
+  }
+
+  links
+}
+
+// Counts each alignment's links up to and including the first that they share, or else to its end.
+fn sizes_through_meeting(one: [Link], other: [Link]) -> (Int, Int) {
+  var i = 0, j = 0
+  while i < one.size and j < other.size {
+    if one[i] == other[j] { return (i + 1, j + 1) }
+    if one[i].before <= other[j].before { i += 1 } else { j += 1 }
+  }
+
+  (one.size, other.size)
+}

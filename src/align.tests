@@ -37,3 +37,14 @@ test "it finds its place again after a large insertion, though no key is rare" {
   common = List.filled(each(1, 2), body).flat_map(part => copy part)
   expect equal_keys(common + removed, added + common).size >= common.size
 }
+
+test "splicing chooses anew each time that two alignments part" {
+  first = links_of([(0, 0), (1, 1), (3, 3), (4, 5)])
+  second = links_of([(0, 1), (3, 3), (4, 4), (5, 5)])
+  expect splice(first, second, (one, other) => one.size >= other.size)
+    == links_of([(0, 0), (1, 1), (3, 3), (4, 4), (5, 5)])
+}
+
+fn links_of(pairs: [(Int, Int)]) -> List<Link> {
+  pairs.map(((before, after)) => Link { before, after })
+}

@@ -1,5 +1,6 @@
 // Works out which old name became which new one, from the places where they line up.
 
+import graph
 import ./edits { Link }
 import ./sequences { Id, Sequences }
 
@@ -48,4 +49,25 @@ pub fn favoring_rivals(sequences: Sequences, votes: [Vote], current: Pairing) ->
 // Pairs each name that ever lines up with itself, and then the rest by majority.
 pub fn favoring_spelling(sequences: Sequences, votes: [Vote]) -> Pairing {
   Pairing(sequences, votes.sorted_by(vote => (vote.from != vote.to, -vote.count)))
+}
+
+// Undoes each chain of renames, such as a to b and b to c, whose names line up just as often in an
+// ordinary diff. `votes` are what `current` was chosen from, and `plain_votes` are that diff's.
+pub fn without_needless_renames(
+  sequences: Sequences,
+  current: Pairing,
+  votes: [Vote],
+  plain_votes: [Vote],
+) -> Pairing {
+  accepted = votes.filter(vote => current.new_of[vote.from] == vote.to)
+  unchanged = plain_votes.filter(vote => vote.from == vote.to)
+
+  var chains = graph.UnionFind.new()
+  for vote in accepted { _ = chains.union(vote.from, vote.to) }
+  chain_of = chains.labels(sequences.tokens.size)
+
+  var gains = List.filled(sequences.tokens.size, 0)
+  for vote in accepted { gains[chain_of[vote.from]] += vote.count }
+  for vote in unchanged { gains[chain_of[vote.from]] -= vote.count }
+  Pairing(sequences, unchanged.filter(vote => gains[chain_of[vote.from]] <= 0) + accepted)
 }

@@ -25,12 +25,14 @@ type Candidate { cost: Cost, links: List<Link>, votes: List<Vote>, pairing: Pair
 
 pub fn propose(before: [Token], after: [Token], pinned: [Text]) -> Proposal {
   sequences = Sequences(before, after, pinned)
-  var best = refine(sequences, start_from_spelling(sequences))
+  by_spelling = start_from_spelling(sequences)
+  var best = refine(sequences, by_spelling)
   for detail in shapes.Detail.all {
     candidate = refine(sequences, start_from_shape(sequences, detail))
     if candidate.cost < best.cost { best = candidate }
   }
 
+  if restore_spellings(sequences, best, by_spelling) is some(restored) { best = restored }
   Proposal { pairs: spell_out(sequences, best.pairing), links: best.links }
 }
 
@@ -43,11 +45,9 @@ fn start_from_spelling(sequences: Sequences) -> Candidate {
 }
 
 fn start_from_shape(sequences: Sequences, detail: shapes.Detail) -> Candidate {
-  judge(
-    sequences,
-    shapes.describe(sequences, sequences.before, detail),
-    shapes.describe(sequences, sequences.after, detail),
-  )
+  before = shapes.describe(sequences, sequences.before, detail)
+  after = shapes.describe(sequences, sequences.after, detail)
+  judge(sequences, link_by(sequences, before, after))
 }
 
 // Alternates between realigning and pairing, until that stops helping.
@@ -69,16 +69,30 @@ fn improve(sequences: Sequences, current: Candidate) -> Candidate? {
   if challenger.cost < current.cost { challenger } else { none }
 }
 
+// Shapes can't tell a list of names that gained an item from one whose names all moved along. This
+// goes back to the old spellings wherever that costs nothing.
+fn restore_spellings(sequences: Sequences, current: Candidate, plain: Candidate) -> Candidate? {
+  guide = evidence.without_needless_renames(sequences, current.pairing, current.votes, plain.votes)
+  if guide == current.pairing { return none }
+
+  other = realign(sequences, guide)
+  links = align.splice(other.links, current.links, (proposed, existing) => {
+    savings(sequences, proposed, other.pairing) >= savings(sequences, existing, current.pairing)
+  })
+
+  restored = judge(sequences, links)
+  if restored.cost < current.cost { restored } else { none }
+}
+
 // A name that the guide pairs matches only its counterpart, and the others all match each other.
 fn realign(sequences: Sequences, guide: Pairing) -> Candidate {
   before = sequences.before.map(id => guide.new_of[id] else sequences.shape(id))
   after = sequences.after.map(id => if guide.old_of[id] is none { sequences.shape(id) } else { id })
-  judge(sequences, before, after)
+  judge(sequences, link_by(sequences, before, after))
 }
 
-// Aligns the sequences by these keys, and then pairs the names as that alignment suggests.
-fn judge(sequences: Sequences, before: [Int], after: [Int]) -> Candidate {
-  links = link_by(sequences, before, after)
+// Pairs the names as an alignment suggests.
+fn judge(sequences: Sequences, take links: List<Link>) -> Candidate {
   votes = evidence.gather(sequences, links)
   pairing = evidence.by_majority(sequences, votes)
   Candidate { cost: cost_of(sequences, links, pairing), links, votes, pairing }
@@ -92,18 +106,23 @@ fn link_by(sequences: Sequences, before: [Int], after: [Int]) -> List<Link> {
 }
 
 fn cost_of(sequences: Sequences, links: [Link], pairing: Pairing) -> Cost {
-  unlinked = sequences.before.size + sequences.after.size - 2 * links.size
-  replaced = links.count(link => {
-    (from, to) = (sequences.before[link.before], sequences.after[link.after])
-    if sequences.is_renamable(from) { pairing.new_of[from] != to } else { from != to }
-  })
-
   var renames = 0
   for from, to in pairing.new_of {
     if to is not none and to != from { renames += 1 }
   }
 
-  Cost { distance: unlinked + replaced, renames }
+  token_count = sequences.before.size + sequences.after.size
+  Cost { distance: token_count - savings(sequences, links, pairing), renames }
+}
+
+// Each link saves removing one token and adding another, but may need a replacement instead.
+fn savings(sequences: Sequences, links: [Link], pairing: Pairing) -> Int {
+  replaced = links.count(link => {
+    (from, to) = (sequences.before[link.before], sequences.after[link.after])
+    if sequences.is_renamable(from) { pairing.new_of[from] != to } else { from != to }
+  })
+
+  2 * links.size - replaced
 }
 
 fn spell_out(sequences: Sequences, pairing: Pairing) -> List<(Text, Text)> {

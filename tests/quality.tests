@@ -1,4 +1,5 @@
 import renamediff { compare }
+import ../src/helpers { words }
 import ./programs { Recipe, distance_of, generate }
 
 // The size of the reported changes, as a percentage of those that were really made.
@@ -31,4 +32,16 @@ test "so is a single change" {
 test "so are large blocks of added and removed lines" {
   recipe = Recipe { lines: 4000, changes: 5, block_size: 150, operations: each(1, 8) }
   expect percent_reported(recipe, 1) <= 100
+}
+
+test "names that kept their spelling stay out of the table, while others are renumbered" {
+  lines = each(100, 1000)
+  versions = generate(Recipe { lines, changes: lines / 25, operations: 1 }, each(0..20))
+  comparison = compare(
+    words("USE red ; USE green ; USE blue ; BEGIN") + versions.before,
+    words("USE red ; USE pink ; USE green ; USE blue ; BEGIN") + versions.after,
+  )
+
+  expect comparison.renames.filter(row => not row.from.starts_with("t")) == []
+  expect comparison.edits[0].added.has(:name("pink"))
 }
