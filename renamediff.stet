@@ -37,6 +37,13 @@ pub fn compare(before: [Token], after: [Token], pinned: [Text] = []) -> Comparis
   claim every name in pinned { result.new_name(name) == name }
   claim if exact.differ_only_by_renaming(before, after, pinned) { result.edits.is_empty() }
 
+  // Nothing is renamed behind the table's back.
+  claim every i, item in before {
+    if item is :name(name) and result.new_name(name) != name {
+      edits.is_removed(result.edits, i) or any row in result.renames { row.from == name }
+    }
+  }
+
   (renaming, links) = if exact.find_renaming(before, after, pinned) is some(found) {
     (found, List.filled_by(before.size, i => edits.Link { before: i, after: i }))
   } else {

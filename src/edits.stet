@@ -27,6 +27,9 @@ pub Mismatch is Shown {
 pub fn find(before: [Token], after: [Token], renaming: Renaming, links: [Link]) -> List<Edit> {
   claim lead_to(result, renaming, before, after)
   claim every change in result { quotes(change, before, after) }
+  claim every i in 0..before.size {
+    is_removed(result, i) or is_kept(links, i, renaming, before, after)
+  }
 
   spec keeps_all = renaming.renamed(before) == after
     and links.size == before.size
@@ -41,6 +44,10 @@ pub fn find(before: [Token], after: [Token], renaming: Renaming, links: [Link]) 
 
     invariant 0 <= next.before <= before.size and 0 <= next.after <= after.size
     invariant end_of(edits) <= next.before and are_in_order(edits)
+    invariant every i in 0..next.before {
+      is_removed(edits, i) or is_kept(links, i, renaming, before, after)
+    }
+
     invariant every change in edits { quotes(change, before, after) }
     invariant edited(renaming.renamed(before), edits, next.before) == after[..next.after]
 
@@ -101,6 +108,30 @@ pub spec fn quotes(change: Edit, before: [Token], after: [Token]) -> Bool {
   change.removed.size + change.added.size > 0
     and stand_at(change.removed, before, change.before_index)
     and stand_at(change.added, after, change.after_index)
+}
+
+// Whether one of the edits removes the token at this index.
+pub spec fn is_removed(edits: [Edit], index: Int) -> Bool {
+  any change in edits { 0 <= index - change.before_index < change.removed.size }
+}
+
+// Whether the token at this index is linked to one that it equals once it's renamed.
+pub spec fn is_kept(
+  links: [Link],
+  index: Int,
+  renaming: Renaming,
+  before: [Token],
+  after: [Token],
+) -> Bool {
+  any link in links {
+    link.before == index and is_match(link, renaming, before, after)
+  }
+}
+
+pub spec fn is_match(link: Link, renaming: Renaming, before: [Token], after: [Token]) -> Bool {
+  0 <= link.before < before.size
+    and 0 <= link.after < after.size
+    and renaming.new_token(before[link.before]) == after[link.after]
 }
 
 pub spec fn fits(change: Edit, renaming: Renaming, tokens: [Token]) -> Bool {

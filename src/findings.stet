@@ -1,6 +1,6 @@
 // What an alignment shows about the names.
 
-import ./edits { Link }
+import ./edits { Link, is_match }
 import ./renaming { Renaming }
 import ./token { Token }
 
@@ -19,8 +19,20 @@ pub fn kept_uses(
   renaming: Renaming,
   links: [Link],
 ) -> Map<Text, Int> {
+  claim every link in links {
+    if is_match(link, renaming, before, after) and before[link.before] is :name(name) {
+      result.has(name)
+    }
+  }
+
   var counts = Map<Text, Int>()
-  for link in links {
+  for done, link in links {
+    invariant every earlier in links[..done] {
+      if is_match(earlier, renaming, before, after) and before[earlier.before] is :name(used) {
+        counts.has(used)
+      }
+    }
+
     :name(name) = before[link.before] else continue
     if renaming.new_token(before[link.before]) == after[link.after] { counts.increment(name) }
   }
@@ -30,6 +42,9 @@ pub fn kept_uses(
 
 pub fn renames(renaming: Renaming, kept: Map<Text, Int>) -> List<Rename> {
   claim every row in result { row.to == renaming.new_name(row.from) and row.to != row.from }
+  claim every name, _ in kept {
+    renaming.new_name(name) == name or any row in result { row.from == name }
+  }
 
   var rows = List<Rename>()
   for from, count in kept {
