@@ -6,6 +6,7 @@ pub module
 import ./src/edits
 import ./src/exact
 import ./src/findings
+import ./src/lexer
 import ./src/renaming { Renaming }
 import ./src/search
 import ./src/token
@@ -70,4 +71,11 @@ pub fn Comparison.rename(self, tokens: [Token]) -> List<Token> { @renaming.renam
 // Makes the edits to the result of `rename`. It fails if the tokens that one removes aren't there.
 pub fn Comparison.apply_edits(self, renamed: [Token]) -> List<Token> fails Mismatch {
   edits.apply(@edits, @renaming, renamed)
+}
+
+// Splits a text into words, runs of spaces and tabs, and single other characters. A word is made of
+// letters, digits and underscores, and is a name if `is_name` says so. Each character of `sigils`
+// starts a new word, so with "#", `id#12` is the words `id` and `#12`.
+pub fn tokenize(text: Str, is_name: fn(Str) -> Bool, sigils: Str = "") -> List<Token> {
+  lexer.tokenize(text, is_name, sigils)
 }

@@ -1,0 +1,27 @@
+// Shows the tokens between bars, with each name in angle brackets.
+fn marked(tokens: [Token]) -> Text {
+  tokens
+    .map(token => match token {
+      :name(name) => "<{name}>"
+      :fixed(text) => "{text}"
+    })
+    .join("|")
+}
+
+test "the caller says which words are names" {
+  expect marked(tokenize("t_1 += f(t2);\n  t3", word => word.starts_with("t"), ""))
+    == "<t_1>| |+|=| |f|(|<t2>|)|;|\n|  |<t3>"
+}
+
+test "a sigil starts a word, even in the middle of another" {
+  expect marked(tokenize("id#12 > 12", word => word.starts_with("#"), "#")) == "id|<#12>| |>| |12"
+}
+
+test "words may be in any script, and a plan's tree lines aren't part of them" {
+  expect marked(tokenize("└─größe\u{a0}नाम", _ => true, "")) == "└|─|<größe>|\u{a0}|<नाम>"
+}
+
+test "the tokens spell the whole text" (text: Text, sigils: Text) {
+  spellings = tokenize(text, word => word.size % 2 == 0, sigils).map(token => "{token.spelling()}")
+  expect spellings.join("") == text and not spellings.has("")
+}
