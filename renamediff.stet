@@ -29,6 +29,16 @@ pub type Comparison {
     row.to == @renaming.new_name(row.from) and row.to != row.from
   }
 
+// A report with a line for each renaming, edit and break. It's empty if the sequences are equal.
+pub Comparison is Shown {
+  fn text(self) -> Text {
+    lines = @renames.map(row => row.text())
+      + @edits.map(change => change.text())
+      + @breaks.map(place => place.text())
+    lines.join("\n")
+  }
+}
+
 // Finds a renaming and edits that turn `before` into `after`. A pinned name is never renamed, and
 // no other name is renamed to it.
 pub fn compare(before: [Token], after: [Token], pinned: [Text] = []) -> Comparison {

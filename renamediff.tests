@@ -192,3 +192,13 @@ test "it never reports more than an ordinary diff" (
   expect edited - comparison.breaks.size
     <= diff.items(before, after).count(change => change is not :same(_, _))
 }
+
+test "a comparison prints as a report" {
+  expect compare(words("a +"), words("a +")).text() == ""
+  expect compare(words("a + a - b ; !"), words("c + c - c ;")).text() == """
+    renamed "a" to "c" (2 uses)
+    at 4: replaced "b" with "c"
+    at 6: removed "!"
+    break at 4: "b" became "c", which is already taken
+    """
+}

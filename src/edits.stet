@@ -1,7 +1,7 @@
 // The changes that remain after renaming: reading them off an alignment, and applying them.
 
 import ./renaming { Renaming }
-import ./token { Token }
+import ./token { Token, quoted }
 
 // The index of a token in the first sequence, and of the one that stands in its place in the
 // second. An alignment is a list of these, in which both indexes rise.
@@ -14,6 +14,20 @@ pub fn Link.plus(self, offset: Int) -> Link {
 // Replaces a run of tokens with another. `removed` starts at `before_index` in the first sequence,
 // and is spelled as it was there. `added` starts at `after_index` in the second.
 pub data Edit { before_index: Size, after_index: Size, removed: List<Token>, added: List<Token> }
+
+pub Edit is Shown {
+  fn text(self) -> Text {
+    action = if @removed.is_empty() {
+      "added {quoted(@added)}"
+    } else if @added.is_empty() {
+      "removed {quoted(@removed)}"
+    } else {
+      "replaced {quoted(@removed)} with {quoted(@added)}"
+    }
+
+    "at {@before_index}: {action}"
+  }
+}
 
 // The tokens at this index aren't the ones that an edit was made for.
 pub data Mismatch { index: Size }

@@ -1,5 +1,6 @@
 // What an alignment shows about the names.
 
+import json { quote }
 import ./edits { Link, is_match }
 import ./renaming { Renaming }
 import ./token { Token }
@@ -8,9 +9,27 @@ import ./token { Token }
 // `to`. A row with only one may just as well be a real change.
 pub data Rename { from: Text, to: Text, uses: Int }
 
+pub Rename is Shown {
+  fn text(self) -> Text {
+    "renamed {quote(@from)} to {quote(@to)} ({@uses.with_noun("use", "uses")})"
+  }
+}
+
 // A place where the old `name` lines up with a new one, `found`, that the renaming doesn't give it.
 // `expected` is what it became elsewhere, or none if it's unpinned and none of its uses were kept.
 pub data Break { before_index: Size, after_index: Size, name: Text, expected: Text?, found: Text }
+
+pub Break is Shown {
+  fn text(self) -> Text {
+    reason = if @expected is some(expected) {
+      "where {quote(expected)} was expected"
+    } else {
+      "which is already taken"
+    }
+
+    "break at {@before_index}: {quote(@name)} became {quote(@found)}, {reason}"
+  }
+}
 
 // Counts the uses of each old name that no edit touches, in order of the first such use.
 pub fn kept_uses(

@@ -1,0 +1,38 @@
+// Compares long and awkward sequences, to catch work that grows faster than they do.
+
+import random
+import renamediff { Token }
+import ../tests/programs { Recipe, distance_of, generate }
+
+data WrongResult { case: Text }
+data TooManyEdits { case: Text, distance: Int, limit: Int }
+
+fn check(case: Str, before: [Token], after: [Token], limit: Int) {
+  start = Clock.monotonic()
+  comparison = renamediff.compare(before, after)
+  distance = distance_of(comparison)
+  Console.print("{case}: {before.size} tokens, {distance} changed, {Clock.monotonic() - start}")
+  if comparison.apply_edits(comparison.rename(before)) != after { fail WrongResult { case } }
+  if distance > limit { fail TooManyEdits { case, distance, limit } }
+}
+
+fn check_program(case: Str, recipe: Recipe) {
+  versions = generate(recipe, 0)
+  check(case, versions.before, versions.after, versions.distance)
+}
+
+fn names(size: Size, number_at: fn(Int) -> Int) -> List<Token> {
+  List.filled_by(size, i => Token.name("t{number_at(i)}"))
+}
+
+fn main() {
+  check_program("one change", Recipe { lines: 170_000, changes: 1 })
+  check_program("large blocks", Recipe { lines: 170_000, changes: 100, block_size: 100 })
+  check("only renumbered", names(1_000_000, i => i), names(1_000_000, i => i + 1), 0)
+
+  size = 200_000
+  var rng = random.new(1)
+  check("one name", names(size, _ => 1), names(size + 1000, _ => 2), 1000)
+  check("a name split in two", names(size, _ => 1), names(size, i => i % 2), size / 2)
+  check("unrelated", names(size, _ => rng.below(999)), names(size, _ => rng.below(999)), size)
+}
