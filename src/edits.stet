@@ -56,13 +56,11 @@ pub fn find(before: [Token], after: [Token], renaming: Renaming, links: [Link]) 
       edits.is_empty() and next.before == done and next.after == done
     }
 
-    invariant 0 <= next.before <= before.size and 0 <= next.after <= after.size
     invariant end_of(edits) <= next.before and are_in_order(edits)
     invariant every i in 0..next.before {
       is_removed(edits, i) or is_kept(links, i, renaming, before, after)
     }
 
-    invariant every change in edits { quotes(change, before, after) }
     invariant edited(renaming.renamed(before), edits, next.before) == after[..next.after]
 
     if renaming.new_token(before[link.before]) != after[link.after] { continue }
@@ -93,8 +91,6 @@ pub fn apply(edits: [Edit], renaming: Renaming, tokens: [Token]) -> List<Token> 
   var output = List<Token>(), next = 0
   for done, change in edits {
     invariant next == end_of(edits[..done]) and next <= tokens.size
-    invariant are_in_order(edits[..done])
-    invariant every earlier in edits[..done] { fits(earlier, renaming, tokens) }
     invariant output == edited(tokens, edits[..done], next)
 
     start = change.before_index

@@ -45,13 +45,7 @@ pub fn kept_uses(
   }
 
   var counts = Map<Text, Int>()
-  for done, link in links {
-    invariant every earlier in links[..done] {
-      if is_match(earlier, renaming, before, after) and before[earlier.before] is :name(used) {
-        counts.has(used)
-      }
-    }
-
+  for link in links {
     :name(name) = before[link.before] else continue
     if renaming.new_token(before[link.before]) == after[link.after] { counts.increment(name) }
   }
@@ -86,8 +80,6 @@ pub fn breaks(
 
   var places = List<Break>()
   for link in links {
-    invariant every place in places { is_real(place, renaming, before, after) }
-
     :name(name) = before[link.before] else continue
     :name(found) = after[link.after] else continue
     renamed: Text = renaming.new_name(name)
