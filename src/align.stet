@@ -73,6 +73,8 @@ pub fn splice(
 ) -> List<Link> {
   var links = List<Link>(), one = first, other = second
   while not (one.is_empty() and other.is_empty()) {
+    decreases one.size + other.size
+
     (i, j) = sizes_through_meeting(one, other)
     links.extend(if prefers_first(one[..i], other[..j]) { one[..i] } else { other[..j] })
     one = one[i..]
