@@ -86,6 +86,8 @@ pub fn splice(
 
 // Counts each alignment's links up to and including the first that they share, or else to its end.
 fn sizes_through_meeting(one: [Link], other: [Link]) -> (Int, Int) {
+  claim result.0 + result.1 > 0 or one.size + other.size == 0
+
   var i = 0, j = 0
   while i < one.size and j < other.size {
     if one[i] == other[j] { return (i + 1, j + 1) }
