@@ -47,23 +47,21 @@ test "either sequence may be empty" {
 test "renaming and then editing gives the second sequence" (
   first: [Symbol],
   second: [Symbol],
-  pin: Letter?,
+  pins: [Letter],
 ) {
   (before, after) = (tokens_of(first), tokens_of(second))
-  comparison = compare(before, after, pins(pin))
+  comparison = compare(before, after, names_of(pins))
   expect comparison.apply_edits(comparison.rename(before)) == after
 }
 
-fn pins(pin: Letter?) -> List<Text> {
-  if pin is some(letter) { [letter.name] } else { [] }
-}
+fn names_of(letters: [Letter]) -> List<Text> { letters.map(letter => "{letter.name}") }
 
 test "the table and the edits are enough to do that by hand" (
   first: [Symbol],
   second: [Symbol],
-  pin: Letter?,
+  pins: [Letter],
 ) {
-  comparison = compare(tokens_of(first), tokens_of(second), pins(pin))
+  comparison = compare(tokens_of(first), tokens_of(second), names_of(pins))
   rows = comparison.renames
   expect Set.of(rows.map(row => row.from)).size == rows.size
   expect Set.of(rows.map(row => row.to)).size == rows.size
@@ -136,6 +134,12 @@ test "a pinned name is expected to stay" {
     == [Break { before_index: 0, after_index: 0, name: "sin", expected: "sin", found: "cos" }]
 }
 
+test "a break isn't missed where an edit has slid" {
+  comparison = compare(words("a a a a a a"), words("a b a a a b"), ["a"])
+  expect comparison.edits_text() == "[a|b] [a|b]"
+  expect comparison.breaks.map(place => place.before_index) == [1, 5]
+}
+
 test "a name that's added, or replaced by a fixed token, isn't a break" {
   expect compare(words("a + a ;"), words(each("a + a b ;", "a + 1 ;"))).breaks.is_empty()
 }
@@ -143,15 +147,15 @@ test "a name that's added, or replaced by a fixed token, isn't a break" {
 test "a break is inside an edit, and one of its names is taken" (
   first: [Symbol],
   second: [Symbol],
-  pin: Letter?,
+  pins: [Letter],
 ) {
-  comparison = compare(tokens_of(first), tokens_of(second), pins(pin))
+  comparison = compare(tokens_of(first), tokens_of(second), names_of(pins))
   var taken = tokens_of(first)
   for change in reverse comparison.edits {
     taken.remove_range(change.before_index, change.before_index + change.removed.size)
   }
 
-  for name in pins(pin) { taken.push(:name(name)) }
+  for name in names_of(pins) { taken.push(:name(name)) }
   for place in comparison.breaks {
     expect (place.expected is not none) == taken.has(:name(place.name))
     expect place.expected is not none or comparison.rename(taken).has(:name(place.found))
@@ -184,10 +188,10 @@ test "an added line is reported from its start, though the next one starts alike
 test "it never reports more than an ordinary diff" (
   first: [Symbol],
   second: [Symbol],
-  pin: Letter?,
+  pins: [Letter],
 ) {
   (before, after) = (tokens_of(first), tokens_of(second))
-  comparison = compare(before, after, pins(pin))
+  comparison = compare(before, after, names_of(pins))
   edited = comparison.edits.sum(change => change.removed.size + change.added.size)
   expect edited - comparison.breaks.size
     <= diff.items(before, after).count(change => change is not :same(_, _))

@@ -22,6 +22,19 @@ pub fn link_up(sequences: Sequences, links: [Link]) -> List<Link> {
   linked
 }
 
+// Adds the same links as `link_up`, but drops none.
+pub fn fill_gaps(sequences: Sequences, links: [Link]) -> List<Link> {
+  var linked = List<Link>(), gap_start = Link { before: 0, after: 0 }
+  for link in links {
+    if link != gap_start { link_gap(edit linked, sequences, gap_start, link) }
+    linked.push(link)
+    gap_start = link.plus(1)
+  }
+
+  link_gap(edit linked, sequences, gap_start, sequences.end())
+  linked
+}
+
 // A diff reads `sub a b` to `sub b a` as a name that moved, since that keeps one more token. Two
 // replaced names say it better. So a lone link between `start` and `end` is dropped if everything
 // there lines up without it.

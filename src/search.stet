@@ -102,7 +102,9 @@ fn judge(sequences: Sequences, take links: List<Link>) -> Candidate {
 fn link_by(sequences: Sequences, before: [Int], after: [Int]) -> List<Link> {
   var links = replacements.link_up(sequences, align.equal_keys(before, after))
   slide.gaps(edit links, sequences, link => before[link.before] == after[link.after])
-  links
+
+  // Sliding can bring two names face to face in a gap.
+  replacements.fill_gaps(sequences, links)
 }
 
 fn cost_of(sequences: Sequences, links: [Link], pairing: Pairing) -> Cost {

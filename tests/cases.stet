@@ -1,0 +1,67 @@
+// Draws inputs for `compare` that are longer and more varied than a test's own parameters.
+
+import random
+import renamediff { Token }
+
+pub data Case { before: List<Token>, after: List<Token>, pinned: List<Text> }
+
+// Fixed tokens and names both use these.
+const odd_spellings: List<Text> = ["x", "\n", "", "X", "é", "e\u{301}"]
+
+// How many different tokens of each kind there are.
+type Alphabet { names: Int, fixed: Int }
+
+fn spelling(number: Int) -> Text { odd_spellings.get(number) else "t{number}" }
+
+fn Alphabet.draw(self, edit rng: random.Rng, size: Int) -> List<Token> {
+  List.filled_by(size, _ => {
+    number = rng.below(@names + @fixed)
+    if number < @fixed { Token.fixed(spelling(number)) } else { :name(spelling(number - @fixed)) }
+  })
+}
+
+// The first sequence has at most `max_size` tokens. The second is either unrelated to it, or a
+// renamed and changed copy. A pin may be repeated, or be in neither sequence.
+pub fn draw(seed: Int, max_size: Size) -> Case {
+  var rng = random.new(seed)
+  alphabet = Alphabet { names: 1 + rng.below(2 + max_size / 3), fixed: rng.below(5) }
+  before = alphabet.draw(edit rng, rng.below(max_size + 1))
+  after = if rng.below(2) == 0 {
+    alphabet.draw(edit rng, rng.below(max_size + 1))
+  } else {
+    changed(edit rng, alphabet, renamed(edit rng, alphabet, before))
+  }
+
+  pinned =
+    List.filled_by(rng.below(alphabet.names + 1), _ => spelling(rng.below(alphabet.names + 1)))
+  Case { before, after, pinned }
+}
+
+// Shuffles the spellings of some names, and leaves the rest.
+fn renamed(edit rng: random.Rng, alphabet: Alphabet, tokens: [Token]) -> List<Token> {
+  count = rng.below(alphabet.names + 2)
+  from = List.filled_by(count, number => Token.name(spelling(number)))
+  to = rng.sample(from, count)
+  tokens.map(token => if from.find(token) is some(i) { to[i] } else { token })
+}
+
+// Replaces or moves a few runs of tokens, which may be empty.
+fn changed(edit rng: random.Rng, alphabet: Alphabet, take original: List<Token>) -> List<Token> {
+  var tokens = original
+  for _ in 0..rng.below(6) {
+    longest = 1 + rng.below(2 + tokens.size / 3)
+    start = rng.below(tokens.size + 1)
+    end = min(start + rng.below(longest + 1), tokens.size)
+    run = copy tokens[start..end]
+    tokens.remove_range(start, end)
+    (at, added) = if rng.below(4) == 0 {
+      (rng.below(tokens.size + 1), run)
+    } else {
+      (start, alphabet.draw(edit rng, rng.below(longest + 1)))
+    }
+
+    tokens = tokens[..at] + added + tokens[at..]
+  }
+
+  tokens
+}
