@@ -29,6 +29,12 @@ pub type Comparison {
     row.to == @renaming.new_name(row.from) and row.to != row.from
   }
 
+  claim every j, later in @renames {
+    every i in 0..j {
+      @renames[i].from != later.from and @renames[i].to != later.to
+    }
+  }
+
 // A report with a line for each renaming, edit and break. It's empty if the sequences are equal.
 pub Comparison is Shown {
   fn text(self) -> Text {
@@ -43,7 +49,15 @@ pub Comparison is Shown {
 // no other name is renamed to it.
 pub fn compare(before: [Token], after: [Token], pinned: [Text] = []) -> Comparison {
   claim edits.lead_to(result.edits, result.renaming, before, after)
-  claim every change in result.edits { edits.quotes(change, before, after) }
+  claim edits.are_apart(result.edits) and edits.land_where_they_say(result.edits)
+  claim every change in result.edits {
+    edits.quotes(change, before, after) and result.renaming.renamed(change.removed) != change.added
+  }
+
+  claim every row in result.renames {
+    0 < row.uses == findings.use_count(row.from, before, result.edits, before.size)
+  }
+
   claim every place in result.breaks { findings.is_real(place, result.renaming, before, after) }
   claim every name in pinned { result.new_name(name) == name }
   claim if exact.differ_only_by_renaming(before, after, pinned) { result.edits.is_empty() }
@@ -62,10 +76,11 @@ pub fn compare(before: [Token], after: [Token], pinned: [Text] = []) -> Comparis
     (Renaming.of_pairs(pinned, proposal.pairs), proposal.links)
   }
 
-  kept = findings.kept_uses(before, after, renaming, links)
+  changes = edits.find(before, after, renaming, links)
+  kept = findings.kept_uses(before, changes)
   Comparison {
     renames: findings.renames(renaming, kept),
-    edits: edits.find(before, after, renaming, links),
+    edits: changes,
     breaks: findings.breaks(before, after, renaming, links, Set.of(kept.keys() + pinned)),
     renaming,
   }

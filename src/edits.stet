@@ -40,9 +40,9 @@ pub Mismatch is Shown {
 // right for any alignment, so a poor one only makes them longer.
 pub fn find(before: [Token], after: [Token], renaming: Renaming, links: [Link]) -> List<Edit> {
   claim lead_to(result, renaming, before, after)
-  claim every change in result { quotes(change, before, after) }
-  claim every i in 0..before.size {
-    is_removed(result, i) or is_kept(links, i, renaming, before, after)
+  claim are_apart(result) and land_where_they_say(result)
+  claim every change in result {
+    quotes(change, before, after) and renaming.renamed(change.removed) != change.added
   }
 
   spec keeps_all = renaming.renamed(before) == after
@@ -57,29 +57,35 @@ pub fn find(before: [Token], after: [Token], renaming: Renaming, links: [Link]) 
     }
 
     invariant end_of(edits) <= next.before and are_in_order(edits)
-    invariant every i in 0..next.before {
-      is_removed(edits, i) or is_kept(links, i, renaming, before, after)
-    }
-
+    invariant are_apart(edits) and land_where_they_say(edits)
+    invariant next.after == next.before + growth(edits)
+    invariant every change in edits { change.ends_before(next.before, next.after) }
     invariant edited(renaming.renamed(before), edits, next.before) == after[..next.after]
 
     if renaming.new_token(before[link.before]) != after[link.after] { continue }
-    if link != next { edits.push(replacement(before, after, next, link)) }
+    if link != next and replacement(before, after, renaming, next, link) is some(change) {
+      edits.push(change)
+    }
+
     next = link.plus(1)
   }
 
   end = Link { before: before.size, after: after.size }
-  if end != next { edits.push(replacement(before, after, next, end)) }
+  if replacement(before, after, renaming, next, end) is some(change) { edits.push(change) }
   edits
 }
 
-fn replacement(before: [Token], after: [Token], start: Link, end: Link) -> Edit {
-  Edit {
-    before_index: start.before,
-    after_index: start.after,
-    removed: before[start.before..end.before],
-    added: after[start.after..end.after],
-  }
+// Returns none if renaming already makes the tokens from `start` to `end` equal.
+fn replacement(
+  before: [Token],
+  after: [Token],
+  renaming: Renaming,
+  start: Link,
+  end: Link,
+) -> Edit? {
+  (removed, added) = (before[start.before..end.before], after[start.after..end.after])
+  if removed.size == added.size and renaming.rename(removed) == added { return none }
+  Edit { before_index: start.before, after_index: start.after, removed, added }
 }
 
 // Applies edits to tokens that have already been renamed.
@@ -125,17 +131,26 @@ pub spec fn is_removed(edits: [Edit], index: Int) -> Bool {
   any change in edits { 0 <= index - change.before_index < change.removed.size }
 }
 
-// Whether the token at this index is linked to one that it equals once it's renamed.
-pub spec fn is_kept(
-  links: [Link],
-  index: Int,
-  renaming: Renaming,
-  before: [Token],
-  after: [Token],
-) -> Bool {
-  any link in links {
-    link.before == index and is_match(link, renaming, before, after)
+// Whether the edits are in order in both sequences, with a kept token between any two.
+pub spec fn are_apart(edits: [Edit]) -> Bool {
+  every j, later in edits {
+    every i in 0..j { edits[i].ends_before(later.before_index, later.after_index) }
   }
+}
+
+pub spec fn Edit.ends_before(self, before_index: Int, after_index: Int) -> Bool {
+  @before_index + @removed.size < before_index and @after_index + @added.size < after_index
+}
+
+// Whether each edit's place in the second sequence is where the earlier ones move it to.
+pub spec fn land_where_they_say(edits: [Edit]) -> Bool {
+  every i, change in edits {
+    change.after_index == change.before_index + growth(edits[..i])
+  }
+}
+
+spec fn growth(edits: [Edit]) -> Int {
+  edits.sum(change => change.added.size - change.removed.size)
 }
 
 pub spec fn is_match(link: Link, renaming: Renaming, before: [Token], after: [Token]) -> Bool {

@@ -12,6 +12,10 @@ test "a linked token is kept only if renaming makes it equal" {
     == [Edit { before_index: 2, after_index: 2, removed: words("a"), added: words("a ;") }]
 }
 
+test "tokens that renaming makes equal aren't an edit, even if the alignment misses them" {
+  expect find(words("a + a"), words("b + b"), a_becomes_b(), []) == []
+}
+
 test "an edit is refused by tokens that it wasn't made for" {
   change = Edit { before_index: 1, after_index: 1, removed: words("a"), added: words("1") }
   expect apply([change], a_becomes_b(), words("- b ;")) == words("- 1 ;")
@@ -39,3 +43,5 @@ test "any alignment gives edits that apply" (
   edits = find(tokens_of(first), tokens_of(second), renaming, links)
   expect apply(edits, renaming, renaming.rename(tokens_of(first))) == tokens_of(second)
 }
+
+expect Mismatch { index: 3 }.text() == "the edit at token 3 doesn't fit these tokens"
