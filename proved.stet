@@ -1,7 +1,8 @@
 // The package's promises, stated with only the calls that its users can make. This file is only
 // here for its proofs.
 
-import ./renamediff { Comparison, Token, compare }
+import ./renamediff { Comparison, Rename, Token, compare }
+import ./src/edits { edited, is_removed }
 import ./src/exact { differ_only_by_renaming }
 
 pub fn renaming_then_editing_gives_the_second(
@@ -13,6 +14,48 @@ pub fn renaming_then_editing_gives_the_second(
 
   comparison = compare(before, after, pinned)
   comparison.apply_edits(comparison.rename(before)) == after
+}
+
+// This does by hand what `rename` and `apply_edits` do, and checks where each edit lands.
+pub fn the_table_and_the_edits_are_enough(before: [Token], after: [Token], pinned: [Text]) -> Bool {
+  claim result
+
+  comparison = compare(before, after, pinned)
+  changes = comparison.edits
+  tokens = before.map(token => look_up(comparison.renames, token))
+  spec renamed = comparison.rename(before)
+  prove every i in 0..before.size { is_removed(changes, i) or tokens[i] == renamed[i] }
+
+  var rebuilt = List<Token>(), next = 0
+  for done, change in changes {
+    invariant next
+      == if done == 0 {
+        0
+      } else {
+        changes[done - 1].before_index + changes[done - 1].removed.size
+      }
+
+    invariant rebuilt == edited(renamed, changes[..done], next)
+    invariant rebuilt.size == next + edits.growth(changes[..done])
+
+    prove every i in next..change.before_index { not is_removed(changes, i) }
+    prove tokens[next..change.before_index] == renamed[next..change.before_index]
+    rebuilt.extend(tokens[next..change.before_index])
+    if rebuilt.size != change.after_index { return false }
+    rebuilt.extend(change.added)
+    next = change.before_index + change.removed.size
+  }
+
+  prove every i in next..before.size { not is_removed(changes, i) }
+  prove tokens[next..] == renamed[next..]
+  rebuilt.extend(tokens[next..])
+  rebuilt == after
+}
+
+// A name that has no row keeps its spelling.
+fn look_up(rows: [Rename], token: Token) -> Token {
+  :name(name) = token else return token
+  if rows.first_where(row => row.from == name) is some(row) { :name(row.to) } else { token }
 }
 
 pub proof fn names_never_merge(comparison: Comparison, one: Text, other: Text) {

@@ -149,7 +149,8 @@ pub spec fn land_where_they_say(edits: [Edit]) -> Bool {
   }
 }
 
-spec fn growth(edits: [Edit]) -> Int {
+// How many more tokens the edits add than they remove.
+pub spec fn growth(edits: [Edit]) -> Int {
   edits.sum(change => change.added.size - change.removed.size)
 }
 
