@@ -7,6 +7,7 @@ import ./src/edits
 import ./src/exact
 import ./src/findings
 import ./src/lexer
+import ./src/link { Link }
 import ./src/renaming { Renaming }
 import ./src/search
 import ./src/token
@@ -70,7 +71,7 @@ pub fn compare(before: [Token], after: [Token], pinned: [Text] = []) -> Comparis
   }
 
   (renaming, links) = if exact.find_renaming(before, after, pinned) is some(found) {
-    (found, List.filled_by(before.size, i => edits.Link { before: i, after: i }))
+    (found, List.filled_by(before.size, i => Link { before: i, after: i }))
   } else {
     proposal = search.propose(before, after, pinned)
     (Renaming.of_pairs(pinned, proposal.pairs), proposal.links)

@@ -1,14 +1,18 @@
 // Lines up two lists of keys.
 
-import diff
+must only panic explicitly
+
 import ./anchors
-import ./edits { Link }
+import ./link { Link, Step, is_alignment, is_run, is_walk }
+import ./plain_diff
 
 // The diff package promises a shortest diff only up to this many changes.
 const exact_diff_limit = 500
 
 pub fn equal_keys(before: [Int], after: [Int]) -> List<Link> {
-  var links = diff_in_pieces(before, after, [])
+  claim is_alignment(result, before.size, after.size)
+
+  var links = plain_diff.kept_items(before, after)
   if before.size + after.size - 2 * links.size > exact_diff_limit {
     cuts = anchors.find(before, after)
     if not cuts.is_empty() {
@@ -25,12 +29,19 @@ pub fn equal_keys(before: [Int], after: [Int]) -> List<Link> {
 }
 
 fn diff_in_pieces(before: [Int], after: [Int], cuts: [Link]) -> List<Link> {
+  proved require is_alignment(cuts, before.size, after.size)
+  claim is_alignment(result, before.size, after.size)
+
+  ends = cuts + [Link { before: before.size, after: after.size }]
   var links = List<Link>(), start = Link { before: 0, after: 0 }
-  for end in cuts + [Link { before: before.size, after: after.size }] {
-    for change in diff.items(before[start.before..end.before], after[start.after..end.after]) {
-      :same(i, j) = change else continue
-      links.push(Link { before: start.before + i, after: start.after + j })
-    }
+  for done, end in ends {
+    invariant start == if done == 0 { Link { before: 0, after: 0 } } else { ends[done - 1] }
+    invariant is_alignment(links, start.before, start.after)
+
+    piece = plain_diff.kept_items(before[start.before..end.before], after[start.after..end.after])
+    links.append(piece.map(link => {
+      Link { before: start.before + link.before, after: start.after + link.after }
+    }))
 
     start = end
   }
@@ -41,13 +52,24 @@ fn diff_in_pieces(before: [Int], after: [Int], cuts: [Link]) -> List<Link> {
 // Moves each run of links up against the previous one, or against `edge`, if its keys match there
 // too. A diff often matches a few tokens with their like in the middle of an added line, which
 // would split the edit and pair the wrong names. `step` is -1 if the links are in reverse.
-fn join_runs(edit links: [Link], before: [Int], after: [Int], edge: Link, step: Int) {
+fn join_runs(edit links: [Link], before: [Int], after: [Int], edge: Link, step: Step) {
+  proved require is_walk(links, before.size, after.size, step)
+  proved require edge.is_edge(before.size, after.size, step)
+  claim is_walk(links, before.size, after.size, step)
+
   var start = 0, previous = edge
   while start < links.size {
+    invariant 0 <= start <= links.size
+    invariant previous == if start == 0 { edge } else { links[start - 1] }
+    invariant is_walk(links, before.size, after.size, step)
+
     size = run_size(links[start..], step)
+    prove previous.is_behind(links[start], step)
+    prove links[start + size - 1].is_steps_from(links[start], size - 1, step)
     moved = List.filled_by(size, i => previous.plus((i + 1) * step))
+    prove every link in moved { link.is_inside(before.size, after.size) } by { cases step == 1 }
     if moved.all(link => before[link.before] == after[link.after]) {
-      for i, link in moved { links[start + i] = link }
+      pull(edit links, start, size, previous, step)
     }
 
     start += size
@@ -55,13 +77,35 @@ fn join_runs(edit links: [Link], before: [Int], after: [Int], edge: Link, step: 
   }
 }
 
+// Moves `count` links, from the one at `start`, so that they follow `previous` with no gap.
+pub fn pull(edit links: [Link], start: Size, count: Size, previous: Link, step: Step) {
+  proved require start + count <= links.size
+  proved require -1 <= previous.before <= 1 << 56 and -1 <= previous.after <= 1 << 56
+  claim every k, link in links {
+    if start <= k < start + count {
+      link.is_steps_from(previous, k - start + 1, step)
+    } else {
+      link == (old links)[k]
+    }
+  }
+
+  for i in 0..count { links[start + i] = previous.plus((i + 1) * step) }
+}
+
 // Counts the links, from the first, that have no gap between them.
-pub fn run_size(links: [Link], step: Int = 1) -> Int {
+pub fn run_size(links: [Link], step: Step = 1) -> Int {
   require not links.is_empty()
+  proved require every link in links { link.is_inside(1 << 56, 1 << 56) }
   claim 1 <= result <= links.size
+  claim is_run(links[..result], step)
 
   var size = 1
-  while size < links.size and links[size] == links[size - 1].plus(step) { size += 1 }
+  while size < links.size and links[size] == links[size - 1].plus(step) {
+    invariant is_run(links[..size], step)
+
+    size += 1
+  }
+
   size
 }
 

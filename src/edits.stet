@@ -1,15 +1,8 @@
 // The changes that remain after renaming: reading them off an alignment, and applying them.
 
+import ./link { Link }
 import ./renaming { Renaming }
 import ./token { Token, quoted }
-
-// The index of a token in the first sequence, and of the one that stands in its place in the
-// second. An alignment is a list of these, in which both indexes rise.
-pub data Link { before: Int, after: Int }
-
-pub fn Link.plus(self, offset: Int) -> Link {
-  Link { before: @before + offset, after: @after + offset }
-}
 
 // Replaces a run of tokens with another. `removed` starts at `before_index` in the first sequence,
 // and is spelled as it was there. `added` starts at `after_index` in the second.

@@ -1,7 +1,7 @@
 // Works out which old name became which new one, from the places where they line up.
 
 import graph
-import ./edits { Link }
+import ./link { Link }
 import ./sequences { Id, Sequences }
 
 // An alignment puts the new name `to` in place of the old name `from`, this many times.

@@ -1,7 +1,8 @@
 // What an alignment shows about the names.
 
 import json { quote }
-import ./edits { Edit, Link, are_apart, is_removed }
+import ./edits { Edit, are_apart, is_removed }
+import ./link { Link }
 import ./renaming { Renaming }
 import ./token { Token }
 

@@ -1,7 +1,7 @@
 // Finds the places where one name was replaced by another, which a diff leaves in its gaps.
 
 import ./align
-import ./edits { Link }
+import ./link { Link }
 import ./sequences { Sequences }
 
 // Adds links between tokens that stand in the same place in a gap and are alike.

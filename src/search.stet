@@ -2,7 +2,7 @@
 // choice here can make a comparison longer, but not wrong.
 
 import ./align
-import ./edits { Link }
+import ./link { Link }
 import ./evidence { Pairing, Vote }
 import ./replacements
 import ./sequences { Sequences, any_name }

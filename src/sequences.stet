@@ -1,6 +1,6 @@
 // The two sequences with a number in place of each token, which is how the search sees them.
 
-import ./edits { Link }
+import ./link { Link }
 import ./token { Token }
 
 // Equal tokens have the same id, whichever sequence they're in.

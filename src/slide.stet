@@ -2,7 +2,7 @@
 // later, and the wrong choice pairs one line's name with the next line's.
 
 import ./align
-import ./edits { Link }
+import ./link { Link }
 import ./sequences { Sequences }
 
 // Moves each gap to where the most links match. In a tie, it prefers the start of a line.
