@@ -1,4 +1,5 @@
 import random
+import ./helpers { links_of }
 
 test "an insertion isn't split by a key that happens to match inside it" {
   expect equal_keys([1, 2, 3], [9, 1, 9, 1, 2, 3, 9]).map(link => link.after) == [3, 4, 5]
@@ -43,8 +44,4 @@ test "splicing chooses anew each time that two alignments part" {
   second = links_of([(0, 1), (3, 3), (4, 4), (5, 5)])
   expect splice(first, second, (one, other) => one.size >= other.size)
     == links_of([(0, 0), (1, 1), (3, 3), (4, 4), (5, 5)])
-}
-
-fn links_of(pairs: [(Int, Int)]) -> List<Link> {
-  pairs.map(((before, after)) => Link { before, after })
 }

@@ -1,3 +1,4 @@
+import ./link { Link }
 import ./token { Token }
 
 // Splits a text at its spaces. A word that starts with a lower-case letter is a name.
@@ -15,4 +16,8 @@ pub fn tokens_of(symbols: [Symbol]) -> List<Token> {
     :plus => Token.fixed("+")
     :fixed_a => Token.fixed("a")
   })
+}
+
+pub fn links_of(pairs: [(Int, Int)]) -> List<Link> {
+  pairs.map(((before, after)) => Link { before, after })
 }

@@ -101,7 +101,7 @@ fn judge(sequences: Sequences, take links: List<Link>) -> Candidate {
 // Aligns the sequences, given a key for each of their tokens.
 fn link_by(sequences: Sequences, before: [Int], after: [Int]) -> List<Link> {
   var links = replacements.link_up(sequences, align.equal_keys(before, after))
-  slide.gaps(edit links, sequences, link => before[link.before] == after[link.after])
+  slide.gaps(edit links, sequences, slide.Keys { before, after })
 
   // Sliding can bring two names face to face in a gap.
   replacements.fill_gaps(sequences, links)

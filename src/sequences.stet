@@ -1,6 +1,8 @@
 // The two sequences with a number in place of each token, which is how the search sees them.
 
-import ./link { Link }
+must only panic explicitly
+
+import ./link { Link, is_alignment }
 import ./token { Token }
 
 // Equal tokens have the same id, whichever sequence they're in.
@@ -9,17 +11,47 @@ pub type Id = Int
 pub type Role = fixed | pinned | renamable
 
 // `tokens` and `roles` are indexed by id.
-pub data Sequences { before: List<Id>, after: List<Id>, tokens: List<Token>, roles: List<Role> }
+pub type Sequences {
+  pub readonly before: List<Id>,
+  pub readonly after: List<Id>,
+  pub readonly tokens: List<Token>,
+  pub readonly roles: List<Role>,
+}
+  claim @roles.size == @tokens.size <= 1 << 32
+  claim every id in @before { @has_id(id) }
+  claim every id in @after { @has_id(id) }
+
+pub spec fn Sequences.has_id(self, id: Int) -> Bool { 0 <= id < @tokens.size }
+
+pub spec fn Sequences.is_aligned_by(self, links: [Link]) -> Bool {
+  is_alignment(links, @before.size, @after.size)
+}
 
 // Stands in for the id of a name whose spelling is being ignored.
 pub const any_name = -1
 
 pub fn Sequences.new(before: [Token], after: [Token], pinned: [Text]) -> Sequences {
+  claim result.before.size == before.size and result.after.size == after.size
+
   var roles = Map<Token, Role>()
   for name in pinned { roles[Token.name(name)] = :pinned }
-  before_ids = before.map(token => roles.position_or_insert(token, role_unless_pinned(token)))
-  after_ids = after.map(token => roles.position_or_insert(token, role_unless_pinned(token)))
+  before_ids = number(edit roles, before)
+  after_ids = number(edit roles, after)
   Sequences { before: before_ids, after: after_ids, tokens: roles.keys(), roles: roles.values() }
+}
+
+// A token's id is its position in `roles`.
+fn number(edit roles: Map<Token, Role>, tokens: [Token]) -> List<Id> {
+  claim result.size == tokens.size and roles.size >= (old roles).size
+  claim every id in result { 0 <= id < roles.size }
+
+  var ids = List<Id>()
+  ids.reserve(tokens.size)
+  for token in tokens {
+    ids.push(roles.position_or_insert(token, role_unless_pinned(token)))
+  }
+
+  ids
 }
 
 table role_unless_pinned(token: Token) -> Role {
@@ -27,15 +59,23 @@ table role_unless_pinned(token: Token) -> Role {
   :name(_)  => :renamable
 }
 
-pub fn Sequences.is_renamable(self, id: Id) -> Bool { @roles[id] == :renamable }
+pub fn Sequences.is_renamable(self, id: Id) -> Bool {
+  proved require @has_id(id)
+
+  @roles[id] == :renamable
+}
 
 // What's left of a token that no renaming can change.
 pub fn Sequences.shape(self, id: Id) -> Int {
+  proved require @has_id(id)
+
   if @is_renamable(id) { any_name } else { id }
 }
 
 // Whether two tokens are equal, or are both names.
 pub fn Sequences.are_alike(self, link: Link) -> Bool {
+  proved require link.is_inside(@before.size, @after.size)
+
   (from, to) = (@before[link.before], @after[link.after])
   from == to or (@roles[from] != :fixed and @roles[to] != :fixed)
 }
