@@ -3,6 +3,9 @@
 
 pub module
 
+// A panic here would be one in the caller's program, so every index and sum has to be proved.
+must only panic explicitly
+
 import ./src/edits
 import ./src/exact
 import ./src/findings

@@ -1,9 +1,7 @@
 // Lines up two lists of keys.
 
-must only panic explicitly
-
 import ./anchors
-import ./link { Link, Step, is_alignment, is_run, is_walk }
+import ./link { Link, Step, is_alignment, is_run, is_walk, rise }
 import ./plain_diff
 
 // The diff package promises a shortest diff only up to this many changes.
@@ -109,28 +107,46 @@ pub fn run_size(links: [Link], step: Step = 1) -> Int {
   size
 }
 
-// Combines two alignments. Wherever they part ways, it follows one of them until they meet again.
-pub fn splice(
-  first: [Link],
-  second: [Link],
-  prefers_first: fn([Link], [Link]) -> Bool,
-) -> List<Link> {
-  var links = List<Link>(), one = first, other = second
-  while not (one.is_empty() and other.is_empty()) {
-    decreases one.size + other.size
+// An alignment, and what each of its links is worth.
+pub data Weighted { links: [Link], weights: [u8] } where links.size == weights.size
 
-    (i, j) = sizes_through_meeting(one, other)
-    links.extend(if prefers_first(one[..i], other[..j]) { one[..i] } else { other[..j] })
-    one = one[i..]
-    other = other[j..]
+// Combines two alignments. Wherever they part ways, it follows the one that's worth more until they
+// meet again. In a tie, that's the first.
+pub fn splice(first: Weighted, second: Weighted) -> List<Link> {
+  proved require rise(first.links) and rise(second.links)
+  claim rise(result) and every link in result { first.links.has(link) or second.links.has(link) }
+
+  var links = List<Link>(), i = 0, j = 0
+  while i < first.links.size or j < second.links.size {
+    invariant 0 <= i <= first.links.size and 0 <= j <= second.links.size
+    invariant rise(links)
+    invariant every link in links { first.links.has(link) or second.links.has(link) }
+    invariant every link in links {
+      (every k in i..first.links.size { link.precedes(first.links[k]) })
+        and every k in j..second.links.size { link.precedes(second.links[k]) }
+    }
+
+    decreases first.links.size - i + second.links.size - j
+
+    (one, other) = sizes_through_meeting(first.links[i..], second.links[j..])
+    prefers_first = worth(first.weights[i..i + one]) >= worth(second.weights[j..j + other])
+    links.extend(if prefers_first { first.links[i..i + one] } else { second.links[j..j + other] })
+    i += one
+    j += other
   }
 
   links
 }
 
+fn worth(weights: [u8]) -> Int { weights.sum(weight => Int(weight)) }
+
 // Counts each alignment's links up to and including the first that they share, or else to its end.
 fn sizes_through_meeting(one: [Link], other: [Link]) -> (Int, Int) {
   claim result.0 + result.1 > 0 or one.size + other.size == 0
+  claim result == (one.size, other.size)
+    or (0 < result.0 <= one.size
+      and 0 < result.1 <= other.size
+      and one[result.0 - 1] == other[result.1 - 1])
 
   var i = 0, j = 0
   while i < one.size and j < other.size {

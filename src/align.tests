@@ -42,6 +42,17 @@ test "it finds its place again after a large insertion, though no key is rare" {
 test "splicing chooses anew each time that two alignments part" {
   first = links_of([(0, 0), (1, 1), (3, 3), (4, 5)])
   second = links_of([(0, 1), (3, 3), (4, 4), (5, 5)])
-  expect splice(first, second, (one, other) => one.size >= other.size)
+  weights = List.filled(4, u8(1))
+  expect splice(Weighted { links: first, weights }, Weighted { links: second, weights })
     == links_of([(0, 0), (1, 1), (3, 3), (4, 4), (5, 5)])
+}
+
+test "splicing goes by weight, and follows the first alignment in a tie" {
+  (first, second) = (links_of([(0, 0)]), links_of([(0, 1), (1, 2)]))
+  weight: u8 = each(1, 2, 3)
+  spliced = splice(
+    Weighted { links: first, weights: [weight] },
+    Weighted { links: second, weights: [1, 1] },
+  )
+  expect spliced == if weight == 1 { second } else { first }
 }

@@ -1,8 +1,6 @@
 // Finds landmarks in two long lists of keys. After a large insertion, a diff looks for a key that
 // occurs only once to find its place again. Shapes have few of those, but their stretches are rare.
 
-must only panic explicitly
-
 import ./link { Link, is_alignment }
 import ./plain_diff
 

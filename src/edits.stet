@@ -1,6 +1,6 @@
 // The changes that remain after renaming: reading them off an alignment, and applying them.
 
-import ./link { Link }
+import ./link { Link, is_alignment }
 import ./renaming { Renaming }
 import ./token { Token, quoted }
 
@@ -32,6 +32,7 @@ pub Mismatch is Shown {
 // Returns edits for everything but the linked tokens that are equal once they're renamed. They're
 // right for any alignment, so a poor one only makes them longer.
 pub fn find(before: [Token], after: [Token], renaming: Renaming, links: [Link]) -> List<Edit> {
+  proved require is_alignment(links, before.size, after.size)
   claim lead_to(result, renaming, before, after)
   claim are_apart(result) and land_where_they_say(result)
   claim every change in result {
@@ -47,6 +48,11 @@ pub fn find(before: [Token], after: [Token], renaming: Renaming, links: [Link]) 
   for done, link in links {
     invariant if keeps_all {
       edits.is_empty() and next.before == done and next.after == done
+    }
+
+    invariant 0 <= next.before <= before.size and 0 <= next.after <= after.size
+    invariant every later in links[done..] {
+      next.before <= later.before and next.after <= later.after
     }
 
     invariant end_of(edits) <= next.before and are_in_order(edits)
@@ -76,6 +82,9 @@ fn replacement(
   start: Link,
   end: Link,
 ) -> Edit? {
+  proved require 0 <= start.before <= end.before <= before.size
+  proved require 0 <= start.after <= end.after <= after.size
+
   (removed, added) = (before[start.before..end.before], after[start.after..end.after])
   if removed.size == added.size and renaming.rename(removed) == added { return none }
   Edit { before_index: start.before, after_index: start.after, removed, added }

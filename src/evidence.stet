@@ -5,12 +5,23 @@ import ./link { Link }
 import ./sequences { Id, Sequences }
 
 // An alignment puts the new name `to` in place of the old name `from`, this many times.
-pub data Vote { from: Id, to: Id, count: Int }
+pub data Vote { from: Id, to: Id, count: Size }
+
+pub spec fn are_about(votes: [Vote], sequences: Sequences) -> Bool {
+  every vote in votes { sequences.has_id(vote.from) and sequences.has_id(vote.to) }
+}
 
 // Returns a vote for each pair of renamable names that are linked, in order of first appearance.
 pub fn gather(sequences: Sequences, links: [Link]) -> List<Vote> {
+  proved require sequences.is_aligned_by(links)
+  claim are_about(result, sequences)
+
   var counts = Map<(Id, Id), Int>()
-  for link in links {
+  for done, link in links {
+    invariant every pair, count in counts {
+      sequences.has_id(pair.0) and sequences.has_id(pair.1) and 0 < count <= done
+    }
+
     from = sequences.before[link.before]
     to = sequences.after[link.after]
     if sequences.is_renamable(from) and sequences.is_renamable(to) { counts.increment((from, to)) }
@@ -22,11 +33,22 @@ pub fn gather(sequences: Sequences, links: [Link]) -> List<Vote> {
 // Each name's counterpart in the other sequence, by id.
 pub data Pairing { new_of: List<Id?>, old_of: List<Id?> }
 
+pub spec fn Pairing.is_about(self, sequences: Sequences) -> Bool {
+  @new_of.size == sequences.tokens.size == @old_of.size and every counterpart in @new_of {
+    if counterpart is some(id) { sequences.has_id(id) }
+  }
+}
+
 // Accepts each vote in turn, unless an earlier one has taken either of its names.
 pub fn Pairing.new(sequences: Sequences, ranked: [Vote]) -> Pairing {
+  proved require are_about(ranked, sequences)
+  claim result.is_about(sequences)
+
   unpaired = List<Id?>.filled(sequences.tokens.size, none)
   var pairing = Pairing { new_of: unpaired, old_of: unpaired }
   for vote in ranked {
+    invariant pairing.is_about(sequences)
+
     if pairing.new_of[vote.from] is none and pairing.old_of[vote.to] is none {
       pairing.new_of[vote.from] = vote.to
       pairing.old_of[vote.to] = vote.from
@@ -38,16 +60,25 @@ pub fn Pairing.new(sequences: Sequences, ranked: [Vote]) -> Pairing {
 
 // Pairs the names that line up most often. In a tie, a name keeps its spelling.
 pub fn by_majority(sequences: Sequences, votes: [Vote]) -> Pairing {
+  proved require are_about(votes, sequences)
+  claim result.is_about(sequences)
+
   Pairing(sequences, votes.sorted_by(vote => (-vote.count, vote.from != vote.to)))
 }
 
 // The same, except that a tie goes against the pair in `current`.
 pub fn favoring_rivals(sequences: Sequences, votes: [Vote], current: Pairing) -> Pairing {
+  proved require are_about(votes, sequences) and current.is_about(sequences)
+  claim result.is_about(sequences)
+
   Pairing(sequences, votes.sorted_by(vote => (-vote.count, current.new_of[vote.from] == vote.to)))
 }
 
 // Pairs each name that ever lines up with itself, and then the rest by majority.
 pub fn favoring_spelling(sequences: Sequences, votes: [Vote]) -> Pairing {
+  proved require are_about(votes, sequences)
+  claim result.is_about(sequences)
+
   Pairing(sequences, votes.sorted_by(vote => (vote.from != vote.to, -vote.count)))
 }
 
@@ -59,6 +90,10 @@ pub fn without_needless_renames(
   votes: [Vote],
   plain_votes: [Vote],
 ) -> Pairing {
+  proved require current.is_about(sequences)
+  proved require are_about(votes, sequences) and are_about(plain_votes, sequences)
+  claim result.is_about(sequences)
+
   accepted = votes.filter(vote => current.new_of[vote.from] == vote.to)
   unchanged = plain_votes.filter(vote => vote.from == vote.to)
 
@@ -66,8 +101,18 @@ pub fn without_needless_renames(
   for vote in accepted { _ = chains.union(vote.from, vote.to) }
   chain_of = chains.labels(sequences.tokens.size)
 
-  var gains = List.filled(sequences.tokens.size, 0)
-  for vote in accepted { gains[chain_of[vote.from]] += vote.count }
-  for vote in unchanged { gains[chain_of[vote.from]] -= vote.count }
+  var gains = List<i128>.filled(sequences.tokens.size, 0)
+  for done, vote in accepted {
+    invariant every gain in gains { 0 <= gain <= done * (1 << 56) }
+
+    gains[chain_of[vote.from]] += vote.count
+  }
+
+  for done, vote in unchanged {
+    invariant every gain in gains { gain >= -done * (1 << 56) }
+
+    gains[chain_of[vote.from]] -= vote.count
+  }
+
   Pairing(sequences, unchanged.filter(vote => gains[chain_of[vote.from]] <= 0) + accepted)
 }

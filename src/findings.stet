@@ -2,7 +2,7 @@
 
 import json { quote }
 import ./edits { Edit, are_apart, is_removed }
-import ./link { Link }
+import ./link { Link, is_alignment }
 import ./renaming { Renaming }
 import ./token { Token }
 
@@ -105,6 +105,7 @@ pub fn breaks(
   links: [Link],
   known: Set<Text>,
 ) -> List<Break> {
+  proved require is_alignment(links, before.size, after.size)
   claim every place in result { is_real(place, renaming, before, after) }
 
   var places = List<Break>()

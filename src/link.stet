@@ -7,7 +7,10 @@ pub data Link { before: Int, after: Int }
 // 1 to go through links in order, or -1 to go through them in reverse.
 pub type Step = Int where it == 1 or it == -1
 
-pub inline fn Link.plus(self, offset: Int) -> Link {
+pub fn Link.plus(self, offset: Int) -> Link {
+  // These limits are far beyond any index, and only rule out an overflow.
+  proved require every n in [@before, @after, offset] { -(1 << 60) <= n <= 1 << 60 }
+
   Link { before: @before + offset, after: @after + offset }
 }
 
@@ -20,6 +23,12 @@ pub spec fn is_alignment(links: [Link], before_size: Int, after_size: Int) -> Bo
 pub spec fn is_walk(links: [Link], before_size: Int, after_size: Int, step: Int) -> Bool {
   (every link in links { link.is_inside(before_size, after_size) }) and every j, later in links {
     every i in 0..j { links[i].is_behind(later, step) }
+  }
+}
+
+pub spec fn rise(links: [Link]) -> Bool {
+  every j, later in links {
+    every i in 0..j { links[i].precedes(later) }
   }
 }
 

@@ -1,7 +1,5 @@
 // An ordinary diff, as an alignment.
 
-must only panic explicitly
-
 import diff
 import ./link { Link, is_alignment }
 

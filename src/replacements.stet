@@ -1,7 +1,5 @@
 // Finds the places where one name was replaced by another, which a diff leaves in its gaps.
 
-must only panic explicitly
-
 import ./align
 import ./link { Link, Step, is_alignment }
 import ./sequences { Sequences }

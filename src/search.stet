@@ -1,8 +1,8 @@
 // Looks for a renaming and an alignment that leave few edits. It only proposes them, so a poor
 // choice here can make a comparison longer, but not wrong.
 
-import ./align
-import ./link { Link }
+import ./align { Weighted }
+import ./link { Link, is_alignment }
 import ./evidence { Pairing, Vote }
 import ./replacements
 import ./sequences { Sequences, any_name }
@@ -23,11 +23,21 @@ Cost is Ordered
 
 type Candidate { cost: Cost, links: List<Link>, votes: List<Vote>, pairing: Pairing }
 
+spec fn Candidate.is_about(self, sequences: Sequences) -> Bool {
+  sequences.is_aligned_by(@links)
+    and evidence.are_about(@votes, sequences)
+    and @pairing.is_about(sequences)
+}
+
 pub fn propose(before: [Token], after: [Token], pinned: [Text]) -> Proposal {
+  claim is_alignment(result.links, before.size, after.size)
+
   sequences = Sequences(before, after, pinned)
   by_spelling = start_from_spelling(sequences)
   var best = refine(sequences, by_spelling)
   for detail in shapes.Detail.all {
+    invariant best.is_about(sequences)
+
     candidate = refine(sequences, start_from_shape(sequences, detail))
     if candidate.cost < best.cost { best = candidate }
   }
@@ -38,6 +48,8 @@ pub fn propose(before: [Token], after: [Token], pinned: [Text]) -> Proposal {
 
 // This is an ordinary diff, so the result is never longer than one.
 fn start_from_spelling(sequences: Sequences) -> Candidate {
+  claim result.is_about(sequences)
+
   links = link_by(sequences, sequences.before, sequences.after)
   votes = evidence.gather(sequences, links)
   pairing = evidence.favoring_spelling(sequences, votes)
@@ -45,6 +57,8 @@ fn start_from_spelling(sequences: Sequences) -> Candidate {
 }
 
 fn start_from_shape(sequences: Sequences, detail: shapes.Detail) -> Candidate {
+  claim result.is_about(sequences)
+
   before = shapes.describe(sequences, sequences.before, detail)
   after = shapes.describe(sequences, sequences.after, detail)
   judge(sequences, link_by(sequences, before, after))
@@ -52,13 +66,23 @@ fn start_from_shape(sequences: Sequences, detail: shapes.Detail) -> Candidate {
 
 // Alternates between realigning and pairing, until that stops helping.
 fn refine(sequences: Sequences, take start: Candidate) -> Candidate {
+  proved require start.is_about(sequences)
+  claim result.is_about(sequences)
+
   var best = start
-  for _ in 0..max_rounds { best = improve(sequences, best) else break }
+  for _ in 0..max_rounds {
+    invariant best.is_about(sequences)
+
+    best = improve(sequences, best) else break
+  }
 
   best
 }
 
 fn improve(sequences: Sequences, current: Candidate) -> Candidate? {
+  proved require current.is_about(sequences)
+  claim if result is some(better) { better.is_about(sequences) }
+
   realigned = realign(sequences, current.pairing)
   if realigned.cost < current.cost { return realigned }
 
@@ -72,13 +96,19 @@ fn improve(sequences: Sequences, current: Candidate) -> Candidate? {
 // Shapes can't tell a list of names that gained an item from one whose names all moved along. This
 // goes back to the old spellings wherever that costs nothing.
 fn restore_spellings(sequences: Sequences, current: Candidate, plain: Candidate) -> Candidate? {
+  proved require current.is_about(sequences) and plain.is_about(sequences)
+  claim if result is some(better) { better.is_about(sequences) }
+
   guide = evidence.without_needless_renames(sequences, current.pairing, current.votes, plain.votes)
   if guide == current.pairing { return none }
 
   other = realign(sequences, guide)
-  links = align.splice(other.links, current.links, (proposed, existing) => {
-    savings(sequences, proposed, other.pairing) >= savings(sequences, existing, current.pairing)
-  })
+  proposed = other.links.map(link => saving(sequences, link, other.pairing))
+  existing = current.links.map(link => saving(sequences, link, current.pairing))
+  links = align.splice(
+    Weighted { links: other.links, weights: proposed },
+    Weighted { links: current.links, weights: existing },
+  )
 
   restored = judge(sequences, links)
   if restored.cost < current.cost { restored } else { none }
@@ -86,6 +116,9 @@ fn restore_spellings(sequences: Sequences, current: Candidate, plain: Candidate)
 
 // A name that the guide pairs matches only its counterpart, and the others all match each other.
 fn realign(sequences: Sequences, guide: Pairing) -> Candidate {
+  proved require guide.is_about(sequences)
+  claim result.is_about(sequences)
+
   before = sequences.before.map(id => guide.new_of[id] else sequences.shape(id))
   after = sequences.after.map(id => if guide.old_of[id] is none { sequences.shape(id) } else { id })
   judge(sequences, link_by(sequences, before, after))
@@ -93,6 +126,9 @@ fn realign(sequences: Sequences, guide: Pairing) -> Candidate {
 
 // Pairs the names as an alignment suggests.
 fn judge(sequences: Sequences, take links: List<Link>) -> Candidate {
+  proved require sequences.is_aligned_by(links)
+  claim result.is_about(sequences)
+
   votes = evidence.gather(sequences, links)
   pairing = evidence.by_majority(sequences, votes)
   Candidate { cost: cost_of(sequences, links, pairing), links, votes, pairing }
@@ -100,6 +136,9 @@ fn judge(sequences: Sequences, take links: List<Link>) -> Candidate {
 
 // Aligns the sequences, given a key for each of their tokens.
 fn link_by(sequences: Sequences, before: [Int], after: [Int]) -> List<Link> {
+  proved require before.size == sequences.before.size and after.size == sequences.after.size
+  claim sequences.is_aligned_by(result)
+
   var links = replacements.link_up(sequences, align.equal_keys(before, after))
   slide.gaps(edit links, sequences, slide.Keys { before, after })
 
@@ -108,26 +147,31 @@ fn link_by(sequences: Sequences, before: [Int], after: [Int]) -> List<Link> {
 }
 
 fn cost_of(sequences: Sequences, links: [Link], pairing: Pairing) -> Cost {
+  proved require sequences.is_aligned_by(links) and pairing.is_about(sequences)
+
   var renames = 0
   for from, to in pairing.new_of {
     if to is not none and to != from { renames += 1 }
   }
 
   token_count = sequences.before.size + sequences.after.size
-  Cost { distance: token_count - savings(sequences, links, pairing), renames }
+  savings = links.sum(link => Int(saving(sequences, link, pairing)))
+  Cost { distance: token_count - savings, renames }
 }
 
-// Each link saves removing one token and adding another, but may need a replacement instead.
-fn savings(sequences: Sequences, links: [Link], pairing: Pairing) -> Int {
-  replaced = links.count(link => {
-    (from, to) = (sequences.before[link.before], sequences.after[link.after])
-    if sequences.is_renamable(from) { pairing.new_of[from] != to } else { from != to }
-  })
+// A link saves removing one token and adding another, but may need a replacement instead.
+fn saving(sequences: Sequences, link: Link, pairing: Pairing) -> u8 {
+  proved require link.is_inside(sequences.before.size, sequences.after.size)
+  proved require pairing.is_about(sequences)
 
-  2 * links.size - replaced
+  (from, to) = (sequences.before[link.before], sequences.after[link.after])
+  is_kept = if sequences.is_renamable(from) { pairing.new_of[from] == to } else { from == to }
+  if is_kept { 2 } else { 1 }
 }
 
 fn spell_out(sequences: Sequences, pairing: Pairing) -> List<(Text, Text)> {
+  proved require pairing.is_about(sequences)
+
   var pairs = List<(Text, Text)>()
   for from, counterpart in pairing.new_of {
     to = counterpart else continue

@@ -1,7 +1,5 @@
 // The two sequences with a number in place of each token, which is how the search sees them.
 
-must only panic explicitly
-
 import ./link { Link, is_alignment }
 import ./token { Token }
 
@@ -17,7 +15,7 @@ pub type Sequences {
   pub readonly tokens: List<Token>,
   pub readonly roles: List<Role>,
 }
-  claim @roles.size == @tokens.size <= 1 << 32
+  claim @roles.size == @tokens.size < 1 << 32
   claim every id in @before { @has_id(id) }
   claim every id in @after { @has_id(id) }
 

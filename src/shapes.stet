@@ -9,6 +9,9 @@ pub type Detail = nothing | distance_to_last_use | number_of_uses
 
 // Returns a key for each token. A renamable name's is negative, so that it can't equal an id.
 pub fn describe(sequences: Sequences, ids: [Id], detail: Detail) -> List<Int> {
+  proved require every id in ids { sequences.has_id(id) }
+  claim result.size == ids.size
+
   details = match detail {
     :nothing => List.filled(ids.size, 0)
     :distance_to_last_use => distances(ids, sequences.tokens.size)
@@ -24,8 +27,15 @@ pub fn describe(sequences: Sequences, ids: [Id], detail: Detail) -> List<Int> {
 
 // A first use has the distance 0.
 fn distances(ids: [Id], id_count: Size) -> List<Int> {
+  proved require every id in ids { 0 <= id < id_count }
+  claim result.size == ids.size and every detail in result { detail >= 0 }
+
   var last_use = List<Int?>.filled(id_count, none), found = List<Int>()
   for i, id in ids {
+    invariant every last in last_use {
+      if last is some(at) { 0 <= at < i }
+    }
+
     found.push(i - (last_use[id] else i))
     last_use[id] = i
   }
@@ -34,6 +44,9 @@ fn distances(ids: [Id], id_count: Size) -> List<Int> {
 }
 
 fn use_counts(ids: [Id], id_count: Size) -> List<Int> {
+  proved require every id in ids { 0 <= id < id_count }
+  claim result.size == ids.size and every detail in result { detail >= 0 }
+
   var counts = List.filled(id_count, 0)
   for id in ids { counts[id] += 1 }
   ids.map(id => counts[id])

@@ -1,8 +1,6 @@
 // Chooses where each edit sits. An added line can often be read as starting a few tokens earlier or
 // later, and the wrong choice pairs one line's name with the next line's.
 
-must only panic explicitly
-
 import ./align
 import ./link { Link, Step, is_run, is_walk }
 import ./sequences { Sequences }

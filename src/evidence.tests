@@ -1,0 +1,63 @@
+import ./helpers { words }
+
+fn sequences_of(before: Str, after: Str) -> Sequences {
+  Sequences(words(before), words(after), ["pin"])
+}
+
+// The votes of an alignment that links each token to the one at the same index.
+fn votes_in(sequences: Sequences) -> List<Vote> {
+  gather(sequences, List.filled_by(sequences.before.size, i => Link { before: i, after: i }))
+}
+
+fn spelled(sequences: Sequences, from: Id, to: Id) -> Text {
+  "{sequences.tokens[from].spelling()}>{sequences.tokens[to].spelling()}"
+}
+
+// Also checks that the pairing's two lists agree.
+fn Pairing.spelled(self, sequences: Sequences) -> Text {
+  var pairs = List<Text>()
+  for from, counterpart in @new_of {
+    to = counterpart else continue
+    expect @old_of[to] == from
+    pairs.push(spelled(sequences, from, to))
+  }
+
+  expect @old_of.count(from => from is not none) == pairs.size
+  pairs.join(" ")
+}
+
+test "only links between two renamable names vote" {
+  sequences = sequences_of("b a + pin a a b a", "y x + x pin x b +")
+  expect votes_in(sequences).map(vote => (spelled(sequences, vote.from, vote.to), vote.count))
+    == [("b>y", 1), ("a>x", 2), ("b>b", 1)]
+}
+
+test "the majority wins, and the name that loses takes its next choice" {
+  sequences = sequences_of("b b b a a a c", "y x x x x x x")
+  expect by_majority(sequences, votes_in(sequences)).spelled(sequences) == "b>y a>x"
+}
+
+test "a tie goes to the old spelling, and then to its rival" {
+  sequences = sequences_of("a a b b b", "x a y y z")
+  votes = votes_in(sequences)
+  current = by_majority(sequences, votes)
+  expect current.spelled(sequences) == "a>a b>y"
+
+  rivals = favoring_rivals(sequences, votes, current)
+  expect rivals.spelled(sequences) == "a>x b>y"
+  expect favoring_rivals(sequences, votes, rivals) == current
+}
+
+test "favoring spelling, one unchanged use outweighs a majority" {
+  sequences = sequences_of("a a a b b b", "x x a z y y")
+  expect favoring_spelling(sequences, votes_in(sequences)).spelled(sequences) == "a>a b>y"
+}
+
+test "a chain of renames is undone only if the old spellings line up as often" {
+  sequences = sequences_of("a b t t", "b c u u")
+  votes = votes_in(sequences)
+  current = by_majority(sequences, votes)
+  (b, count) = (sequences.before[1], each(1, 2))
+  guide = without_needless_renames(sequences, current, votes, [Vote { from: b, to: b, count }])
+  expect guide.spelled(sequences) == if count == 2 { "b>b t>u" } else { "a>b b>c t>u" }
+}

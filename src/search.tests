@@ -1,0 +1,24 @@
+import ./helpers { words }
+
+test "a cost counts the tokens that are removed, added or replaced, and then the renames" {
+  sequences = Sequences(words("a a a b pin + X"), words("x x y b z + Y Z"), ["pin"])
+  links = List.filled_by(6, i => Link { before: i, after: i })
+  expect judge(sequences, links).cost == Cost { distance: 5, renames: 1 }
+  expect Cost { distance: 1, renames: 9 } < Cost { distance: 2, renames: 0 }
+}
+
+test "realigning follows the pairs, where shapes alone can't choose" {
+  sequences = Sequences(words("a b"), words("w x y z"), [])
+  at = each(0, 1, 2)
+  guide = Pairing(sequences, List.filled_by(2, i => {
+    Vote { from: sequences.before[i], to: sequences.after[at + i], count: 1 }
+  }))
+
+  expect realign(sequences, guide).links.map(link => link.after) == [at, at + 1]
+}
+
+test "a proposal pairs the names that stay too, but not the pinned ones" {
+  proposal = propose(words("a = b + pin ;"), words("x = b + pin"), ["pin"])
+  expect proposal.pairs == [("a", "x"), ("b", "b")]
+  expect proposal.links == List.filled_by(5, i => Link { before: i, after: i })
+}
