@@ -1,6 +1,9 @@
 // The package's promises, stated with only the calls that its users can make. This file is only
 // here for its proofs.
 
+// Otherwise a claim here could hold only because its function panics.
+must only panic explicitly
+
 import ./renamediff { Comparison, Rename, Token, compare }
 import ./src/edits { edited, is_removed }
 import ./src/exact { differ_only_by_renaming }

@@ -52,6 +52,7 @@ pub Comparison is Shown {
 // Finds a renaming and edits that turn `before` into `after`. A pinned name is never renamed, and
 // no other name is renamed to it.
 pub fn compare(before: [Token], after: [Token], pinned: [Text] = []) -> Comparison {
+  claim terminates
   claim edits.lead_to(result.edits, result.renaming, before, after)
   claim edits.are_apart(result.edits) and edits.land_where_they_say(result.edits)
   claim every change in result.edits {
