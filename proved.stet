@@ -91,3 +91,23 @@ pub proof fn only_a_renaming_has_no_edits(before: [Token], after: [Token], pinne
     comparison.edits.is_empty() == differ_only_by_renaming(before, after, pinned)
   }
 }
+
+// A stray use never passes for an ordinary edit. If another name alone replaces one that's pinned
+// or in the table, the user is told so, and what should have been there.
+pub proof fn a_stray_use_is_a_break(before: [Token], after: [Token], pinned: [Text]) {
+  claim if compare(before, after, pinned) returns comparison {
+    every change in comparison.edits {
+      if change.removed is [:name(name)]
+          and change.added is [:name(found)]
+          and (pinned.has(name) or any row in comparison.renames { row.from == name }) {
+        any place in comparison.breaks {
+          place.before_index == change.before_index
+            and place.name == name
+            and place.found == found
+            and place.expected is some(expected)
+            and expected == comparison.new_name(name)
+        }
+      }
+    }
+  }
+}

@@ -6,6 +6,7 @@ pub module
 // A panic here would be one in the caller's program, so every index and sum has to be proved.
 must only panic explicitly
 
+import ./src/breaks { Outcome }
 import ./src/edits
 import ./src/exact
 import ./src/findings
@@ -18,7 +19,7 @@ import ./src/token
 pub type Token = token.Token
 pub type Rename = findings.Rename
 pub type Edit = edits.Edit
-pub type Break = findings.Break
+pub type Break = breaks.Break
 pub type Mismatch = edits.Mismatch
 
 // How one sequence differs from another. Each list is in the order of the sequences.
@@ -52,27 +53,37 @@ pub Comparison is Shown {
 // Finds a renaming and edits that turn `before` into `after`. A pinned name is never renamed, and
 // no other name is renamed to it.
 pub fn compare(before: [Token], after: [Token], pinned: [Text] = []) -> Comparison {
+  spec outcome = Outcome { before, after, pinned, renaming: result.renaming, edits: result.edits }
+
   claim terminates
+  claim every name in pinned { result.new_name(name) == name }
+  claim if exact.differ_only_by_renaming(before, after, pinned) { result.edits.is_empty() }
+
+  // The edits are right, and each of them changes something.
   claim edits.lead_to(result.edits, result.renaming, before, after)
   claim edits.are_apart(result.edits) and edits.land_where_they_say(result.edits)
   claim every change in result.edits {
     edits.quotes(change, before, after) and result.renaming.renamed(change.removed) != change.added
   }
 
+  // The table's counts are right, and nothing is renamed behind its back.
   claim every row in result.renames {
     0 < row.uses == findings.use_count(row.from, before, result.edits, before.size)
   }
 
-  claim every place in result.breaks { findings.is_real(place, result.renaming, before, after) }
-  claim every name in pinned { result.new_name(name) == name }
-  claim if exact.differ_only_by_renaming(before, after, pinned) { result.edits.is_empty() }
-
-  // Nothing is renamed behind the table's back.
   claim every i, item in before {
     if item is :name(name) and result.new_name(name) != name {
       edits.is_removed(result.edits, i) or any row in result.renames { row.from == name }
     }
   }
+
+  // Each break is real and is reported once, and none is missed where names replace names.
+  claim breaks.are_in_order(result.breaks)
+  claim every place in result.breaks {
+    outcome.is_real(place) and breaks.is_in_an_edit(place, result.edits)
+  }
+
+  claim every change in result.edits { outcome.none_is_missed(change, result.breaks) }
 
   (renaming, links) = if exact.find_renaming(before, after, pinned) is some(found) {
     (found, List.filled_by(before.size, i => Link { before: i, after: i }))
@@ -83,10 +94,11 @@ pub fn compare(before: [Token], after: [Token], pinned: [Text] = []) -> Comparis
 
   changes = edits.find(before, after, renaming, links)
   kept = findings.kept_uses(before, changes)
+  known = Set.of(kept.keys() + pinned)
   Comparison {
     renames: findings.renames(renaming, kept),
     edits: changes,
-    breaks: findings.breaks(before, after, renaming, links, Set.of(kept.keys() + pinned)),
+    breaks: breaks.find(Outcome { before, after, pinned, renaming, edits: changes }, links, known),
     renaming,
   }
 }

@@ -140,6 +140,13 @@ test "a break isn't missed where an edit has slid" {
   expect comparison.breaks.map(place => place.before_index) == [1, 5]
 }
 
+test "names that replace as many names are taken in turn, however the search aligned them" {
+  comparison = compare(words("e a e c a e c d f"), words("c a f a a d a a f"), ["d"])
+  expect comparison.edits_text() == "[e c|f a] [e c d|d a a]"
+  expect comparison.breaks.map(place => "{place.name}>{place.found}")
+    == ["e>f", "c>a", "e>d", "c>a", "d>a"]
+}
+
 test "a name that's added, or replaced by a fixed token, isn't a break" {
   expect compare(words("a + a ;"), words(each("a + a b ;", "a + 1 ;"))).breaks.is_empty()
 }

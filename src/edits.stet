@@ -156,10 +156,10 @@ pub spec fn growth(edits: [Edit]) -> Int {
   edits.sum(change => change.added.size - change.removed.size)
 }
 
-pub spec fn is_match(link: Link, renaming: Renaming, before: [Token], after: [Token]) -> Bool {
-  0 <= link.before < before.size
-    and 0 <= link.after < after.size
-    and renaming.new_token(before[link.before]) == after[link.after]
+// Whether the edit removes the token at one index, and adds the token at the other.
+pub spec fn Edit.covers(self, before_index: Int, after_index: Int) -> Bool {
+  0 <= before_index - @before_index < @removed.size
+    and 0 <= after_index - @after_index < @added.size
 }
 
 pub spec fn fits(change: Edit, renaming: Renaming, tokens: [Token]) -> Bool {

@@ -1,8 +1,7 @@
-// What an alignment shows about the names.
+// The table of renamings.
 
 import json { quote }
 import ./edits { Edit, are_apart, is_removed }
-import ./link { Link, is_alignment }
 import ./renaming { Renaming }
 import ./token { Token }
 
@@ -13,22 +12,6 @@ pub data Rename { from: Text, to: Text, uses: Int }
 pub Rename is Shown {
   fn text(self) -> Text {
     "renamed {quote(@from)} to {quote(@to)} ({@uses.with_noun("use", "uses")})"
-  }
-}
-
-// A place where the old `name` lines up with a new one, `found`, that the renaming doesn't give it.
-// `expected` is what it became elsewhere, or none if it's unpinned and none of its uses were kept.
-pub data Break { before_index: Size, after_index: Size, name: Text, expected: Text?, found: Text }
-
-pub Break is Shown {
-  fn text(self) -> Text {
-    reason = if @expected is some(expected) {
-      "where {quote(expected)} was expected"
-    } else {
-      "which is already taken"
-    }
-
-    "break at {@before_index}: {quote(@name)} became {quote(@found)}, {reason}"
   }
 }
 
@@ -95,39 +78,4 @@ pub fn renames(renaming: Renaming, kept: Map<Text, Int>) -> List<Rename> {
   }
 
   rows
-}
-
-// `known` has the old names that have a counterpart in the second sequence.
-pub fn breaks(
-  before: [Token],
-  after: [Token],
-  renaming: Renaming,
-  links: [Link],
-  known: Set<Text>,
-) -> List<Break> {
-  proved require is_alignment(links, before.size, after.size)
-  claim every place in result { is_real(place, renaming, before, after) }
-
-  var places = List<Break>()
-  for link in links {
-    :name(name) = before[link.before] else continue
-    :name(found) = after[link.after] else continue
-    renamed: Text = renaming.new_name(name)
-    if renamed == found { continue }
-
-    expected: Text? = if known.has(name) { renamed } else { none }
-    places.push(Break { before_index: link.before, after_index: link.after, name, expected, found })
-  }
-
-  places
-}
-
-// Whether a break's names stand where it says, and the renaming doesn't turn one into the other.
-pub spec fn is_real(place: Break, renaming: Renaming, before: [Token], after: [Token]) -> Bool {
-  before.get(place.before_index) is some(:name(name))
-    and name == place.name
-    and after.get(place.after_index) is some(:name(found))
-    and found == place.found
-    and renaming.new_name(name) != found
-    and if place.expected is some(expected) { expected == renaming.new_name(name) }
 }

@@ -17,7 +17,7 @@ pub fn check(case: Case) {
   check_edits(case, comparison)
   check_table(case, comparison)
   check_breaks(case, comparison)
-  check_no_break_is_missed(comparison)
+  check_no_break_is_missed(case, comparison)
 
   plain = diff.items(case.before, case.after).count(change => change is not :same(_, _))
   insist("it's no longer than an ordinary diff", distance_of(comparison) <= plain)
@@ -59,7 +59,7 @@ fn check_table(case: Case, comparison: Comparison) {
 }
 
 fn check_breaks(case: Case, comparison: Comparison) {
-  known = untouched(case, comparison) + case.pinned.map(name => Token.name(name))
+  known = with_counterparts(case, comparison)
   taken = comparison.rename(known)
   for i, place in comparison.breaks {
     (name, found) = (Token.name(place.name), Token.name(place.found))
@@ -85,8 +85,26 @@ fn check_breaks(case: Case, comparison: Comparison) {
   }
 }
 
-fn check_no_break_is_missed(comparison: Comparison) {
+fn check_no_break_is_missed(case: Case, comparison: Comparison) {
+  known = with_counterparts(case, comparison)
+  taken = comparison.rename(known)
   for change in comparison.edits {
+    are_names = (change.removed + change.added).all(token => token is :name(_))
+    if are_names and change.removed.size == change.added.size {
+      for k, name in change.removed {
+        found = change.added[k]
+        is_break = comparison.rename([name]) != [found] and (known.has(name) or taken.has(found))
+        is_reported = comparison.breaks.any(place => {
+          place.before_index == change.before_index + k
+            and place.after_index == change.after_index + k
+        })
+
+        insist("where names replace as many names, each break is reported", is_reported == is_break)
+      }
+
+      continue
+    }
+
     for (i, j) in [(0, 0), (change.removed.size - 1, change.added.size - 1)] {
       if change.removed.get(i) is some(:name(_)) and change.added.get(j) is some(:name(_)) {
         insist("of two names at an edit's edge, one is in a break", comparison.breaks.any(place => {
@@ -96,6 +114,10 @@ fn check_no_break_is_missed(comparison: Comparison) {
       }
     }
   }
+}
+
+fn with_counterparts(case: Case, comparison: Comparison) -> List<Token> {
+  untouched(case, comparison) + case.pinned.map(name => Token.name(name))
 }
 
 // The tokens of the first sequence that no edit removes.

@@ -1,0 +1,189 @@
+// The places in the edits where a name breaks the pattern.
+
+import json { quote }
+import ./edits { Edit, are_apart, quotes }
+import ./findings { use_count }
+import ./link { Link, rise }
+import ./renaming { Renaming }
+import ./token { Token }
+
+// A place where the old `name` lines up with a new one, `found`, that the renaming doesn't give it.
+// `expected` is what it became elsewhere, or none if it's unpinned and none of its uses were kept.
+pub data Break { before_index: Size, after_index: Size, name: Text, expected: Text?, found: Text }
+
+pub Break is Shown {
+  fn text(self) -> Text {
+    reason = if @expected is some(expected) {
+      "where {quote(expected)} was expected"
+    } else {
+      "which is already taken"
+    }
+
+    "break at {@before_index}: {quote(@name)} became {quote(@found)}, {reason}"
+  }
+}
+
+// What was compared, and the renaming and edits that were found for it.
+pub data Outcome {
+  before: [Token],
+  after: [Token],
+  pinned: [Text],
+  renaming: read Renaming,
+  edits: [Edit],
+}
+
+// `known` has the old names that have a counterpart in the second sequence.
+pub fn find(outcome: Outcome, links: [Link], known: Set<Text>) -> List<Break> {
+  proved require rise(links) and are_apart(outcome.edits)
+  proved require every change in outcome.edits { quotes(change, outcome.before, outcome.after) }
+  proved require every name: Text { known.has(name) == outcome.has_counterpart(name) }
+  claim are_in_order(result)
+  claim every place in result {
+    outcome.is_real(place) and is_in_an_edit(place, outcome.edits)
+  }
+
+  claim every change in outcome.edits { outcome.none_is_missed(change, result) }
+
+  var places = List<Break>()
+  for done, change in outcome.edits {
+    invariant are_in_order(places)
+    invariant every place in places {
+      outcome.is_real(place) and is_in_an_edit(place, outcome.edits[..done])
+    }
+
+    invariant every earlier in outcome.edits[..done] { outcome.none_is_missed(earlier, places) }
+
+    places.append(in_edit(outcome, change, links, known))
+  }
+
+  places
+}
+
+fn in_edit(outcome: Outcome, change: Edit, links: [Link], known: Set<Text>) -> List<Break> {
+  proved require rise(links) and quotes(change, outcome.before, outcome.after)
+  proved require every name: Text { known.has(name) == outcome.has_counterpart(name) }
+  claim are_in_order(result) and outcome.none_is_missed(change, result)
+  claim every place in result {
+    outcome.is_real(place) and change.covers(place.before_index, place.after_index)
+  }
+
+  facing = lined_up(change, links)
+  var places = List<Break>()
+  for done, link in facing {
+    invariant are_in_order(places)
+    invariant every place in places {
+      outcome.is_real(place) and change.covers(place.before_index, place.after_index)
+    }
+
+    invariant every place in places {
+      every later in facing[done..] {
+        place.before_index < later.before and place.after_index < later.after
+      }
+    }
+
+    invariant if is_name_for_name(change) {
+      every k in 0..done { outcome.is_reported(change, k, places) }
+    }
+
+    :name(name) = outcome.before[link.before] else continue
+    :name(found) = outcome.after[link.after] else continue
+    renamed: Text = outcome.renaming.new_name(name)
+    expected: Text? = if known.has(name) { renamed } else { none }
+    is_taken = known.has(outcome.renaming.old_name(found))
+    prove is_taken == outcome.is_taken(found)
+    if renamed == found or (expected is none and not is_taken) { continue }
+
+    places.push(Break { before_index: link.before, after_index: link.after, name, expected, found })
+  }
+
+  places
+}
+
+// The pairs of tokens in an edit that stand in each other's place. If it replaces names with as
+// many names, a reader takes them in turn, whatever the alignment says.
+fn lined_up(change: Edit, links: [Link]) -> List<Link> {
+  proved require rise(links)
+  claim rise(result) and every link in result { change.covers(link.before, link.after) }
+  claim if is_name_for_name(change) {
+    result.size == change.removed.size and every k, link in result {
+      link.before == change.before_index + k and link.after == change.after_index + k
+    }
+  }
+
+  start = Link { before: change.before_index, after: change.after_index }
+  if change.removed.size == change.added.size
+      and are_names(change.removed)
+      and are_names(change.added) {
+    return List.filled_by(change.removed.size, k => start.plus(k))
+  }
+
+  end = Link { before: start.before + change.removed.size, after: start.after + change.added.size }
+  rest =
+    links[links.partition_point(link => link.before < start.before or link.after < start.after)..]
+  rest[..rest.partition_point(link => link.before < end.before and link.after < end.after)]
+}
+
+fn are_names(tokens: [Token]) -> Bool { tokens.all(token => token is :name(_)) }
+
+// Whether an old name is pinned, or has a use that no edit removes.
+pub spec fn Outcome.has_counterpart(self, name: Str) -> Bool {
+  @pinned.has(name) or use_count(name, @before, @edits, @before.size) > 0
+}
+
+// Whether a new name is the counterpart of an old one.
+pub spec fn Outcome.is_taken(self, found: Str) -> Bool {
+  any name: Text { @has_counterpart(name) and @renaming.new_name(name) == found }
+}
+
+// Whether `found` can't stand for `name`, because one of the two belongs with another name.
+pub spec fn Outcome.breaks_pattern(self, name: Str, found: Str) -> Bool {
+  @renaming.new_name(name) != found and (@has_counterpart(name) or @is_taken(found))
+}
+
+// Whether a break's names stand where it says and break the pattern, and `expected` is right.
+pub spec fn Outcome.is_real(self, place: Break) -> Bool {
+  @before.get(place.before_index) is some(:name(name))
+    and name == place.name
+    and @after.get(place.after_index) is some(:name(found))
+    and found == place.found
+    and @breaks_pattern(name, found)
+    and (place.expected is not none) == @has_counterpart(name)
+    and if place.expected is some(expected) { expected == @renaming.new_name(name) }
+}
+
+pub spec fn is_in_an_edit(place: Break, edits: [Edit]) -> Bool {
+  any change in edits { change.covers(place.before_index, place.after_index) }
+}
+
+pub spec fn are_in_order(places: [Break]) -> Bool {
+  every j, later in places {
+    every i in 0..j {
+      places[i].before_index < later.before_index and places[i].after_index < later.after_index
+    }
+  }
+}
+
+// This only speaks of an edit that replaces names with as many names. In any other, it's the search
+// that decides which tokens line up.
+pub spec fn Outcome.none_is_missed(self, change: Edit, places: [Break]) -> Bool {
+  if is_name_for_name(change) {
+    every k in 0..change.removed.size { @is_reported(change, k, places) }
+  }
+}
+
+spec fn is_name_for_name(change: Edit) -> Bool {
+  change.removed.size == change.added.size and every k in 0..change.removed.size {
+    change.removed[k] is :name(_) and change.added[k] is :name(_)
+  }
+}
+
+// Whether there's a break for an edit's two names at offset `k`, if they break the pattern.
+spec fn Outcome.is_reported(self, change: Edit, k: Int, places: [Break]) -> Bool {
+  if change.removed.get(k) is some(:name(name))
+      and change.added.get(k) is some(:name(found))
+      and @breaks_pattern(name, found) {
+    any place in places {
+      place.before_index == change.before_index + k and place.after_index == change.after_index + k
+    }
+  }
+}
