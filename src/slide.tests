@@ -9,6 +9,8 @@ fn tokens(text: Str) -> List<Token> {
 // Slides the links by spelling, and returns where each one ends up in the second sequence.
 fn slid(before: Str, after: Str, places: [Int]) -> List<Int> {
   sequences = Sequences(tokens(before), tokens(after), [])
+  expect places.size == sequences.before.size and places.all(place => place < sequences.after.size)
+
   var links = links_of(List.filled_by(places.size, i => (i, places[i])))
   gaps(edit links, sequences, Keys { before: sequences.before, after: sequences.after })
   expect links.map(link => link.before) == List.filled_by(places.size, i => i)

@@ -7,18 +7,19 @@ import ../tests/programs { Recipe, distance_of, generate }
 data WrongResult { case: Text }
 data TooManyEdits { case: Text, distance: Int, limit: Int }
 
-fn check(case: Str, before: [Token], after: [Token], limit: Int) {
+fn check(case: Str, before: [Token], after: [Token], limit: Int, pinned: [Text] = []) {
   start = Clock.monotonic()
-  comparison = renamediff.compare(before, after)
+  comparison = renamediff.compare(before, after, pinned)
   distance = distance_of(comparison)
   Console.print("{case}: {before.size} tokens, {distance} changed, {Clock.monotonic() - start}")
   if comparison.apply_edits(comparison.rename(before)) != after { fail WrongResult { case } }
+  if pinned.any(name => comparison.new_name(name) != name) { fail WrongResult { case } }
   if distance > limit { fail TooManyEdits { case, distance, limit } }
 }
 
 fn check_program(case: Str, recipe: Recipe) {
   versions = generate(recipe, 0)
-  check(case, versions.before, versions.after, versions.distance)
+  check(case, versions.before, versions.after, versions.distance, versions.pinned)
 }
 
 fn names(size: Size, number_at: fn(Int) -> Int) -> List<Token> {
@@ -28,6 +29,13 @@ fn names(size: Size, number_at: fn(Int) -> Int) -> List<Token> {
 fn main() {
   check_program("one change", Recipe { lines: 170_000, changes: 1 })
   check_program("large blocks", Recipe { lines: 170_000, changes: 100, block_size: 100 })
+  check_program("pinned inputs", Recipe {
+    lines: 50_000,
+    changes: 30,
+    block_size: 100,
+    inputs: 1000,
+  })
+
   check("only renumbered", names(1_000_000, i => i), names(1_000_000, i => i + 1), 0)
 
   size = 200_000
@@ -35,4 +43,8 @@ fn main() {
   check("one name", names(size, _ => 1), names(size + 1000, _ => 2), 1000)
   check("a name split in two", names(size, _ => 1), names(size, i => i % 2), size / 2)
   check("unrelated", names(size, _ => rng.below(999)), names(size, _ => rng.below(999)), size)
+
+  pins = List.filled_by(size, i => "t{i}")
+  check("every name pinned", names(size, i => i), names(size, i => i + 1), 2, pins)
+  check("one name too many pinned", names(size, i => i), names(size, i => i + size), 1, ["t7"])
 }

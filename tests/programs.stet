@@ -13,10 +13,12 @@ pub data Recipe {
   operations: Size = 8,
   // An operand is one of this many latest values.
   reach: Size = 6,
+  // The first few temporaries are inputs, which are pinned, and which any line may use.
+  inputs: Size = 0,
 }
 
 // `distance` counts the tokens that were removed, added or replaced.
-pub data Versions { before: List<Token>, after: List<Token>, distance: Int }
+pub data Versions { before: List<Token>, after: List<Token>, pinned: List<Text>, distance: Int }
 
 // `numbers` has the number of the temporary that holds each value.
 type Listing { tokens: List<Token> = [], numbers: Map<Int, Int> = Map() }
@@ -35,6 +37,10 @@ fn Listing.add_value(edit self, value: Int) {
 pub fn generate(recipe: Recipe, seed: Int) -> Versions {
   var rng = random.new(seed), listings = [Listing {}, Listing {}], distance = 0
   changed_lines = Set.of(rng.sample(List.filled_by(recipe.lines, i => i + 1), recipe.changes))
+
+  for edit listing in listings {
+    for i in 0..recipe.inputs { listing.numbers[input_value(recipe, i)] = i }
+  }
 
   // Line n of both versions makes the value n. A line that only one has makes a negative value.
   var extra_value = 0
@@ -61,13 +67,24 @@ pub fn generate(recipe: Recipe, seed: Int) -> Versions {
     }
   }
 
-  Versions { before: listings[0].tokens, after: listings[1].tokens, distance }
+  pinned = List.filled_by(recipe.inputs, i => "t{i}")
+  Versions { before: listings[0].tokens, after: listings[1].tokens, pinned, distance }
 }
+
+fn input_value(recipe: Recipe, input: Int) -> Int { recipe.lines + 1 + input }
 
 fn draw_line(edit rng: random.Rng, recipe: Recipe, line: Int) -> (Int, List<Int>) {
   operation = rng.below(recipe.operations)
   count = [2, 1, 2, 3][operation % 4]
-  (operation, List.filled_by(count, _ => line - 1 - rng.below(min(line, recipe.reach))))
+  (operation, List.filled_by(count, _ => draw_operand(edit rng, recipe, line)))
+}
+
+fn draw_operand(edit rng: random.Rng, recipe: Recipe, line: Int) -> Int {
+  if recipe.inputs > 0 and rng.below(4) == 0 {
+    return input_value(recipe, rng.below(recipe.inputs))
+  }
+
+  line - 1 - rng.below(min(line, recipe.reach))
 }
 
 // Counts the tokens that a comparison removes, adds or replaces. A break is one replacement.

@@ -1,14 +1,19 @@
-import renamediff { compare }
+import random
+import renamediff { Break, Token, compare }
 import ../src/helpers { words }
+import ./cases
 import ./programs { Recipe, distance_of, generate }
+import ./shortest
 
-// The size of the reported changes, as a percentage of those that were really made.
+// The size of the reported changes, as a percentage of those that were really made. Each sample has
+// a limit of its own too, so that a poor one can't hide in the total.
 fn percent_reported(recipe: Recipe, samples: Int) -> Int {
   var made = 0, reported = 0
   for seed in 0..samples {
     versions = generate(recipe, seed)
-    comparison = compare(versions.before, versions.after)
+    comparison = compare(versions.before, versions.after, versions.pinned)
     expect comparison.apply_edits(comparison.rename(versions.before)) == versions.after
+    expect distance_of(comparison) <= versions.distance + 2
     made += versions.distance
     reported += distance_of(comparison)
   }
@@ -17,20 +22,35 @@ fn percent_reported(recipe: Recipe, samples: Int) -> Int {
 }
 
 test "scattered changes are reported at their true size" {
-  expect percent_reported(Recipe { lines: 50, changes: 5, reach: each(6, 1000) }, 50) <= 100
+  recipe = Recipe { lines: 50, changes: 5, reach: each(6, 1000), inputs: each(0, 3) }
+  expect percent_reported(recipe, 50) <= 100
 }
 
 test "so are changes among lines that all have one shape" {
-  recipe = Recipe { lines: 200, changes: 8, operations: 1, reach: each(2, 6, 1000) }
+  recipe = Recipe {
+    lines: 200,
+    changes: 8,
+    operations: 1,
+    reach: each(2, 6, 1000),
+    inputs: each(0, 30),
+  }
+
   expect percent_reported(recipe, 10) <= 100
 }
 
 test "so is a single change" {
-  expect percent_reported(Recipe { lines: 8, changes: 1 }, 500) <= 100
+  expect percent_reported(Recipe { lines: 8, changes: 1, inputs: each(0, 3) }, 500) <= 100
 }
 
 test "so are large blocks of added and removed lines" {
-  recipe = Recipe { lines: 4000, changes: 5, block_size: 150, operations: each(1, 8) }
+  recipe = Recipe {
+    lines: 4000,
+    changes: 5,
+    block_size: 150,
+    operations: each(1, 8),
+    inputs: each(0, 30),
+  }
+
   expect percent_reported(recipe, 1) <= 100
 }
 
@@ -44,4 +64,47 @@ test "names that kept their spelling stay out of the table, while others are ren
 
   expect comparison.renames.filter(row => not row.from.starts_with("t")) == []
   expect comparison.edits[0].added.has(:name("pink"))
+}
+
+test "a short case is nearly always as short as it can be, and never far off" {
+  var longer = 0
+  for seed in 0..2000 {
+    case = cases.draw(seed, 8)
+    excess = distance_of(compare(case.before, case.after, case.pinned)) - shortest.distance(case)
+    expect 0 <= excess <= 3
+    if excess > 0 { longer += 1 }
+  }
+
+  expect longer <= 100
+}
+
+test "one stray use among renumbered names is the only edit, and is a break" (seed: u32) {
+  versions = generate(Recipe { lines: 30, changes: 0, inputs: 3 }, seed)
+  before = versions.before
+  var after = before.map(token => renumbered(token, versions.pinned)), rng = random.new(seed)
+
+  // With fewer uses, the stray one could just as well be the rule.
+  places = List
+    .filled_by(before.size, i => i)
+    .filter(i => before[i] is :name(_) and before.count(token => token == before[i]) >= 3)
+  [at, other] = rng.sample(places, 2) else panic("some name has three uses")
+  if before[at] == before[other] { return }
+
+  (name, expected, found) = (before[at].spelling(), copy after[at], copy after[other])
+  after[at] = found
+  comparison = compare(before, after, versions.pinned)
+  expect comparison.edits.map(change => (change.removed, change.added)) == [([before[at]], [found])]
+  expect comparison.breaks == [
+    Break {
+      before_index: at,
+      after_index: at,
+      name,
+      expected: expected.spelling(),
+      found: found.spelling(),
+    },
+  ]
+}
+
+fn renumbered(token: Token, pinned: [Text]) -> Token {
+  if token is :name(name) and not pinned.has(name) { :name("{name}0") } else { token }
 }
