@@ -94,9 +94,10 @@ pub fn compare(before: [Token], after: [Token], pinned: [Text] = []) -> Comparis
 
   changes = edits.find(before, after, renaming, links)
   kept = findings.kept_uses(before, changes)
+  renames = findings.renames(renaming, kept)
   known = Set.of(kept.keys() + pinned)
   Comparison {
-    renames: findings.renames(renaming, kept),
+    renames,
     edits: changes,
     breaks: breaks.find(Outcome { before, after, pinned, renaming, edits: changes }, links, known),
     renaming,

@@ -35,6 +35,7 @@ pub fn fill_gaps(sequences: Sequences, links: [Link]) -> List<Link> {
   claim sequences.is_aligned_by(result)
 
   var linked = List<Link>(), gap_start = Link { before: 0, after: 0 }
+  linked.reserve(min(sequences.before.size, sequences.after.size))
   for done, link in links {
     invariant is_gap(sequences, gap_start, links.get(done) else sequences.end())
     invariant is_alignment(linked, gap_start.before, gap_start.after)
