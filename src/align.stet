@@ -32,8 +32,7 @@ fn diff_in_pieces(before: [Int], after: [Int], cuts: [Link]) -> List<Link> {
 
   ends = cuts + [Link { before: before.size, after: after.size }]
   var links = List<Link>(), start = Link { before: 0, after: 0 }
-  for done, end in ends {
-    invariant start == if done == 0 { Link { before: 0, after: 0 } } else { ends[done - 1] }
+  for end in ends {
     invariant is_alignment(links, start.before, start.after)
 
     piece = plain_diff.kept_items(before[start.before..end.before], after[start.after..end.after])
@@ -57,15 +56,10 @@ fn join_runs(edit links: [Link], before: [Int], after: [Int], edge: Link, step: 
 
   var start = 0, previous = edge
   while start < links.size {
-    invariant 0 <= start <= links.size
     invariant previous == if start == 0 { edge } else { links[start - 1] }
-    invariant is_walk(links, before.size, after.size, step)
 
     size = run_size(links[start..], step)
-    prove previous.is_behind(links[start], step)
-    prove links[start + size - 1].is_steps_from(links[start], size - 1, step)
     moved = List.filled_by(size, i => previous.plus((i + 1) * step))
-    prove every link in moved { link.is_inside(before.size, after.size) } by { cases step == 1 }
     if moved.all(link => before[link.before] == after[link.after]) {
       pull(edit links, start, size, previous, step)
     }
@@ -98,11 +92,7 @@ pub fn run_size(links: [Link], step: Step = 1) -> Int {
   claim is_run(links[..result], step)
 
   var size = 1
-  while size < links.size and links[size] == links[size - 1].plus(step) {
-    invariant is_run(links[..size], step)
-
-    size += 1
-  }
+  while size < links.size and links[size] == links[size - 1].plus(step) { size += 1 }
 
   size
 }
@@ -118,9 +108,6 @@ pub fn splice(first: Weighted, second: Weighted) -> List<Link> {
 
   var links = List<Link>(), i = 0, j = 0
   while i < first.links.size or j < second.links.size {
-    invariant 0 <= i <= first.links.size and 0 <= j <= second.links.size
-    invariant rise(links)
-    invariant every link in links { first.links.has(link) or second.links.has(link) }
     invariant every link in links {
       (every k in i..first.links.size { link.precedes(first.links[k]) })
         and every k in j..second.links.size { link.precedes(second.links[k]) }

@@ -46,12 +46,9 @@ pub fn find(outcome: Outcome, links: [Link], known: Set<Text>) -> List<Break> {
 
   var places = List<Break>()
   for done, change in outcome.edits {
-    invariant are_in_order(places)
     invariant every place in places {
       outcome.is_real(place) and is_in_an_edit(place, outcome.edits[..done])
     }
-
-    invariant every earlier in outcome.edits[..done] { outcome.none_is_missed(earlier, places) }
 
     places.append(in_edit(outcome, change, links, known))
   }

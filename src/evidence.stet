@@ -17,11 +17,7 @@ pub fn gather(sequences: Sequences, links: [Link]) -> List<Vote> {
   claim are_about(result, sequences)
 
   var counts = Map<(Id, Id), Int>()
-  for done, link in links {
-    invariant every pair, count in counts {
-      sequences.has_id(pair.0) and sequences.has_id(pair.1) and 0 < count <= done
-    }
-
+  for link in links {
     from = sequences.before[link.before]
     to = sequences.after[link.after]
     if sequences.is_renamable(from) and sequences.is_renamable(to) { counts.increment((from, to)) }
@@ -47,8 +43,6 @@ pub fn Pairing.new(sequences: Sequences, ranked: [Vote]) -> Pairing {
   unpaired = List<Id?>.filled(sequences.tokens.size, none)
   var pairing = Pairing { new_of: unpaired, old_of: unpaired }
   for vote in ranked {
-    invariant pairing.is_about(sequences)
-
     if pairing.new_of[vote.from] is none and pairing.old_of[vote.to] is none {
       pairing.new_of[vote.from] = vote.to
       pairing.old_of[vote.to] = vote.from
@@ -101,18 +95,10 @@ pub fn without_needless_renames(
   for vote in accepted { _ = chains.union(vote.from, vote.to) }
   chain_of = chains.labels(sequences.tokens.size)
 
+  // With an i128, the sums can be proved to fit without knowing where the votes came from.
   var gains = List<i128>.filled(sequences.tokens.size, 0)
-  for done, vote in accepted {
-    invariant every gain in gains { 0 <= gain <= done * (1 << 56) }
-
-    gains[chain_of[vote.from]] += vote.count
-  }
-
-  for done, vote in unchanged {
-    invariant every gain in gains { gain >= -done * (1 << 56) }
-
-    gains[chain_of[vote.from]] -= vote.count
-  }
+  for vote in accepted { gains[chain_of[vote.from]] += vote.count }
+  for vote in unchanged { gains[chain_of[vote.from]] -= vote.count }
 
   Pairing(sequences, unchanged.filter(vote => gains[chain_of[vote.from]] <= 0) + accepted)
 }

@@ -30,12 +30,11 @@ pub fn kept_uses(before: [Token], edits: [Edit]) -> Map<Text, Int> {
   // `next` is the first edit that hasn't ended.
   var counts = Map<Text, Int>(), next = 0
   for i, token in before {
+    // The counts are exact for the tokens so far.
     invariant every name: Text {
       (counts.get(name) else 0) == use_count(name, before, edits, i)
     }
 
-    invariant every _, count in counts { 0 < count <= i }
-    invariant 0 <= next <= edits.size
     invariant every k in 0..next { edits[k].before_index + edits[k].removed.size < i }
     invariant every k in next..edits.size { edits[k].before_index + edits[k].removed.size >= i }
 

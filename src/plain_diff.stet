@@ -10,7 +10,6 @@ pub fn kept_items<T: Key>(before: [T], after: [T]) -> List<Link> {
 
   var links = List<Link>(), next = Link { before: 0, after: 0 }
   for change in diff.items(before, after) {
-    invariant 0 <= next.before <= before.size and 0 <= next.after <= after.size
     invariant is_alignment(links, next.before, next.after)
 
     :same(i, j) = change else continue

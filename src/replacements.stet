@@ -14,7 +14,6 @@ pub fn link_up(sequences: Sequences, links: [Link]) -> List<Link> {
   while not rest.is_empty() {
     invariant sequences.is_aligned_by(rest)
     invariant is_gap(sequences, gap_start, rest.first() else end)
-    invariant is_alignment(linked, gap_start.before, gap_start.after)
 
     run = rest[..align.run_size(rest)]
     rest = rest[run.size..]
@@ -36,10 +35,7 @@ pub fn fill_gaps(sequences: Sequences, links: [Link]) -> List<Link> {
 
   var linked = List<Link>(), gap_start = Link { before: 0, after: 0 }
   linked.reserve(min(sequences.before.size, sequences.after.size))
-  for done, link in links {
-    invariant is_gap(sequences, gap_start, links.get(done) else sequences.end())
-    invariant is_alignment(linked, gap_start.before, gap_start.after)
-
+  for link in links {
     if link != gap_start { link_gap(edit linked, sequences, gap_start, link) }
     linked.push(link)
     gap_start = link.plus(1)

@@ -36,8 +36,6 @@ pub fn propose(before: [Token], after: [Token], pinned: [Text]) -> Proposal {
   by_spelling = start_from_spelling(sequences)
   var best = refine(sequences, by_spelling)
   for detail in shapes.Detail.all {
-    invariant best.is_about(sequences)
-
     candidate = refine(sequences, start_from_shape(sequences, detail))
     if candidate.cost < best.cost { best = candidate }
   }
@@ -70,11 +68,7 @@ fn refine(sequences: Sequences, take start: Candidate) -> Candidate {
   claim result.is_about(sequences)
 
   var best = start
-  for _ in 0..max_rounds {
-    invariant best.is_about(sequences)
-
-    best = improve(sequences, best) else break
-  }
+  for _ in 0..max_rounds { best = improve(sequences, best) else break }
 
   best
 }

@@ -32,10 +32,6 @@ fn distances(ids: [Id], id_count: Size) -> List<Int> {
 
   var last_use = List<Int?>.filled(id_count, none), found = List<Int>()
   for i, id in ids {
-    invariant every last in last_use {
-      if last is some(at) { 0 <= at < i }
-    }
-
     found.push(i - (last_use[id] else i))
     last_use[id] = i
   }

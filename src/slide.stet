@@ -32,13 +32,10 @@ fn pull_runs(edit links: [Link], sequences: Sequences, edge: Link, step: Step, k
 
   var start = 0, previous = edge
   while start < links.size {
-    invariant 0 <= start <= links.size
     invariant previous == if start == 0 { edge } else { links[start - 1] }
     invariant is_walk(links, keys.before.size, keys.after.size, step)
 
     size = align.run_size(links[start..], step)
-    prove previous.is_behind(links[start], step)
-    prove links[start + size - 1].is_steps_from(links[start], size - 1, step)
     count = best_pull(sequences, previous, links[start..start + size], step, keys)
     align.pull(edit links, start, count, previous, step)
     start += size
@@ -60,7 +57,6 @@ fn best_pull(sequences: Sequences, previous: Link, run: [Link], step: Step, keys
   var best = 0, best_score = (0, is_at_line_edge(sequences, previous, step)), gain = 0
   for i, link in run {
     moved = previous.plus((i + 1) * step)
-    prove moved.is_inside(before_size, after_size) by { cases step == 1 }
     if not sequences.are_alike(moved) { break }
     if keys.before[moved.before] == keys.after[moved.after] { gain += 1 }
     if keys.before[link.before] == keys.after[link.after] { gain -= 1 }
