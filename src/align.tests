@@ -39,6 +39,14 @@ test "it finds its place again after a large insertion, though no key is rare" {
   expect equal_keys(common + removed, added + common).size >= common.size
 }
 
+test "anchors that mislead are ignored" {
+  var rng = random.new(1)
+  (moved, body) = (List.filled_by(300, _ => 1 + rng.below(8)), List.filled(3000, 9))
+  cuts = anchors.find(moved + body, body + moved)
+  expect not cuts.is_empty() and cuts.all(cut => cut.before < moved.size)
+  expect equal_keys(moved + body, body + moved).size == body.size
+}
+
 test "splicing chooses anew each time that two alignments part" {
   first = links_of([(0, 0), (1, 1), (3, 3), (4, 5)])
   second = links_of([(0, 1), (3, 3), (4, 4), (5, 5)])

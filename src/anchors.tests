@@ -25,6 +25,13 @@ test "a stretch is an anchor only if both lists have it equally often" {
   expect cuts.all(cut => cut.before == cut.after) and cuts.any(cut => cut.before > body.size)
 }
 
+test "the copies of a stretch are numbered in order" {
+  body = random_keys(1, 1000)
+  (stretches, _) = sample_stretches(body + body)
+  whole = stretches.filter(stretch => stretch.start % body.size <= body.size - stretch_size)
+  expect not whole.is_empty() and whole.all(stretch => stretch.ordinal == stretch.start / body.size)
+}
+
 test "short or unrelated lists have no anchors" {
   short = random_keys(each(0..50), each(0, stretch_size - 1))
   expect find(short, short) == []

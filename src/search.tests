@@ -7,6 +7,11 @@ test "a cost counts the tokens that are removed, added or replaced, and then the
   expect Cost { distance: 1, renames: 9 } < Cost { distance: 2, renames: 0 }
 }
 
+test "the ordinary diff keeps each name that it matches, even against a majority" {
+  sequences = Sequences(words("a + a + a"), words("b + b + a"), [])
+  expect spell_out(sequences, start_from_spelling(sequences).pairing) == [("a", "a")]
+}
+
 test "realigning follows the pairs, where shapes alone can't choose" {
   sequences = Sequences(words("a b"), words("w x y z"), [])
   at = each(0, 1, 2)

@@ -42,6 +42,11 @@ test "so is a single change" {
   expect percent_reported(Recipe { lines: 8, changes: 1, inputs: each(0, 3) }, 500) <= 100
 }
 
+test "so are changes among lines that only the counts of their names tell apart" {
+  versions = generate(Recipe { lines: 10, changes: 2, operations: 1, reach: 1000 }, 899)
+  expect distance_of(compare(versions.before, versions.after)) <= versions.distance
+}
+
 test "so are large blocks of added and removed lines" {
   recipe = Recipe {
     lines: 4000,
