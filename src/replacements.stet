@@ -22,11 +22,15 @@ pub fn link_up(sequences: Sequences, links: [Link]) -> List<Link> {
 
     run = rest[..align.run_size(rest)]
     rest = rest[run.size..]
-    if is_detour(sequences, gap_start, run, rest.first() else end) { continue }
-
-    link_gap(edit linked, sequences, gap_start, run[0])
-    linked.extend(run)
-    gap_start = run[0].plus(run.size)
+    next = rest.first() else end
+    if is_detour(sequences, gap_start, run, next) {
+      link_gap(edit linked, sequences, gap_start, next)
+      gap_start = next
+    } else {
+      link_gap(edit linked, sequences, gap_start, run[0])
+      linked.extend(run)
+      gap_start = run[0].plus(run.size)
+    }
   }
 
   link_gap(edit linked, sequences, gap_start, end)
