@@ -113,6 +113,17 @@ test "a use that was left behind breaks the pattern" {
     == [Break { before_index: 4, after_index: 4, name: "a", expected: "b", found: "a" }]
 }
 
+test "a use that was left behind is blamed, and not the names that were renumbered rightly" {
+  comparison = compare(
+    words("t1 = LOAD ; CHECK t1 ; t2 = CALL ; t3 = READ ; RETURN t3"),
+    words("t1 = OPEN ; t2 = LOAD ; CHECK t2 ; t3 = CALL ; t4 = READ ; RETURN t3"),
+  )
+
+  expect comparison.table_text() == "t1>t2 t2>t3 t3>t4"
+  expect comparison.breaks
+    == [Break { before_index: 16, after_index: 20, name: "t3", expected: "t4", found: "t3" }]
+}
+
 test "swapped operands are two breaks" {
   between = each("", "-")
   comparison = compare(
