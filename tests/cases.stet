@@ -37,6 +37,22 @@ pub fn draw(seed: Int, max_size: Size) -> Case {
   Case { before, after, pinned }
 }
 
+// The second sequence is a renamed copy of the first, in which one name may then be replaced by any
+// other. Some of the names that the renaming leaves alone are pinned.
+pub fn draw_stray_use(seed: Int, max_size: Size) -> Case {
+  var rng = random.new(seed)
+  alphabet = Alphabet { names: 1 + rng.below(2 + max_size / 2), fixed: rng.below(5) }
+  before = alphabet.draw(edit rng, 1 + rng.below(max_size))
+  var after = renamed(edit rng, alphabet, before)
+  pinned = List.filled_by(rng.below(3), _ => spelling(rng.below(alphabet.names))).filter(name => {
+    before.find(:name(name)) == after.find(:name(name))
+  })
+
+  at = rng.below(after.size)
+  if after[at] is :name(_) { after[at] = :name(spelling(rng.below(alphabet.names + 1))) }
+  Case { before, after, pinned }
+}
+
 // Shuffles the spellings of some names, and leaves the rest.
 fn renamed(edit rng: random.Rng, alphabet: Alphabet, tokens: [Token]) -> List<Token> {
   count = rng.below(alphabet.names + 2)

@@ -23,6 +23,13 @@ pub fn check(case: Case) {
   insist("it's no longer than an ordinary diff", distance_of(comparison) <= plain)
 }
 
+// For sequences that differ by a renaming and at most one stray use of a name.
+pub fn check_stray_use(case: Case) {
+  comparison = renamediff.compare(case.before, case.after, case.pinned)
+  insist("one stray use is at most one change", distance_of(comparison) <= 1)
+  insist("that change is a break", comparison.breaks.size == comparison.edits.size)
+}
+
 fn check_edits(case: Case, comparison: Comparison) {
   // This does by hand what `rename` and `apply_edits` do, from just the table and the edits.
   new_names = Map.of(comparison.renames, row => (Token.name(row.from), Token.name(row.to)))
