@@ -43,10 +43,7 @@ pub fn Pairing.new(sequences: Sequences, ranked: [Vote]) -> Pairing {
   unpaired = List<Id?>.filled(sequences.tokens.size, none)
   var pairing = Pairing { new_of: unpaired, old_of: unpaired }
   for vote in ranked {
-    if pairing.new_of[vote.from] is none and pairing.old_of[vote.to] is none {
-      pairing.new_of[vote.from] = vote.to
-      pairing.old_of[vote.to] = vote.from
-    }
+    if pairing.new_of[vote.from] is none and pairing.old_of[vote.to] is none { pairing.pair(vote) }
   }
 
   pairing
@@ -57,7 +54,50 @@ pub fn by_majority(sequences: Sequences, votes: [Vote]) -> Pairing {
   proved require are_about(votes, sequences)
   claim result.is_about(sequences)
 
-  Pairing(sequences, votes.sorted_by(vote => (-vote.count, vote.from != vote.to)))
+  ranked = votes.sorted_by(vote => (-vote.count, vote.from != vote.to))
+  var pairing = Pairing(sequences, ranked)
+  pairing.split_pairs(sequences, ranked)
+  pairing
+}
+
+// One pair can keep two others out. If `b` to `x` and `a` to `y` have more votes together than `a`
+// to `x`, and `b` and `y` are still free, this takes those two in its place.
+fn Pairing.split_pairs(edit self, sequences: Sequences, ranked: [Vote]) {
+  proved require are_about(ranked, sequences) and @is_about(sequences)
+  claim @is_about(sequences)
+
+  // Each paired name's best vote with a free one.
+  var for_old = Map<Id, Vote>(), for_new = Map<Id, Vote>()
+  for vote in ranked {
+    invariant every _, best in for_old { sequences.has_id(best.from) and sequences.has_id(best.to) }
+    invariant every _, best in for_new { sequences.has_id(best.from) and sequences.has_id(best.to) }
+
+    match (@new_of[vote.from], @old_of[vote.to]) {
+      (some(_), none) => _ = for_old.get_or_insert(vote.from, vote)
+      (none, some(_)) => _ = for_new.get_or_insert(vote.to, vote)
+      else => {}
+    }
+  }
+
+  for vote in ranked {
+    invariant @is_about(sequences)
+
+    if @new_of[vote.from] != vote.to { continue }
+    one = for_old.get(vote.from) else continue
+    other = for_new.get(vote.to) else continue
+    are_free = @old_of[one.to] is none and @new_of[other.from] is none
+    if are_free and one.count + other.count > vote.count {
+      @pair(one)
+      @pair(other)
+    }
+  }
+}
+
+fn Pairing.pair(edit self, vote: Vote) {
+  proved require 0 <= vote.from < @new_of.size and 0 <= vote.to < @old_of.size
+
+  @new_of[vote.from] = vote.to
+  @old_of[vote.to] = vote.from
 }
 
 // The same, except that a tie goes against the pair in `current`.

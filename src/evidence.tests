@@ -37,6 +37,27 @@ test "the majority wins, and the name that loses takes its next choice" {
   expect by_majority(sequences, votes_in(sequences)).spelled(sequences) == "b>y a>x"
 }
 
+test "a pair gives way to two others, but only if they have more votes together" {
+  (before, after, pairs) = each(
+    ("a a b", "x y x", "a>y b>x"),
+    ("a b a a", "y x x x", "a>x"),
+    ("a a a b b a a", "x x x x x y y", "a>y b>x"),
+  )
+
+  sequences = sequences_of(before, after)
+  expect by_majority(sequences, votes_in(sequences)).spelled(sequences) == pairs
+}
+
+test "of two pairs that could give way to the same name, only one does" {
+  (before, after, pairs) = each(
+    ("a c a b c d", "x z y x y z", "a>y c>z b>x"),
+    ("x z y x y z", "a c a b c d", "x>b z>c y>a"),
+  )
+
+  sequences = sequences_of(before, after)
+  expect by_majority(sequences, votes_in(sequences)).spelled(sequences) == pairs
+}
+
 test "a tie goes to the old spelling, and then to its rival" {
   sequences = sequences_of("a a b b b", "x a y y z")
   votes = votes_in(sequences)

@@ -44,9 +44,9 @@ pub fn draw_stray_use(seed: Int, max_size: Size) -> Case {
   alphabet = Alphabet { names: 1 + rng.below(2 + max_size / 2), fixed: rng.below(5) }
   before = alphabet.draw(edit rng, 1 + rng.below(max_size))
   var after = renamed(edit rng, alphabet, before)
-  pinned = List.filled_by(rng.below(3), _ => spelling(rng.below(alphabet.names))).filter(name => {
-    before.find(:name(name)) == after.find(:name(name))
-  })
+  pinned = List
+    .filled_by(rng.below(3), _ => spelling(rng.below(alphabet.names)))
+    .filter(name => { before.find(:name(name)) == after.find(:name(name)) })
 
   at = rng.below(after.size)
   if after[at] is :name(_) { after[at] = :name(spelling(rng.below(alphabet.names + 1))) }
