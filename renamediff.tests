@@ -162,6 +162,13 @@ test "a name that's added, or replaced by a fixed token, isn't a break" {
   expect compare(words("a + a ;"), words(each("a + a b ;", "a + 1 ;"))).breaks.is_empty()
 }
 
+test "a name isn't a break if what's expected of it stands in its place" {
+  comparison = compare(words("a a b a"), words("x y x x x"))
+  expect comparison.edits_text() == "[|y] [b|x]"
+  expect comparison.renames == [Rename { from: "a", to: "x", uses: 3 }]
+  expect comparison.breaks.map(place => place.name) == ["b"]
+}
+
 test "a break is inside an edit, and one of its names is taken" (
   first: [Symbol],
   second: [Symbol],
