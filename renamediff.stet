@@ -66,6 +66,8 @@ pub fn compare(before: [Token], after: [Token], pinned: [Text] = []) -> Comparis
     edits.quotes(change, before, after) and result.renaming.renamed(change.removed) != change.added
   }
 
+  claim every change in result.edits { edits.is_tight(change, result.renaming) }
+
   // The table's counts are right, and nothing is renamed behind its back.
   claim every row in result.renames {
     0 < row.uses == findings.use_count(row.from, before, result.edits, before.size)

@@ -39,6 +39,8 @@ pub fn find(before: [Token], after: [Token], renaming: Renaming, links: [Link]) 
     quotes(change, before, after) and renaming.renamed(change.removed) != change.added
   }
 
+  claim every change in result { is_tight(change, renaming) }
+
   spec keeps_all = renaming.renamed(before) == after
     and links.size == before.size
     and every i, link in links { link.before == i and link.after == i }
@@ -126,6 +128,15 @@ pub spec fn quotes(change: Edit, before: [Token], after: [Token]) -> Bool {
   change.removed.size + change.added.size > 0
     and stand_at(change.removed, before, change.before_index)
     and stand_at(change.added, after, change.after_index)
+}
+
+// Whether an edit changes both the token that it starts with and the one that it ends with.
+pub spec fn is_tight(change: Edit, renaming: Renaming) -> Bool {
+  (removed, added) = (change.removed, change.added)
+  if removed.size > 0 and added.size > 0 {
+    renaming.new_token(removed[0]) != added[0]
+      and renaming.new_token(removed[removed.size - 1]) != added[added.size - 1]
+  }
 }
 
 // Whether one of the edits removes the token at this index.
