@@ -79,13 +79,15 @@ pub fn compare(before: [Token], after: [Token], pinned: [Text] = []) -> Comparis
     }
   }
 
-  // Each break is real and is reported once, and none is missed where names replace names.
+  // Each break is real and is reported once. None is missed where names replace names, or at the
+  // ends of an edit.
   claim breaks.are_in_order(result.breaks)
   claim every place in result.breaks {
     outcome.is_real(place) and breaks.is_in_an_edit(place, result.edits)
   }
 
   claim every change in result.edits { outcome.none_is_missed(change, result.breaks) }
+  claim every change in result.edits { outcome.ends_are_reported(change, result.breaks) }
 
   (renaming, links) = if exact.find_renaming(before, after, pinned) is some(found) {
     (found, List.filled_by(before.size, i => Link { before: i, after: i }))

@@ -43,6 +43,7 @@ pub fn find(outcome: Outcome, links: [Link], known: Set<Text>) -> List<Break> {
   }
 
   claim every change in outcome.edits { outcome.none_is_missed(change, result) }
+  claim every change in outcome.edits { outcome.ends_are_reported(change, result) }
 
   var places = List<Break>()
   for done, change in outcome.edits {
@@ -60,6 +61,7 @@ fn in_edit(outcome: Outcome, change: Edit, links: [Link], known: Set<Text>) -> L
   proved require rise(links) and quotes(change, outcome.before, outcome.after)
   proved require every name: Text { known.has(name) == outcome.has_counterpart(name) }
   claim are_in_order(result) and outcome.none_is_missed(change, result)
+  claim outcome.ends_are_reported(change, result)
   claim every place in result {
     outcome.is_real(place) and change.covers(place.before_index, place.after_index)
   }
@@ -82,18 +84,53 @@ fn in_edit(outcome: Outcome, change: Edit, links: [Link], known: Set<Text>) -> L
       every k in 0..done { outcome.is_reported(change, k, places) }
     }
 
-    :name(name) = outcome.before[link.before] else continue
-    :name(found) = outcome.after[link.after] else continue
-    renamed: Text = outcome.renaming.new_name(name)
-    expected: Text? = if known.has(name) { renamed } else { none }
-    is_taken = known.has(outcome.renaming.old_name(found))
-    prove is_taken == outcome.is_taken(found)
-    if renamed == found or (expected is none and not is_taken) { continue }
+    if break_at(outcome, link, known) is some(place) { places.push(place) }
+  }
 
-    places.push(Break { before_index: link.before, after_index: link.after, name, expected, found })
+  if change.removed.is_empty() or change.added.is_empty() { return places }
+
+  // An edit may have been trimmed, so the alignment needn't link the names at its ends.
+  first = Link { before: change.before_index, after: change.after_index }
+  last = Link {
+    before: first.before + change.removed.size - 1,
+    after: first.after + change.added.size - 1,
+  }
+
+  if not places.any(place => place.has_a_token_of(first))
+      and break_at(outcome, first, known) is some(place) {
+    places.insert(0, place)
+  }
+
+  if not places.any(place => place.has_a_token_of(last))
+      and break_at(outcome, last, known) is some(place) {
+    places.push(place)
   }
 
   places
+}
+
+fn Break.has_a_token_of(self, link: Link) -> Bool {
+  @before_index == link.before or @after_index == link.after
+}
+
+// Returns a break if two tokens are names, and one can't stand for the other.
+fn break_at(outcome: Outcome, link: Link, known: Set<Text>) -> Break? {
+  proved require link.is_inside(outcome.before.size, outcome.after.size)
+  proved require every name: Text { known.has(name) == outcome.has_counterpart(name) }
+  claim (result is not none) == outcome.is_broken_at(link.before, link.after)
+  claim if result is some(place) {
+    outcome.is_real(place) and place.before_index == link.before and place.after_index == link.after
+  }
+
+  :name(name) = outcome.before[link.before] else return none
+  :name(found) = outcome.after[link.after] else return none
+  renamed: Text = outcome.renaming.new_name(name)
+  expected: Text? = if known.has(name) { renamed } else { none }
+  is_taken = known.has(outcome.renaming.old_name(found))
+  prove is_taken == outcome.is_taken(found)
+  if renamed == found or (expected is none and not is_taken) { return none }
+
+  Break { before_index: link.before, after_index: link.after, name, expected, found }
 }
 
 // The pairs of tokens in an edit that stand in each other's place. If it replaces names with as
@@ -137,6 +174,13 @@ pub spec fn Outcome.breaks_pattern(self, name: Str, found: Str) -> Bool {
   @renaming.new_name(name) != found and (@has_counterpart(name) or @is_taken(found))
 }
 
+// Whether the tokens at these indexes are names that break the pattern.
+spec fn Outcome.is_broken_at(self, before_index: Int, after_index: Int) -> Bool {
+  @before.get(before_index) is some(:name(name))
+    and @after.get(after_index) is some(:name(found))
+    and @breaks_pattern(name, found)
+}
+
 // Whether a break's names stand where it says and break the pattern, and `expected` is right.
 pub spec fn Outcome.is_real(self, place: Break) -> Bool {
   @before.get(place.before_index) is some(:name(name))
@@ -160,11 +204,32 @@ pub spec fn are_in_order(places: [Break]) -> Bool {
   }
 }
 
-// This only speaks of an edit that replaces names with as many names. In any other, it's the search
-// that decides which tokens line up.
+// This only speaks of an edit that replaces names with as many names. In the middle of any other,
+// it's the search that decides which tokens line up.
 pub spec fn Outcome.none_is_missed(self, change: Edit, places: [Break]) -> Bool {
   if is_name_for_name(change) {
     every k in 0..change.removed.size { @is_reported(change, k, places) }
+  }
+}
+
+// If an edit starts or ends with two names that break the pattern, one of them is in a break.
+pub spec fn Outcome.ends_are_reported(self, change: Edit, places: [Break]) -> Bool {
+  (before_index, after_index) = (change.before_index, change.after_index)
+  if change.removed.size > 0 and change.added.size > 0 {
+    @is_mentioned(before_index, after_index, places)
+      and @is_mentioned(
+        before_index + change.removed.size - 1,
+        after_index + change.added.size - 1,
+        places,
+      )
+  }
+}
+
+spec fn Outcome.is_mentioned(self, before_index: Int, after_index: Int, places: [Break]) -> Bool {
+  if @is_broken_at(before_index, after_index) {
+    any place in places {
+      place.before_index == before_index or place.after_index == after_index
+    }
   }
 }
 

@@ -29,7 +29,7 @@ pub Mismatch is Shown {
   fn text(self) -> Text { "the edit at token {@index} doesn't fit these tokens" }
 }
 
-// Returns edits for everything but the linked tokens that are equal once they're renamed. They're
+// Returns edits for the gaps between the linked tokens that are equal once they're renamed. They're
 // right for any alignment, so a poor one only makes them longer.
 pub fn find(before: [Token], after: [Token], renaming: Renaming, links: [Link]) -> List<Edit> {
   proved require is_alignment(links, before.size, after.size)
@@ -63,7 +63,7 @@ pub fn find(before: [Token], after: [Token], renaming: Renaming, links: [Link]) 
     invariant every change in edits { change.ends_before(next.before, next.after) }
     invariant edited(renaming.renamed(before), edits, next.before) == after[..next.after]
 
-    if renaming.new_token(before[link.before]) != after[link.after] { continue }
+    if not is_kept(before, after, renaming, link) { continue }
     if link != next and replacement(before, after, renaming, next, link) is some(change) {
       edits.push(change)
     }
@@ -76,7 +76,8 @@ pub fn find(before: [Token], after: [Token], renaming: Renaming, links: [Link]) 
   edits
 }
 
-// Returns none if renaming already makes the tokens from `start` to `end` equal.
+// Returns the edit for the tokens from `start` to `end`, without those at either end that renaming
+// already makes equal. It's none if that leaves nothing.
 fn replacement(
   before: [Token],
   after: [Token],
@@ -87,9 +88,23 @@ fn replacement(
   proved require 0 <= start.before <= end.before <= before.size
   proved require 0 <= start.after <= end.after <= after.size
 
-  (removed, added) = (before[start.before..end.before], after[start.after..end.after])
-  if removed.size == added.size and renaming.rename(removed) == added { return none }
-  Edit { before_index: start.before, after_index: start.after, removed, added }
+  room = min(end.before - start.before, end.after - start.after)
+  var leading = 0, trailing = 0
+  while leading < room and is_kept(before, after, renaming, start.plus(leading)) { leading += 1 }
+  while leading + trailing < room and is_kept(before, after, renaming, end.plus(-1 - trailing)) {
+    trailing += 1
+  }
+
+  (from, to) = (start.plus(leading), end.plus(-trailing))
+  if from == to { return none }
+  (removed, added) = (before[from.before..to.before], after[from.after..to.after])
+  Edit { before_index: from.before, after_index: from.after, removed, added }
+}
+
+fn is_kept(before: [Token], after: [Token], renaming: Renaming, link: Link) -> Bool {
+  proved require link.is_inside(before.size, after.size)
+
+  renaming.new_token(before[link.before]) == after[link.after]
 }
 
 // Applies edits to tokens that have already been renamed.

@@ -16,6 +16,13 @@ test "tokens that renaming makes equal aren't an edit, even if the alignment mis
   expect find(words("a + a"), words("b + b"), a_becomes_b(), []) == []
 }
 
+test "nor are they part of an edit, at either of its ends" {
+  expect find(words("a + a ; a"), words("b + X ; b"), a_becomes_b(), [])
+    == [Edit { before_index: 2, after_index: 2, removed: words("a"), added: words("X") }]
+  expect find(words("a"), words("b b"), a_becomes_b(), [])
+    == [Edit { before_index: 1, after_index: 1, removed: [], added: words("b") }]
+}
+
 test "an edit is refused by tokens that it wasn't made for" {
   change = Edit { before_index: 1, after_index: 1, removed: words("a"), added: words("1") }
   expect apply([change], a_becomes_b(), words("- b ;")) == words("- 1 ;")
