@@ -25,3 +25,8 @@ test "the tokens spell the whole text" (text: Text, sigils: Text) {
   spellings = tokenize(text, word => word.size % 2 == 0, sigils).map(token => "{token.spelling()}")
   expect spellings.join("") == text and not spellings.has("")
 }
+
+test "a byte order mark isn't part of the name that follows it" {
+  expect marked(tokenize("\u{feff}t1 = t2", word => word.starts_with("t"), ""))
+    == "\u{feff}|<t1>| |=| |<t2>"
+}
