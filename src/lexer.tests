@@ -30,3 +30,16 @@ test "a byte order mark isn't part of the name that follows it" {
   expect marked(tokenize("\u{feff}t1 = t2", word => word.starts_with("t"), ""))
     == "\u{feff}|<t1>| |=| |<t2>"
 }
+
+test "of all characters, only letters, digits and what attaches to them are part of a word" {
+  for code in 0..=0x10_ffff {
+    char = Char.of(u32(code)) else continue
+    category = unicode.category(char).label
+    starts = char == '_' or category[0] is 'L' | 'N'
+    continues = starts or category[0] == 'M' or code is 0x200c | 0x200d
+    expect marked(tokenize("{char}t", _ => true, ""))
+      == if starts { "<{char}t>" } else { "{char}|<t>" }
+    expect marked(tokenize("t{char}", _ => true, ""))
+      == if continues { "<t{char}>" } else { "<t>|{char}" }
+  }
+}
