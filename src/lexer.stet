@@ -10,9 +10,9 @@ pub fn tokenize(text: Str, is_name: fn(Str) -> Bool, sigils: Str) -> List<Token>
   var pieces = List<(Class, Text)>()
   for char in text.chars {
     is_sigil = word_starts.has(char)
-    class: Class = if is_sigil { :word } else { class_of(char) }
-    continues =
-      not is_sigil and class != :single and pieces.last() is some(last) and last.0 == class
+    previous: Class = if pieces.last() is some(last) { last.0 } else { :single }
+    class: Class = if is_sigil { :word } else { class_of(char, previous) }
+    continues = not is_sigil and class != :single and class == previous
     if not continues { pieces.push((class, "")) }
     pieces[pieces.size - 1].1.push_char(char)
   }
@@ -22,14 +22,18 @@ pub fn tokenize(text: Str, is_name: fn(Str) -> Bool, sigils: Str) -> List<Token>
   })
 }
 
-fn class_of(char: Char) -> Class {
+fn class_of(char: Char, previous: Class) -> Class {
   if char is ' ' | '\t' { return :blank }
   if char == '_' { return :word }
 
-  // Going by what a word can't hold keeps combining marks with their letters.
-  if char < ' ' or char.is_space() or unicode.is_punctuation_or_symbol(char) {
-    :single
-  } else {
-    :word
+  // Some scripts need combining marks and zero-width joiners inside their words.
+  attached: Class = if previous == :word { :word } else { :single }
+  match unicode.category(char) {
+    :uppercase_letter | :lowercase_letter | :titlecase_letter => :word
+    :modifier_letter | :other_letter => :word
+    :decimal_number | :letter_number | :other_number => :word
+    :nonspacing_mark | :spacing_mark | :enclosing_mark => attached
+    :format if char is '\u{200c}' | '\u{200d}' => attached
+    else => :single
   }
 }
