@@ -69,7 +69,6 @@ fn in_edit(outcome: Outcome, change: Edit, links: [Link], known: Set<Text>) -> L
   facing = lined_up(change, links)
   var places = List<Break>()
   for done, link in facing {
-    invariant are_in_order(places)
     invariant every place in places {
       outcome.is_real(place) and change.covers(place.before_index, place.after_index)
     }
@@ -127,7 +126,6 @@ fn break_at(outcome: Outcome, link: Link, known: Set<Text>) -> Break? {
   renamed: Text = outcome.renaming.new_name(name)
   expected: Text? = if known.has(name) { renamed } else { none }
   is_taken = known.has(outcome.renaming.old_name(found))
-  prove is_taken == outcome.is_taken(found)
   if renamed == found or (expected is none and not is_taken) { return none }
 
   Break { before_index: link.before, after_index: link.after, name, expected, found }

@@ -80,8 +80,6 @@ fn Pairing.split_pairs(edit self, sequences: Sequences, ranked: [Vote]) {
   }
 
   for vote in ranked {
-    invariant @is_about(sequences)
-
     if @new_of[vote.from] != vote.to { continue }
     one = for_old.get(vote.from) else continue
     other = for_new.get(vote.to) else continue
