@@ -3,6 +3,10 @@
 ## Open questions
 - **What happens to a deleted name whose spelling is reused?** If `t2` is deleted and `t3` becomes `t2`, leaving the old `t2` alone would map two names to one. So renaming gives it the spelling that fell free (`t3`), and the edits then remove it. The table doesn't list that move, since the name didn't become anything.
 - **May another name be renamed to a pinned one?** No, even if the first sequence doesn't use the pinned name. A temporary that turns into `stdout` is a real change.
+- **Should an added line be shown whole, even if that takes one more rename?** Today it isn't. Put `%1 = load z` before `%1 = call puts`, whose result is unused, and the report is `added "load z\n%2 = "`, with no row for `%1`. If a use follows and was left as `%1`, it isn't a break either. Preferring whole lines would show both, but would give up "fewest tokens, then fewest renames" below.
+- **Should `apply_edits` refuse any tokens but the renamed first sequence?** Today it checks only the tokens that each edit removes. A caller who forgets `rename` can get a wrong sequence and no failure, as in README.md's example. Refusing would mean keeping a copy or a hash of the sequence, and edits couldn't be applied to a slightly different one.
+- **Should the printed report show where tokens end?** Today it joins them as they're spelled, which suits `tokenize`. With a lexer that drops blanks, `1 23` to `12 3` prints as `replaced "123" with "123"`, though `edits` is right.
+- **Is a sigil by itself a word?** Today it is, so with README.md's `is_name`, the operator in `%1 % %2` is a name, and could be reported as renamed. The alternative is to make it a fixed token without asking `is_name`.
 
 ## Rules that must always hold
 1. Renaming my first sequence and then applying the edits gives exactly my second.
@@ -11,9 +15,10 @@
 4. If my sequences differ only by a consistent renaming, there are no edits.
 5. No change is hidden from me: each one is in the table of renamings or in the edits.
 6. Where I'm told that a name breaks the pattern, it really does.
-7. Where an edit replaces names with as many names, I'm told of each one that breaks the pattern.
-8. The table and the edits are all that I need. No row is repeated, each count is right, and each edit changes something and lands where it says.
+7. Where an edit replaces names with as many names, I'm told of each one that breaks the pattern. If any edit starts or ends with two names that break it, I'm told of one of them.
+8. The table and the edits are all that I need. No row is repeated, each count is right, and each edit lands where it says, and changes the tokens that it starts and ends with.
 9. No input makes a comparison panic or run forever.
+10. If my sequences differ by a renaming and one stray use, I'm shown at most one change, and it's a break.
 
 ## Other rules
 - Of the results that the search finds, the one with the fewest tokens removed, added or replaced wins, and then the one with the fewest renames.
@@ -23,5 +28,5 @@
 - Two names that line up are a break only if one of them is pinned, or is kept somewhere else. If an edit replaces names with as many names, they line up in turn.
 - A pinned name that's replaced by another name is a break. A name that's replaced by a fixed token is only an edit.
 - An edit that could sit in several places prefers to start after a token that ends with a line break.
-- `apply_edits` checks the tokens that each edit removes, and not the ones around them.
 - `tokenize` keeps blanks and line breaks as fixed tokens, so a change of spacing is an edit.
+- In `tokenize`, a combining mark or a zero-width joiner adds to a word but doesn't start one. Any other character that isn't a letter, a digit or an underscore, such as a byte order mark, is a fixed token.
