@@ -1,11 +1,8 @@
 # Notes
 
 ## Open questions
-- **What happens to a deleted name whose spelling is reused?** If `t2` is deleted and `t3` becomes `t2`, leaving the old `t2` alone would map two names to one. So renaming gives it the spelling that fell free (`t3`), and the edits then remove it. The table doesn't list that move, since the name didn't become anything.
-- **May another name be renamed to a pinned one?** No, even if the first sequence doesn't use the pinned name. A temporary that turns into `stdout` is a real change.
 - **Should an added line be shown whole, even if that takes one more rename?** Today it isn't. Put `%1 = load z` before `%1 = call puts`, whose result is unused, and the report is `added "load z\n%2 = "`, with no row for `%1`. If a use follows and was left as `%1`, it isn't a break either. Preferring whole lines would show both, but would give up "fewest tokens, then fewest renames" below.
 - **Should `apply_edits` refuse any tokens but the renamed first sequence?** Today it checks only the tokens that each edit removes. A caller who forgets `rename` can get a wrong sequence and no failure, as in README.md's example. Refusing would mean keeping a copy or a hash of the sequence, and edits couldn't be applied to a slightly different one.
-- **Should the printed report show where tokens end?** Today it joins them as they're spelled, which suits `tokenize`. With a lexer that drops blanks, `1 23` to `12 3` prints as `replaced "123" with "123"`, though `edits` is right.
 - **Is a sigil by itself a word?** Today it is, so with README.md's `is_name`, the operator in `%1 % %2` is a name, and could be reported as renamed. The alternative is to make it a fixed token without asking `is_name`.
 
 ## Rules that must always hold
@@ -24,6 +21,9 @@
 - Of the results that the search finds, the one with the fewest tokens removed, added or replaced wins, and then the one with the fewest renames.
 - One place is enough evidence for a rename, as rule 4 requires of a name that's used once.
 - A fixed token never equals a name, even one that's spelled the same. Pinning applies only to names.
+- A deleted name whose spelling is reused takes a spelling that fell free, and has no row. If `t2` is deleted and `t3` becomes `t2`, renaming turns the old `t2` into `t3`, and the edits then remove it.
+- Nothing is renamed to a pinned name, even one that the first sequence doesn't use.
+- The report joins tokens as they're spelled, with nothing between them.
 - Swapped operands are reported as replaced names, though calling it a move would keep one more token. A moved block is a removal and an addition.
 - Two names that line up are a break only if one of them is pinned, or is kept somewhere else. If an edit replaces names with as many names, they line up in turn.
 - A pinned name that's replaced by another name is a break. A name that's replaced by a fixed token is only an edit.
