@@ -1,6 +1,6 @@
 import diff
 import random
-import ./src/helpers { Letter, Symbol, tokens_of, words }
+import ./src/helpers { Letter, Symbol, listing, tokens_of, words }
 
 fn spelled(tokens: [Token]) -> Text { tokens.map(token => token.spelling()).join(" ") }
 
@@ -230,4 +230,11 @@ test "a comparison prints as a report" {
     at 6: removed "!"
     break at 4: "b" became "c", which is already taken
     """
+}
+
+test "a lone sigil doesn't pass for a name" {
+  expect compare(listing(`print "100% done"`), listing(`print "100%d done"`)).text()
+    == `at 4: replaced "%" with "%d"`
+  expect listing("%1 % %2") == [:name("%1"), :fixed(" "), :fixed("%"), :fixed(" "), :name("%2")]
+  expect listing("%%1") == [:fixed("%"), :name("%1")]
 }

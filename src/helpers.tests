@@ -1,9 +1,15 @@
+import ./lexer
 import ./link { Link }
 import ./token { Token }
 
 // Splits a text at its spaces. A word that starts with a lower-case letter is a name.
 pub fn words(text: Str) -> List<Token> {
   text.words().map(word => if word[0] is 'a'..='z' { Token.name(word) } else { Token.fixed(word) })
+}
+
+// Splits a text as README.md's example does.
+pub fn listing(text: Str) -> List<Token> {
+  lexer.tokenize(text, word => word.starts_with("%"), "%")
 }
 
 // There are so few of these that generated sequences often share some.
