@@ -17,6 +17,14 @@ test "a sigil starts a word, even in the middle of another" {
   expect marked(tokenize("id#12 > 12", word => word.starts_with("#"), "#")) == "id|<#12>| |>| |12"
 }
 
+test "any sigil is fixed by itself, and a name once more of a word follows" (drawn: Char) {
+  for sigil in [drawn, '%', '§', '💲', 't', '7', '_', ' ', '\n', '\u{301}'] {
+    (lone, rest) = (Token.fixed("{sigil}"), if sigil == 'x' { "y" } else { "x" })
+    expect tokenize("{rest}{sigil}{sigil}{rest}{sigil}#", _ => true, "#{sigil}")
+      == [:name(rest), lone, :name("{sigil}{rest}"), lone, :fixed("#")]
+  }
+}
+
 test "words may be in any script, and a plan's tree lines aren't part of them" {
   expect marked(tokenize("└─größe\u{a0}नाम", _ => true, "")) == "└|─|<größe>|\u{a0}|<नाम>"
 }
