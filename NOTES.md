@@ -3,7 +3,6 @@
 ## Open questions
 - **Should an added line be shown whole, even if that takes one more rename?** Today it isn't. Put `%1 = load z` before `%1 = call puts`, whose result is unused, and the report is `added "load z\n%2 = "`, with no row for `%1`. If a use follows and was left as `%1`, it isn't a break either. Preferring whole lines would show both, but would give up "fewest tokens, then fewest renames" below.
 - **Should `apply_edits` refuse any tokens but the renamed first sequence?** Today it checks only the tokens that each edit removes. A caller who forgets `rename` can get a wrong sequence and no failure, as in README.md's example. Refusing would mean keeping a copy or a hash of the sequence, and edits couldn't be applied to a slightly different one.
-- **Is a sigil by itself a word?** Today it is, so with README.md's `is_name`, the operator in `%1 % %2` is a name, and could be reported as renamed. The alternative is to make it a fixed token without asking `is_name`.
 
 ## Rules that must always hold
 1. Renaming my first sequence and then applying the edits gives exactly my second.

@@ -123,7 +123,7 @@ pub fn Comparison.apply_edits(self, renamed: [Token]) -> List<Token> fails Misma
 // Splits a text into words, runs of spaces and tabs, and single other characters. A word is made of
 // letters, digits and underscores, with any combining marks and joiners that follow them, and is a
 // name if `is_name` says so. Each character of `sigils` starts a new word, so with "#", `id#12` is
-// the words `id` and `#12`.
+// the words `id` and `#12`. A sigil by itself is a fixed token.
 pub fn tokenize(text: Str, is_name: fn(Str) -> Bool, sigils: Str = "") -> List<Token> {
   lexer.tokenize(text, is_name, sigils)
 }

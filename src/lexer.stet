@@ -3,18 +3,20 @@
 import unicode
 import ./token { Token }
 
-type Class = word | blank | single
+// A `:sigil` turns into a `:word` when a character is added to it.
+type Class = word | sigil | blank | single
 
 pub fn tokenize(text: Str, is_name: fn(Str) -> Bool, sigils: Str) -> List<Token> {
   word_starts = sigils.char_list()
   var pieces = List<(Class, Text)>()
   for char in text.chars {
-    is_sigil = word_starts.has(char)
     previous: Class = if pieces.last() is some(last) { last.0 } else { :single }
-    class: Class = if is_sigil { :word } else { class_of(char, previous) }
-    continues = not is_sigil and class != :single and class == previous
+    class: Class = if word_starts.has(char) { :sigil } else { class_of(char, previous) }
+    continues = (previous, class) is (:word | :sigil, :word) | (:blank, :blank)
     if not continues { pieces.push((class, "")) }
-    pieces[pieces.size - 1].1.push_char(char)
+    edit piece = pieces[pieces.size - 1]
+    piece.0 = class
+    piece.1.push_char(char)
   }
 
   pieces.map(((class, piece)) => {
@@ -27,7 +29,7 @@ fn class_of(char: Char, previous: Class) -> Class {
   if char == '_' { return :word }
 
   // Some scripts need combining marks and zero-width joiners inside their words.
-  attached: Class = if previous == :word { :word } else { :single }
+  attached: Class = if previous is :word | :sigil { :word } else { :single }
   match unicode.category(char) {
     :uppercase_letter | :lowercase_letter | :titlecase_letter => :word
     :modifier_letter | :other_letter => :word
