@@ -238,3 +238,20 @@ test "a lone sigil doesn't pass for a name" {
   expect listing("%1 % %2") == [:name("%1"), :fixed(" "), :fixed("%"), :fixed(" "), :name("%2")]
   expect listing("%%1") == [:fixed("%"), :name("%1")]
 }
+
+test "edits are refused by tokens that weren't renamed, or that are too many or too few" {
+  before = listing("%1 = load %in\n%2 = load count\n%3 = mul %1, %2\nreturn %3\n")
+  after = listing("%1 = load %in\n%2 = round %1\n%3 = load count\n%4 = mul %2, %3\nreturn %4\n")
+  comparison = compare(before, after, ["%in"])
+  renamed = comparison.rename(before)
+  expect comparison.apply_edits(renamed) == after
+  expect comparison.apply_edits(before) fails Mismatch { index: 8 }
+  expect comparison.apply_edits(renamed + listing("x")) fails Mismatch { index: 31 }
+  expect comparison.apply_edits(renamed[..30]) fails Mismatch { index: 30 }
+}
+
+test "tokens that weren't renamed are refused even if there are no edits" {
+  comparison = compare(listing("%1"), listing("%2"))
+  expect comparison.apply_edits(listing("%1")) fails Mismatch { index: 0 }
+  expect comparison.apply_edits(listing("%2")) == listing("%2")
+}
