@@ -19,6 +19,26 @@ pub fn renaming_then_editing_gives_the_second(
   comparison.apply_edits(comparison.rename(before)) == after
 }
 
+// Returns the index of the `Mismatch`, if there is one.
+pub fn other_tokens_are_refused(
+  before: [Token],
+  after: [Token],
+  pinned: [Text],
+  tokens: [Token],
+) -> Size? {
+  spec renamed = compare(before, after, pinned).rename(before)
+
+  claim (result is none) == (tokens == renamed)
+  claim if result is some(index) {
+    index <= min(tokens.size, renamed.size)
+      and tokens[..index] == renamed[..index]
+      and tokens.get(index) != renamed.get(index)
+  }
+
+  _ = compare(before, after, pinned).apply_edits(tokens) catch mismatch { return mismatch.index }
+  none
+}
+
 // This does by hand what `rename` and `apply_edits` do, and checks where each edit lands.
 pub fn the_table_and_the_edits_are_enough(before: [Token], after: [Token], pinned: [Text]) -> Bool {
   claim result
