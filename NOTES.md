@@ -2,7 +2,6 @@
 
 ## Open questions
 - **Should an added line be shown whole, even if that takes one more rename?** Today it isn't. Put `%1 = load z` before `%1 = call puts`, whose result is unused, and the report is `added "load z\n%2 = "`, with no row for `%1`. If a use follows and was left as `%1`, it isn't a break either. Preferring whole lines would show both, but would give up "fewest tokens, then fewest renames" below.
-- **Should `apply_edits` refuse any tokens but the renamed first sequence?** Today it checks only the tokens that each edit removes. A caller who forgets `rename` can get a wrong sequence and no failure, as in README.md's example. Refusing would mean keeping a copy or a hash of the sequence, and edits couldn't be applied to a slightly different one.
 
 ## Rules that must always hold
 1. Renaming my first sequence and then applying the edits gives exactly my second.
@@ -15,6 +14,7 @@
 8. The table and the edits are all that I need. No row is repeated, each count is right, and each edit lands where it says, and changes the tokens that it starts and ends with.
 9. No input makes a comparison panic or run forever.
 10. If my sequences differ by a renaming and one stray use, I'm shown at most one change, and it's a break.
+11. `apply_edits` gives exactly my second sequence when it's given the renamed first, and fails on anything else.
 
 ## Other rules
 - Of the results that the search finds, the one with the fewest tokens removed, added or replaced wins, and then the one with the fewest renames.

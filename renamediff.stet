@@ -29,7 +29,9 @@ pub type Comparison {
   // These are part of the edits too, so they only explain, and needn't be applied.
   pub readonly breaks: List<Break>,
   renaming: Renaming,
+  before: List<Token>,
 }
+  claim edits.fit_in(@edits, @before.size)
   claim every row in @renames {
     row.to == @renaming.new_name(row.from) and row.to != row.from
   }
@@ -105,6 +107,7 @@ pub fn compare(before: [Token], after: [Token], pinned: [Text] = []) -> Comparis
     edits: changes,
     breaks: breaks.find(Outcome { before, after, pinned, renaming, edits: changes }, links, known),
     renaming,
+    before,
   }
 }
 
@@ -115,9 +118,15 @@ pub fn Comparison.new_name(self, name: Str) -> Str { @renaming.new_name(name) }
 // Gives each name its new spelling, all at once.
 pub fn Comparison.rename(self, tokens: [Token]) -> List<Token> { @renaming.rename(tokens) }
 
-// Makes the edits to the result of `rename`. It fails if the tokens that one removes aren't there.
+// Makes the edits to the result of `rename`. It fails on any tokens but the renamed first sequence.
 pub fn Comparison.apply_edits(self, renamed: [Token]) -> List<Token> fails Mismatch {
-  edits.apply(@edits, @renaming, renamed)
+  shorter_size = min(renamed.size, @before.size)
+  for index in 0..shorter_size {
+    if renamed[index] != @renaming.new_token(@before[index]) { fail Mismatch { index } }
+  }
+
+  if renamed.size != @before.size { fail Mismatch { index: shorter_size } }
+  edits.apply(@edits, renamed)
 }
 
 // Splits a text into words, runs of spaces and tabs, and single other characters. A word is made of

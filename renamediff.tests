@@ -255,3 +255,9 @@ test "tokens that weren't renamed are refused even if there are no edits" {
   expect comparison.apply_edits(listing("%1")) fails Mismatch { index: 0 }
   expect comparison.apply_edits(listing("%2")) == listing("%2")
 }
+
+test "an edit is refused by tokens that lack what it removes" {
+  (tokens, index) = each(("", 0), ("b", 1), ("b a ;", 1))
+  comparison = compare(words("a a ;"), words("b 1 ;"))
+  expect comparison.apply_edits(words(tokens)) fails Mismatch(found) and found.index == index
+}

@@ -22,11 +22,14 @@ pub Edit is Shown {
   }
 }
 
-// The tokens at this index aren't the ones that an edit was made for.
+// Some tokens aren't the renamed first sequence. `index` is the first place where the two differ,
+// or the shorter one's size if it just stops early.
 pub data Mismatch { index: Size }
 
 pub Mismatch is Shown {
-  fn text(self) -> Text { "the edit at token {@index} doesn't fit these tokens" }
+  fn text(self) -> Text {
+    "these tokens differ from the renamed first sequence at token {@index}"
+  }
 }
 
 // Returns edits for the gaps between the linked tokens that are equal once they're renamed. They're
@@ -107,26 +110,19 @@ fn is_kept(before: [Token], after: [Token], renaming: Renaming, link: Link) -> B
   renaming.new_token(before[link.before]) == after[link.after]
 }
 
-// Applies edits to tokens that have already been renamed.
-pub fn apply(edits: [Edit], renaming: Renaming, tokens: [Token]) -> List<Token> fails Mismatch {
-  claim succeeds
-    == (are_in_order(edits) and every change in edits { fits(change, renaming, tokens) })
-  claim if succeeds { result == edited(tokens, edits, tokens.size) }
+// Applies edits to the tokens that they were made for, which have already been renamed.
+pub fn apply(edits: [Edit], tokens: [Token]) -> List<Token> {
+  proved require fit_in(edits, tokens.size)
+  claim result == edited(tokens, edits, tokens.size)
 
   var output = List<Token>(), next = 0
   for done, change in edits {
     invariant next == end_of(edits[..done]) and next <= tokens.size
     invariant output == edited(tokens, edits[..done], next)
 
-    start = change.before_index
-    end = start + change.removed.size
-    if start < next or end > tokens.size or tokens[start..end] != renaming.rename(change.removed) {
-      fail Mismatch { index: start }
-    }
-
-    output.extend(tokens[next..start])
+    output.extend(tokens[next..change.before_index])
     output.extend(change.added)
-    next = end
+    next = change.before_index + change.removed.size
   }
 
   output.extend(tokens[next..])
@@ -188,8 +184,9 @@ pub spec fn Edit.covers(self, before_index: Int, after_index: Int) -> Bool {
     and 0 <= after_index - @after_index < @added.size
 }
 
-pub spec fn fits(change: Edit, renaming: Renaming, tokens: [Token]) -> Bool {
-  stand_at(renaming.renamed(change.removed), tokens, change.before_index)
+pub spec fn fit_in(edits: [Edit], size: Int) -> Bool {
+  are_in_order(edits)
+    and every change in edits { change.before_index + change.removed.size <= size }
 }
 
 spec fn stand_at(run: [Token], tokens: [Token], index: Int) -> Bool {

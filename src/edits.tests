@@ -23,11 +23,9 @@ test "nor are they part of an edit, at either of its ends" {
     == [Edit { before_index: 1, after_index: 1, removed: [], added: words("b") }]
 }
 
-test "an edit is refused by tokens that it wasn't made for" {
+test "an edit replaces the tokens at its index" {
   change = Edit { before_index: 1, after_index: 1, removed: words("a"), added: words("1") }
-  expect apply([change], a_becomes_b(), words("- b ;")) == words("- 1 ;")
-  expect apply([change], a_becomes_b(), words(each("", "-", "- a ;"))) fails Mismatch { index: 1 }
-  expect apply([change, change], a_becomes_b(), words("- b ;")) fails Mismatch { index: 1 }
+  expect apply([change], words("- b ;")) == words("- 1 ;")
 }
 
 test "any alignment gives edits that apply" (
@@ -48,7 +46,8 @@ test "any alignment gives edits that apply" (
   }
 
   edits = find(tokens_of(first), tokens_of(second), renaming, links)
-  expect apply(edits, renaming, renaming.rename(tokens_of(first))) == tokens_of(second)
+  expect apply(edits, renaming.rename(tokens_of(first))) == tokens_of(second)
 }
 
-expect Mismatch { index: 3 }.text() == "the edit at token 3 doesn't fit these tokens"
+expect Mismatch { index: 3 }.text()
+  == "these tokens differ from the renamed first sequence at token 3"
