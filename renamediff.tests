@@ -169,6 +169,26 @@ test "a name isn't a break if what's expected of it stands in its place" {
   expect comparison.breaks.map(place => place.name) == ["b"]
 }
 
+test "a break in the middle of an edit is reported" {
+  start = "%1 = load x\n%2 = load y\nprint %1\n"
+  expect compare(listing("{start}neg(%1)\n"), listing("{start}abs[%2]\n")).text() == """
+    at 20: replaced "neg(%1)" with "abs[%2]"
+    break at 22: "%1" became "%2", where "%1" was expected
+    """
+}
+
+test "so it is among renamed names, however far it is from the edit's ends" {
+  (old_depth, new_depth, found) = (each(1..=4), each(1..=4), each("a", "y", "z"))
+  comparison = compare(
+    words("a = b + a ; {"( ".repeat(old_depth)} a {") ".repeat(old_depth)}"),
+    words("x = y + x ; {"[ ".repeat(new_depth)} {found} {"] ".repeat(new_depth)}"),
+  )
+
+  (before_index, after_index) = (6 + old_depth, 6 + new_depth)
+  expect comparison.edits.size == 1
+  expect comparison.breaks == [Break { before_index, after_index, name: "a", expected: "x", found }]
+}
+
 test "a break is inside an edit, and one of its names is taken" (
   first: [Symbol],
   second: [Symbol],
