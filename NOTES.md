@@ -25,6 +25,7 @@
 - The report joins tokens as they're spelled, with nothing between them.
 - Swapped operands are reported as replaced names, though calling it a move would keep one more token. A moved block is a removal and an addition.
 - Two names that line up are a break only if one of them is pinned, or is kept somewhere else. If an edit replaces names with as many names, they line up in turn.
+- Adjusting an alignment takes time in proportion to its length.
 - A pinned name that's replaced by another name is a break. A name that's replaced by a fixed token is only an edit.
 - An edit that could sit in several places prefers to start after a token that ends with a line break.
 - `tokenize` keeps blanks and line breaks as fixed tokens, so a change of spacing is an edit.

@@ -1,6 +1,5 @@
 // Lines up two lists of keys.
 
-import cost
 import ./anchors
 import ./link { Link, Step, is_alignment, is_run, is_walk, rise }
 import ./plain_diff
@@ -54,7 +53,6 @@ fn join_runs(edit links: [Link], before: [Int], after: [Int], edge: Link, step: 
   proved require is_walk(links, before.size, after.size, step)
   proved require edge.is_edge(before.size, after.size, step)
   claim is_walk(links, before.size, after.size, step)
-  claim cost.steps() <= 20 * (links.size + 1)
 
   var start = 0, previous = edge
   while start < links.size {
@@ -92,7 +90,6 @@ pub fn run_size(links: [Link], step: Step = 1) -> Int {
   proved require every link in links { link.is_inside(1 << 56, 1 << 56) }
   claim 1 <= result <= links.size
   claim is_run(links[..result], step)
-  claim cost.steps() <= result
 
   var size = 1
   while size < links.size and links[size] == links[size - 1].plus(step) { size += 1 }
@@ -108,7 +105,6 @@ pub data Weighted { links: [Link], weights: [u8] } where links.size == weights.s
 pub fn splice(first: Weighted, second: Weighted) -> List<Link> {
   proved require rise(first.links) and rise(second.links)
   claim rise(result) and every link in result { first.links.has(link) or second.links.has(link) }
-  claim cost.steps() <= 20 * (first.links.size + second.links.size + 1)
 
   var links = List<Link>(), i = 0, j = 0
   while i < first.links.size or j < second.links.size {
@@ -117,7 +113,6 @@ pub fn splice(first: Weighted, second: Weighted) -> List<Link> {
         and every k in j..second.links.size { link.precedes(second.links[k]) }
     }
 
-    invariant cost.steps() <= 15 * (i + j)
     decreases first.links.size - i + second.links.size - j
 
     (one, other) = sizes_through_meeting(first.links[i..], second.links[j..])
@@ -139,7 +134,6 @@ fn sizes_through_meeting(one: [Link], other: [Link]) -> (Int, Int) {
     or (0 < result.0 <= one.size
       and 0 < result.1 <= other.size
       and one[result.0 - 1] == other[result.1 - 1])
-  claim cost.steps() <= result.0 + result.1
 
   var i = 0, j = 0
   while i < one.size and j < other.size {

@@ -1,5 +1,5 @@
 import random
-import ./helpers { links_of }
+import ./helpers { links_of, many_runs, repeated, repeated_links }
 
 test "an insertion isn't split by a key that happens to match inside it" {
   expect equal_keys([1, 2, 3], [9, 1, 9, 1, 2, 3, 9]).map(link => link.after) == [3, 4, 5]
@@ -63,4 +63,34 @@ test "splicing goes by weight, and follows the first alignment in a tie" {
     Weighted { links: second, weights: [1, 1] },
   )
   expect spliced == if weight == 1 { second } else { first }
+}
+
+test "joining runs takes linear time, in either direction, whether they move or not" {
+  (step, can_move) = (each(1, -1), each(true, false))
+  filler = if can_move { 1 } else { 2 }
+  (before, after) = (repeated([1]), repeated([filler, 1, filler]))
+  var links = repeated_links([(0, 1)], (1, 3))
+  if step == 1 {
+    join_runs(edit links, before, after, Link { before: -1, after: -1 }, 1)
+  } else {
+    links.reverse()
+    join_runs(edit links, before, after, Link { before: before.size, after: after.size }, -1)
+    links.reverse()
+  }
+
+  joined = repeated_links([(0, if step == 1 { 0 } else { 2 * many_runs })], (1, 1))
+  expect links == if can_move { joined } else { repeated_links([(0, 1)], (1, 3)) }
+}
+
+test "splicing takes linear time, however often the alignments part" {
+  first = repeated_links([(0, 0)], (2, 2))
+  var second = copy first
+  for i in 0..many_runs by 2 { second[i].after += 1 }
+
+  weight: u8 = each(1, 2)
+  spliced = splice(
+    Weighted { links: first, weights: repeated([u8(1)]) },
+    Weighted { links: second, weights: repeated([weight]) },
+  )
+  expect spliced == if weight == 1 { first } else { second }
 }

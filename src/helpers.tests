@@ -27,3 +27,20 @@ pub fn tokens_of(symbols: [Symbol]) -> List<Token> {
 pub fn links_of(pairs: [(Int, Int)]) -> List<Link> {
   pairs.map(((before, after)) => Link { before, after })
 }
+
+// A pass that reads its links from the start again at each of this many runs, or gaps, goes far
+// past a test's limit on work. So a test that uses this mustn't lift that limit.
+// With 200,000, a pass that only copied the links could still finish.
+pub const many_runs = 1_000_000
+
+// That many copies of some links, each of which is `stride` further on.
+pub fn repeated_links(pairs: [(Int, Int)], stride: (Int, Int)) -> List<Link> {
+  List.filled_by(many_runs * pairs.size, i => {
+    (pair, earlier) = (pairs[i % pairs.size], i / pairs.size)
+    Link { before: pair.0 + earlier * stride.0, after: pair.1 + earlier * stride.1 }
+  })
+}
+
+pub fn repeated<T: Copy>(items: [T]) -> List<T> {
+  List.filled_by(many_runs * items.size, i => items[i % items.size])
+}

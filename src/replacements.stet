@@ -1,6 +1,5 @@
 // Finds the places where one name was replaced by another, which a diff leaves in its gaps.
 
-import cost
 import ./align
 import ./link { Link, Step, is_alignment }
 import ./sequences { Sequences }
@@ -9,16 +8,12 @@ import ./sequences { Sequences }
 pub fn link_up(sequences: Sequences, links: [Link]) -> List<Link> {
   proved require sequences.is_aligned_by(links)
   claim sequences.is_aligned_by(result)
-  claim cost.steps() <= 20 * (sequences.before.size + 1)
 
   end = sequences.end()
   var linked = List<Link>(), rest = links, gap_start = Link { before: 0, after: 0 }
   while not rest.is_empty() {
     invariant sequences.is_aligned_by(rest)
     invariant is_gap(sequences, gap_start, rest.first() else end)
-
-    // A gap is read once ahead of time, to look for a detour, and never again after it's linked.
-    invariant cost.steps() <= 15 * gap_start.before + (rest.first() else end).before
 
     run = rest[..align.run_size(rest)]
     rest = rest[run.size..]
@@ -41,13 +36,10 @@ pub fn link_up(sequences: Sequences, links: [Link]) -> List<Link> {
 pub fn fill_gaps(sequences: Sequences, links: [Link]) -> List<Link> {
   proved require sequences.is_aligned_by(links)
   claim sequences.is_aligned_by(result)
-  claim cost.steps() <= 20 * (sequences.before.size + 1)
 
   var linked = List<Link>(), gap_start = Link { before: 0, after: 0 }
   linked.reserve(min(sequences.before.size, sequences.after.size))
   for link in links {
-    invariant cost.steps() <= 15 * gap_start.before
-
     if link != gap_start { link_gap(edit linked, sequences, gap_start, link) }
     linked.push(link)
     gap_start = link.plus(1)
@@ -72,7 +64,6 @@ fn link_gap(edit linked: List<Link>, sequences: Sequences, start: Link, end: Lin
   proved require is_gap(sequences, start, end)
   proved require is_alignment(linked, start.before, start.after)
   claim is_alignment(linked, end.before, end.after)
-  claim cost.steps() <= 4 * (end.before - start.before)
 
   room = min(end.before - start.before, end.after - start.after)
   leading = alike_count(sequences, start, 1, room)
@@ -100,7 +91,6 @@ fn alike_count(sequences: Sequences, from: Link, step: Step, limit: Size) -> Int
       })
 
   claim 0 <= result <= limit
-  claim cost.steps() <= result
 
   var count = 0
   while count < limit and sequences.are_alike(from.plus(count * step)) { count += 1 }

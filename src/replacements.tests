@@ -1,4 +1,4 @@
-import ./helpers { links_of, words }
+import ./helpers { links_of, repeated, repeated_links, words }
 
 fn sequences_of(before: Str, after: Str) -> Sequences { Sequences(words(before), words(after), []) }
 
@@ -25,4 +25,16 @@ test "a link stays if it has a neighbor, or if the rest doesn't line up" {
 
   lone = links_of([(1, 0)])
   expect link_up(sequences_of("a b", each("b +", "b a c")), lone) == lone
+}
+
+test "linking up and filling gaps take linear time" {
+  sequences = Sequences(repeated(words("a ;")), repeated(words("b X ;")), [])
+  (ends, linked) = (repeated_links([(1, 2)], (2, 3)), repeated_links([(0, 0), (1, 2)], (2, 3)))
+  expect link_up(sequences, ends) == linked and fill_gaps(sequences, ends) == linked
+}
+
+test "linking up takes linear time where every link gives way" {
+  sequences = Sequences(repeated(words("a ;")), repeated(words("b ;")), [])
+  expect link_up(sequences, repeated_links([(1, 1)], (2, 2)))
+    == repeated_links([(0, 0), (1, 1)], (2, 2))
 }

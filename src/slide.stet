@@ -1,7 +1,6 @@
 // Chooses where each edit sits. An added line can often be read as starting a few tokens earlier or
 // later, and the wrong choice pairs one line's name with the next line's.
 
-import cost
 import ./align
 import ./link { Link, Step, is_run, is_walk }
 import ./sequences { Sequences }
@@ -30,7 +29,6 @@ fn pull_runs(edit links: [Link], sequences: Sequences, edge: Link, step: Step, k
   proved require is_walk(links, keys.before.size, keys.after.size, step) and keys.cover(sequences)
   proved require edge.is_edge(keys.before.size, keys.after.size, step)
   claim is_walk(links, keys.before.size, keys.after.size, step)
-  claim cost.steps() <= 20 * (links.size + 1)
 
   var start = 0, previous = edge
   while start < links.size {

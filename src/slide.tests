@@ -1,4 +1,4 @@
-import ./helpers { links_of, words }
+import ./helpers { links_of, repeated, repeated_links, words }
 import ./token { Token }
 
 // A bar stands for a line break.
@@ -34,4 +34,12 @@ test "a match counts for more than the start of a line" {
 test "a link never moves to a token that isn't alike" {
   expect slid("A | a B", "A | X | b B", [0, 1, 4, 5]) == [0, 1, 4, 5]
   expect slid("( a )", "( X b Y )", [0, 2, 4]) == [0, 2, 4]
+}
+
+test "sliding takes linear time, whether the gaps move or not" {
+  (pattern, place) = each(("a b ;", 0), ("b a ;", 1))
+  sequences = Sequences(repeated(words("a ;")), repeated(words(pattern)), [])
+  var links = repeated_links([(0, each(0, 1)), (1, 2)], (2, 3))
+  gaps(edit links, sequences, Keys { before: sequences.before, after: sequences.after })
+  expect links == repeated_links([(0, place), (1, 2)], (2, 3))
 }
