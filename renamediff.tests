@@ -230,6 +230,43 @@ test "an added line is reported from its start, though the next one starts alike
     == [Edit { before_index: 3, after_index: 3, removed: [], added }]
 }
 
+fn report(before: Str, after: Str, pinned: [Text] = []) -> Text {
+  compare(listing(before), listing(after), pinned).text()
+}
+
+test "an added line is shown whole, though that takes a rename" {
+  expect report("%1 = call puts\n", "%1 = load z\n%2 = call puts\n").lines()
+    == [`renamed "%1" to "%2" (1 use)`, `at 0: added "%1 = load z\n"`]
+}
+
+test "a whole line is worth one break, whether it's added or removed" {
+  (short, long) = ("%1 = call puts\nreturn %1\n", "%1 = load z\n%2 = call puts\nreturn %1\n")
+  expect report(short, long).lines() == [
+    `renamed "%1" to "%2" (1 use)`,
+    `at 0: added "%1 = load z\n"`,
+    `at 10: replaced "%1" with "%1"`,
+    `break at 10: "%1" became "%1", where "%2" was expected`,
+  ]
+  expect report(long, short).lines() == [
+    `renamed "%2" to "%1" (1 use)`,
+    `at 0: removed "%1 = load z\n"`,
+    `at 18: replaced "%1" with "%1"`,
+    `break at 18: "%1" became "%1", which is already taken`,
+  ]
+}
+
+test "a whole line isn't worth two breaks, or renaming a pinned name" {
+  (short, long) = ("%1 = call puts\n", "%1 = load z\n%2 = call puts\n")
+  (rest, torn) = ("print %1\nreturn %1\n", `at 4: added "load z\n%2 = "`)
+  expect report(short, long, ["%1"]) == torn
+  expect report(short + rest, long + rest) == torn
+}
+
+test "a line that's added after the last one starts with its line break" {
+  expect report("use %a", "use %a\nuse %b") == `at 3: added "\nuse %b"`
+  expect report("use %a", "use %a\r\nuse %b") == `at 3: added "\r\nuse %b"`
+}
+
 test "it never reports more than an ordinary diff" (
   first: [Symbol],
   second: [Symbol],
