@@ -1,6 +1,6 @@
-import diff
 import random
 import ./src/helpers { Letter, Symbol, listing, tokens_of, words }
+import ./tests/measure
 
 fn spelled(tokens: [Token]) -> Text { tokens.map(token => token.spelling()).join(" ") }
 
@@ -274,9 +274,7 @@ test "it never reports more than an ordinary diff" (
 ) {
   (before, after) = (tokens_of(first), tokens_of(second))
   comparison = compare(before, after, names_of(pins))
-  edited = comparison.edits.sum(change => change.removed.size + change.added.size)
-  expect edited - comparison.breaks.size
-    <= diff.items(before, after).count(change => change is not :same(_, _))
+  expect measure.distance_of(comparison, before, after) <= measure.plain_distance(before, after)
 }
 
 test "a comparison prints as a report" {

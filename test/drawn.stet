@@ -12,6 +12,7 @@ fn main() {
       {
         rules.check(cases.draw(seed, max_size))
         rules.check_stray_use(cases.draw_stray_use(seed, max_size))
+        rules.check_one_line(cases.draw_one_line(seed, max_size))
       } catch rules.BrokenRule(broken) {
         fail FailedCase { seed, max_size, rule: broken.rule }
       }

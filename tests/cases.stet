@@ -53,6 +53,32 @@ pub fn draw_stray_use(seed: Int, max_size: Size) -> Case {
   Case { before, after, pinned }
 }
 
+// One sequence is a renamed copy of the other, with one more line. The last line may have no line
+// break. Some of the names that the renaming leaves alone are pinned.
+pub fn draw_one_line(seed: Int, max_size: Size) -> Case {
+  var rng = random.new(seed)
+  alphabet = Alphabet { names: 1 + rng.below(2 + max_size / 2), fixed: rng.below(5) }
+  var lines = List.filled_by(1 + rng.below(2 + max_size / 3), _ => {
+    alphabet.draw(edit rng, rng.below(5)).filter(token => token.spelling() != "\n")
+  })
+
+  line_break: List<Token> = [:fixed("\n")]
+  ending = line_break[..rng.below(2)]
+  long = lines.join(line_break) + ending
+  _ = lines.remove(rng.below(lines.size))
+  rest = if lines.is_empty() { List<Token>() } else { lines.join(line_break) + ending }
+  short = renamed(edit rng, alphabet, rest)
+  pinned = List
+    .filled_by(rng.below(3), _ => spelling(rng.below(alphabet.names)))
+    .filter(name => { rest.find(:name(name)) == short.find(:name(name)) })
+
+  if rng.below(2) == 0 {
+    Case { before: short, after: long, pinned }
+  } else {
+    Case { before: long, after: short, pinned }
+  }
+}
+
 // Shuffles the spellings of some names, and leaves the rest.
 fn renamed(edit rng: random.Rng, alphabet: Alphabet, tokens: [Token]) -> List<Token> {
   count = rng.below(alphabet.names + 2)

@@ -2,7 +2,7 @@
 // known, so a comparison can be measured against those.
 
 import random
-import renamediff { Comparison, Token }
+import renamediff { Token }
 
 pub data Recipe {
   lines: Size,
@@ -85,9 +85,4 @@ fn draw_operand(edit rng: random.Rng, recipe: Recipe, line: Int) -> Int {
   }
 
   line - 1 - rng.below(min(line, recipe.reach))
-}
-
-// Counts the tokens that a comparison removes, adds or replaces. A break is one replacement.
-pub fn distance_of(comparison: Comparison) -> Int {
-  comparison.edits.sum(change => change.removed.size + change.added.size) - comparison.breaks.size
 }

@@ -2,7 +2,9 @@ import random
 import renamediff { Break, Token, compare }
 import ../src/helpers { words }
 import ./cases
-import ./programs { Recipe, distance_of, generate }
+import ./listings
+import ./measure { distance_of, is_torn }
+import ./programs { Recipe, Versions, generate }
 import ./shortest
 
 // The size of the reported changes, as a percentage of those that were really made. Each sample has
@@ -13,9 +15,10 @@ fn percent_reported(recipe: Recipe, samples: Int) -> Int {
     versions = generate(recipe, seed)
     comparison = compare(versions.before, versions.after, versions.pinned)
     expect comparison.apply_edits(comparison.rename(versions.before)) == versions.after
-    expect distance_of(comparison) <= versions.distance + 2
+    distance = distance_of(comparison, versions.before, versions.after)
+    expect distance <= versions.distance + 2
     made += versions.distance
-    reported += distance_of(comparison)
+    reported += distance
   }
 
   (100 * reported).ceil_div(made)
@@ -44,7 +47,8 @@ test "so is a single change" {
 
 test "so are changes among lines that only the counts of their names tell apart" {
   versions = generate(Recipe { lines: 10, changes: 2, operations: 1, reach: 1000 }, 899)
-  expect distance_of(compare(versions.before, versions.after)) <= versions.distance
+  (before, after) = (versions.before, versions.after)
+  expect distance_of(compare(before, after), before, after) <= versions.distance
 }
 
 test "so are large blocks of added and removed lines" {
@@ -57,6 +61,22 @@ test "so are large blocks of added and removed lines" {
   }
 
   expect percent_reported(recipe, 1) <= 100
+}
+
+test "a listing's one added or removed line is its one edit, and is whole" (seed: u32) {
+  Versions { before, after, distance, .. } = listings.generate(seed, each(2, 8, 40), 1, 0)
+  changes = compare(before, after).edits
+  expect changes.map(change => change.removed.size + change.added.size) == [distance]
+  expect not is_torn(changes[0], before, after)
+}
+
+test "a use that was left behind isn't hidden by tearing that line" {
+  for seed in 0..1000 {
+    Versions { before, after, distance, .. } = listings.generate(seed, 3 + seed % 10, 1, 1)
+    comparison = compare(before, after)
+    expect not comparison.edits.any(change => is_torn(change, before, after))
+    expect distance_of(comparison, before, after) <= distance
+  }
 }
 
 test "names that kept their spelling stay out of the table, while others are renumbered" {
@@ -75,7 +95,8 @@ test "a short case is nearly always as short as it can be, and never far off" {
   var longer = 0
   for seed in 0..2000 {
     case = cases.draw(seed, 8)
-    excess = distance_of(compare(case.before, case.after, case.pinned)) - shortest.distance(case)
+    comparison = compare(case.before, case.after, case.pinned)
+    excess = distance_of(comparison, case.before, case.after) - shortest.distance(case)
     expect 0 <= excess <= 3
     if excess > 0 { longer += 1 }
   }

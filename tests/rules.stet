@@ -1,9 +1,8 @@
 // Checks a comparison against every rule that a user can see, with only the package's public calls.
 
-import diff
 import renamediff { Comparison, Token }
 import ./cases { Case }
-import ./programs { distance_of }
+import ./measure { distance_of, is_torn, plain_distance }
 
 pub data BrokenRule { rule: Text }
 
@@ -19,15 +18,30 @@ pub fn check(case: Case) {
   check_breaks(case, comparison)
   check_no_break_is_missed(case, comparison)
 
-  plain = diff.items(case.before, case.after).count(change => change is not :same(_, _))
-  insist("it's no longer than an ordinary diff", distance_of(comparison) <= plain)
+  distance = distance_of(comparison, case.before, case.after)
+  insist(
+    "it's no longer than an ordinary diff",
+    distance <= plain_distance(case.before, case.after),
+  )
 }
 
 // For sequences that differ by a renaming and at most one stray use of a name.
 pub fn check_stray_use(case: Case) {
   comparison = renamediff.compare(case.before, case.after, case.pinned)
-  insist("one stray use is at most one change", distance_of(comparison) <= 1)
+  insist(
+    "one stray use is at most one change",
+    distance_of(comparison, case.before, case.after) <= 1,
+  )
   insist("that change is a break", comparison.breaks.size == comparison.edits.size)
+}
+
+// For sequences that differ by a renaming and one added or removed line.
+pub fn check_one_line(case: Case) {
+  (before, after) = (case.before, case.after)
+  comparison = renamediff.compare(before, after, case.pinned)
+  insist("one line isn't torn", not comparison.edits.any(change => is_torn(change, before, after)))
+  distance = distance_of(comparison, before, after)
+  insist("nothing else is changed", distance == (after.size - before.size).abs())
 }
 
 fn check_edits(case: Case, comparison: Comparison) {

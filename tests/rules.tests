@@ -9,3 +9,9 @@ test "one stray use is one break, however few uses its name has" (seed: u32) {
     expect check_stray_use(cases.draw_stray_use(seed, max_size)) succeeds
   }
 }
+
+test "one added or removed line is never torn" (seed: u32) {
+  for max_size in [6, 25, 100] {
+    expect check_one_line(cases.draw_one_line(seed, max_size)) succeeds
+  }
+}

@@ -1,6 +1,7 @@
 // Inputs that are long enough to pass a test's limit on work, if that grows faster than they do.
 
 import renamediff { Token, compare }
+import ./listings
 
 fn comma_list(prefix: Str, size: Size) -> List<Token> {
   List.filled_by(2 * size, i => if i % 2 == 0 { Token.name("{prefix}{i}") } else { :fixed(",") })
@@ -10,4 +11,14 @@ test "a long list of renamed names doesn't take minutes" {
   comparison = compare(comma_list("a", 100_000), comma_list("b", 100_000) + [Token.fixed("end")])
   expect comparison.renames.size == 100_000
   expect comparison.edits.map(change => change.added) == [[Token.fixed("end")]]
+}
+
+test "ten thousand added lines are each shown whole" {
+  (before, after) = listings.with_many_calls(20_000)
+  comparison = compare(before, after)
+  expect comparison.renames.size == 20_000 and comparison.renames.all(row => row.uses == 1)
+  expect comparison.edits.size == 10_000 and comparison.breaks.is_empty()
+  for i, change in comparison.edits {
+    expect change.text() == "at {16 * i}: added \"%{3 * i + 1} = call puts\\n\""
+  }
 }

@@ -1,0 +1,90 @@
+// Generates listings like README.md's. Unlike those in programs.stet, they have blanks and lines
+// with no result, and nothing has to use a line's result.
+
+import random
+import renamediff { Token }
+import ./programs { Versions }
+
+pub fn tokens(listing: Str) -> List<Token> {
+  renamediff.tokenize(listing, word => word.starts_with("%"), sigils: "%")
+}
+
+// `R` stands for a line's result, `U` for a use of an earlier one, and `V` for a variable.
+const forms: List<Text> = [
+  "R = load V\n",
+  "R = call V\n",
+  "R = neg U\n",
+  "R = add U, U\n",
+  "R = mul U, U\n",
+  "print U\n",
+  "store U, V\n",
+]
+
+// `usable` has the numbers of the results that both versions have.
+type Numbering { latest: Int = 0, usable: List<Int> = [0] }
+
+// `choices` has a number for each of the form's characters.
+fn Numbering.line(edit self, form: Str, choices: [Int]) -> List<Token> {
+  var text = ""
+  for i, char in form.char_list() {
+    if char == 'R' { @latest += 1 }
+    text.add(match char {
+      'R' => "%{@latest}"
+      'U' => "%{@usable[@usable.size - 1 - choices[i] % @usable.size]}"
+      'V' => "v{choices[i]}"
+      else => "{char}"
+    })
+  }
+
+  tokens(text)
+}
+
+// `extra` of the lines are in only one version. Then up to `stale` of the uses that were renumbered
+// get their old numbers back.
+pub fn generate(seed: Int, lines: Size, extra: Size, stale: Size) -> Versions {
+  var rng = random.new(seed), numberings = [Numbering {}, Numbering {}], distance = 0
+  var versions = [List<Token>(), List<Token>()], renumbered = List<(Int, Token)>()
+  extra_lines = Set.of(rng.sample(List.filled_by(lines, i => i), extra))
+  for line in 0..lines {
+    form = forms[rng.below(forms.size)]
+    choices = List.filled_by(form.size, _ => rng.below(4))
+    if extra_lines.has(line) {
+      side = rng.below(2)
+      added = numberings[side].line(form, choices)
+      distance += added.size
+      versions[side].extend(added)
+      continue
+    }
+
+    (first, second) = (numberings[0].line(form, choices), numberings[1].line(form, choices))
+    for i in 1..first.size {
+      if first[i] != second[i] { renumbered.push((versions[1].size + i, first[i])) }
+    }
+
+    versions[0].extend(first)
+    versions[1].extend(second)
+  }
+
+  for (index, name) in rng.sample(renumbered, min(stale, renumbered.size)) {
+    versions[1][index] = name
+    distance += 1
+  }
+
+  Versions { before: versions[0], after: versions[1], pinned: [], distance }
+}
+
+// Each line of the first version is a load. The second has a call before every other one.
+pub fn with_many_calls(lines: Size) -> (List<Token>, List<Token>) {
+  var before = "", after = "", calls = 0
+  for line in 1..=lines {
+    if line % 2 == 1 {
+      after.add("%{line + calls} = call puts\n")
+      calls += 1
+    }
+
+    before.add("%{line} = load v{line}\n")
+    after.add("%{line + calls} = load v{line}\n")
+  }
+
+  (tokens(before), tokens(after))
+}
