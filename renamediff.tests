@@ -262,6 +262,38 @@ test "a whole line isn't worth two breaks, or renaming a pinned name" {
   expect report(short + rest, long + rest) == torn
 }
 
+test "each line is judged by itself, so one that stays torn doesn't hold back the others" {
+  uses = "print %a\nreturn %a\n"
+  expect report(
+    "%a = call f\n{uses}%1 = call g\nreturn %1\n%5 = call h\n",
+    "%a = load x\n%b = call f\n{uses}%1 = load y\n%2 = call g\nreturn %1\n%5 = load z\n%6 = call h\n",
+  ).lines()
+    == [
+      `renamed "%1" to "%2" (1 use)`,
+      `renamed "%5" to "%6" (1 use)`,
+      `at 4: added "load x\n%b = "`,
+      `at 16: added "%1 = load y\n"`,
+      `at 26: replaced "%1" with "%1"`,
+      `at 28: added "%5 = load z\n"`,
+      `break at 26: "%1" became "%1", where "%2" was expected`,
+    ]
+}
+
+test "a removed line is whole, though the next one's use was left behind" {
+  expect report("%1 = load z\n%2 = call puts\nreturn %2\n", "%1 = call puts\nreturn %2\n").lines()
+    == [
+      `renamed "%2" to "%1" (1 use)`,
+      `at 0: removed "%1 = load z\n"`,
+      `at 18: replaced "%2" with "%2"`,
+      `break at 18: "%2" became "%2", where "%1" was expected`,
+    ]
+}
+
+test "a changed line is shown apart from the added one that follows it" {
+  expect report("%1 = load x\n", "%1 = load y\nhalt\n").lines()
+    == [`at 6: replaced "x" with "y"`, `at 8: added "halt\n"`]
+}
+
 test "a line that's added after the last one starts with its line break" {
   expect report("use %a", "use %a\nuse %b") == `at 3: added "\nuse %b"`
   expect report("use %a", "use %a\r\nuse %b") == `at 3: added "\r\nuse %b"`

@@ -35,6 +35,29 @@ pub spec fn Pairing.is_about(self, sequences: Sequences) -> Bool {
   }
 }
 
+// Whether renaming makes a link's two tokens equal.
+pub fn Pairing.keeps(self, sequences: Sequences, link: Link) -> Bool {
+  proved require link.is_inside(sequences.before.size, sequences.after.size)
+    and @is_about(sequences)
+
+  (from, to) = (sequences.before[link.before], sequences.after[link.after])
+  if sequences.is_renamable(from) { @new_of[from] == to } else { from == to }
+}
+
+// A link saves removing one token and adding another, but may need a replacement instead.
+pub fn Pairing.saving(self, sequences: Sequences, link: Link) -> u8 {
+  proved require link.is_inside(sequences.before.size, sequences.after.size)
+    and @is_about(sequences)
+
+  if @keeps(sequences, link) { 2 } else { 1 }
+}
+
+pub fn Pairing.savings(self, sequences: Sequences, links: [Link]) -> Int {
+  proved require sequences.is_aligned_by(links) and @is_about(sequences)
+
+  links.sum(link => Int(@saving(sequences, link)))
+}
+
 // Accepts each vote in turn, unless an earlier one has taken either of its names.
 pub fn Pairing.new(sequences: Sequences, ranked: [Vote]) -> Pairing {
   proved require are_about(ranked, sequences)
@@ -96,6 +119,34 @@ fn Pairing.pair(edit self, vote: Vote) {
 
   @new_of[vote.from] = vote.to
   @old_of[vote.to] = vote.from
+}
+
+// Two names that were paired, and the counterparts that they had until then.
+pub data Change { from: Id, to: Id, former_to: Id?, former_from: Id? }
+
+// Pairs two names, and frees their counterparts.
+pub fn Pairing.pair_anew(edit self, from: Id, to: Id) -> Change {
+  change = Change { from, to, former_to: @new_of[from], former_from: @old_of[to] }
+  if change.former_to is some(id) { @old_of[id] = none }
+  if change.former_from is some(id) { @new_of[id] = none }
+  @new_of[from] = to
+  @old_of[to] = from
+  change
+}
+
+pub fn Pairing.undo(edit self, change: Change) {
+  @new_of[change.from] = change.former_to
+  @old_of[change.to] = change.former_from
+  if change.former_to is some(id) { @old_of[id] = change.from }
+  if change.former_from is some(id) { @new_of[id] = change.to }
+}
+
+// Keeps each of the guide's pairs that has a vote, and pairs the other names by majority.
+pub fn following(sequences: Sequences, votes: [Vote], guide: Pairing) -> Pairing {
+  proved require are_about(votes, sequences) and guide.is_about(sequences)
+  claim result.is_about(sequences)
+
+  Pairing(sequences, votes.sorted_by(vote => (guide.new_of[vote.from] != vote.to, -vote.count)))
 }
 
 // The same, except that a tie goes against the pair in `current`.

@@ -32,6 +32,13 @@ pub spec fn rise(links: [Link]) -> Bool {
   }
 }
 
+// Whether the links rise, and only have tokens from `start` up to `end`.
+pub spec fn rise_between(links: [Link], start: Link, end: Link) -> Bool {
+  rise(links) and every link in links {
+    start.before <= link.before and start.after <= link.after and link.precedes(end)
+  }
+}
+
 pub spec fn Link.is_inside(self, before_size: Int, after_size: Int) -> Bool {
   0 <= @before < before_size and 0 <= @after < after_size
 }

@@ -13,7 +13,7 @@ pub fn link_up(sequences: Sequences, links: [Link]) -> List<Link> {
   var linked = List<Link>(), rest = links, gap_start = Link { before: 0, after: 0 }
   while not rest.is_empty() {
     invariant sequences.is_aligned_by(rest)
-    invariant is_gap(sequences, gap_start, rest.first() else end)
+    invariant sequences.has_span(gap_start, rest.first() else end)
 
     run = rest[..align.run_size(rest)]
     rest = rest[run.size..]
@@ -53,7 +53,7 @@ pub fn fill_gaps(sequences: Sequences, links: [Link]) -> List<Link> {
 // replaced names say it better. So a lone link between `start` and `end` is dropped if everything
 // there lines up without it.
 fn is_detour(sequences: Sequences, start: Link, run: [Link], end: Link) -> Bool {
-  proved require is_gap(sequences, start, end)
+  proved require sequences.has_span(start, end)
 
   size = end.before - start.before
   run.size == 1 and start.plus(size) == end and alike_count(sequences, start, 1, size) == size
@@ -61,7 +61,7 @@ fn is_detour(sequences: Sequences, start: Link, run: [Link], end: Link) -> Bool 
 
 // Works inward from both ends of a gap, for as long as the tokens are alike.
 fn link_gap(edit linked: List<Link>, sequences: Sequences, start: Link, end: Link) {
-  proved require is_gap(sequences, start, end)
+  proved require sequences.has_span(start, end)
   proved require is_alignment(linked, start.before, start.after)
   claim is_alignment(linked, end.before, end.after)
 
@@ -95,10 +95,4 @@ fn alike_count(sequences: Sequences, from: Link, step: Step, limit: Size) -> Int
   var count = 0
   while count < limit and sequences.are_alike(from.plus(count * step)) { count += 1 }
   count
-}
-
-// Whether the tokens from `start` up to `end` are inside both sequences.
-spec fn is_gap(sequences: Sequences, start: Link, end: Link) -> Bool {
-  0 <= start.before <= end.before <= sequences.before.size
-    and 0 <= start.after <= end.after <= sequences.after.size
 }

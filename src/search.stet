@@ -4,10 +4,13 @@
 import ./align { Weighted }
 import ./link { Link, is_alignment }
 import ./evidence { Pairing, Vote }
+import ./mend
+import ./plain_diff
 import ./replacements
 import ./sequences { Sequences, any_name }
 import ./shapes
 import ./slide
+import ./tears
 import ./token { Token }
 
 // Related sequences settle in a few rounds. Unrelated ones could go on gaining a token at a time.
@@ -16,8 +19,9 @@ const max_rounds = 8
 // `pairs` has the old and new spellings of each name that has a counterpart.
 pub data Proposal { pairs: List<(Text, Text)>, links: List<Link> }
 
-// `distance` counts the tokens that are removed, added or replaced. Renames only break ties.
-type Cost { distance: Int, renames: Int }
+// `distance` counts the tokens that are removed, added or replaced, and one more for each torn
+// edit. The other two only break ties.
+type Cost { distance: Int, torn: Int, renames: Int }
 
 Cost is Ordered
 
@@ -41,14 +45,28 @@ pub fn propose(before: [Token], after: [Token], pinned: [Text]) -> Proposal {
   }
 
   if restore_spellings(sequences, best, by_spelling) is some(restored) { best = restored }
+
+  // Adjusting an ordinary diff saves tokens, but can tear a line that it had whole.
+  if best.cost.distance > by_spelling.cost.distance - by_spelling.cost.torn {
+    links = plain_diff.kept_items(sequences.before, sequences.after)
+    plain = keep_spellings(sequences, replacements.fill_gaps(sequences, links))
+    if plain.cost < best.cost { best = plain }
+  }
+
   Proposal { pairs: spell_out(sequences, best.pairing), links: best.links }
 }
 
-// This is an ordinary diff, so the result is never longer than one.
 fn start_from_spelling(sequences: Sequences) -> Candidate {
   claim result.is_about(sequences)
 
-  links = link_by(sequences, sequences.before, sequences.after)
+  keep_spellings(sequences, link_by(sequences, sequences.before, sequences.after))
+}
+
+// Given the links of an ordinary diff, the result is no longer than that diff.
+fn keep_spellings(sequences: Sequences, take links: List<Link>) -> Candidate {
+  proved require sequences.is_aligned_by(links)
+  claim result.is_about(sequences)
+
   votes = evidence.gather(sequences, links)
   pairing = evidence.favoring_spelling(sequences, votes)
   Candidate { cost: cost_of(sequences, links, pairing), links, votes, pairing }
@@ -97,8 +115,8 @@ fn restore_spellings(sequences: Sequences, current: Candidate, plain: Candidate)
   if guide == current.pairing { return none }
 
   other = realign(sequences, guide)
-  proposed = other.links.map(link => saving(sequences, link, other.pairing))
-  existing = current.links.map(link => saving(sequences, link, current.pairing))
+  proposed = other.links.map(link => other.pairing.saving(sequences, link))
+  existing = current.links.map(link => current.pairing.saving(sequences, link))
   links = align.splice(
     Weighted { links: other.links, weights: proposed },
     Weighted { links: current.links, weights: existing },
@@ -125,7 +143,26 @@ fn judge(sequences: Sequences, take links: List<Link>) -> Candidate {
 
   votes = evidence.gather(sequences, links)
   pairing = evidence.by_majority(sequences, votes)
-  Candidate { cost: cost_of(sequences, links, pairing), links, votes, pairing }
+  with_whole_lines(sequences, Candidate {
+    cost: cost_of(sequences, links, pairing),
+    links,
+    votes,
+    pairing,
+  })
+}
+
+fn with_whole_lines(sequences: Sequences, take current: Candidate) -> Candidate {
+  proved require current.is_about(sequences)
+  claim result.is_about(sequences)
+
+  if current.cost.torn == 0 { return current }
+  (links, guide) = mend.torn_lines(sequences, current.links, current.votes, current.pairing)
+  if links == current.links and guide == current.pairing { return current }
+
+  votes = evidence.gather(sequences, links)
+  pairing = evidence.following(sequences, votes, guide)
+  cost = cost_of(sequences, links, pairing)
+  if cost < current.cost { Candidate { cost, links, votes, pairing } } else { current }
 }
 
 // Aligns the sequences, given a key for each of their tokens.
@@ -149,18 +186,9 @@ fn cost_of(sequences: Sequences, links: [Link], pairing: Pairing) -> Cost {
   }
 
   token_count = sequences.before.size + sequences.after.size
-  savings = links.sum(link => Int(saving(sequences, link, pairing)))
-  Cost { distance: token_count - savings, renames }
-}
-
-// A link saves removing one token and adding another, but may need a replacement instead.
-fn saving(sequences: Sequences, link: Link, pairing: Pairing) -> u8 {
-  proved require link.is_inside(sequences.before.size, sequences.after.size)
-  proved require pairing.is_about(sequences)
-
-  (from, to) = (sequences.before[link.before], sequences.after[link.after])
-  is_kept = if sequences.is_renamable(from) { pairing.new_of[from] == to } else { from == to }
-  if is_kept { 2 } else { 1 }
+  savings = pairing.savings(sequences, links)
+  torn = tears.count(sequences, pairing, links, Link { before: 0, after: 0 }, sequences.end())
+  Cost { distance: token_count - savings + torn, torn, renames }
 }
 
 fn spell_out(sequences: Sequences, pairing: Pairing) -> List<(Text, Text)> {

@@ -1,10 +1,16 @@
-import ./helpers { words }
+import ./helpers { listing, words }
 
 test "a cost counts the tokens that are removed, added or replaced, and then the renames" {
   sequences = Sequences(words("a a a b pin + X"), words("x x y b z + Y Z"), ["pin"])
   links = List.filled_by(6, i => Link { before: i, after: i })
-  expect judge(sequences, links).cost == Cost { distance: 5, renames: 1 }
-  expect Cost { distance: 1, renames: 9 } < Cost { distance: 2, renames: 0 }
+  expect judge(sequences, links).cost == Cost { distance: 5, torn: 0, renames: 1 }
+  expect Cost { distance: 1, torn: 1, renames: 9 } < Cost { distance: 2, torn: 0, renames: 0 }
+}
+
+test "a torn edit is one more change, and in a tie it counts for more than renames" {
+  sequences = Sequences(listing("%1 = f\n"), listing("%1 = g\n%2 = f\n"), ["%1"])
+  expect start_from_spelling(sequences).cost == Cost { distance: 7, torn: 1, renames: 0 }
+  expect Cost { distance: 7, torn: 0, renames: 9 } < Cost { distance: 7, torn: 1, renames: 0 }
 }
 
 test "the ordinary diff keeps each name that it matches, even against a majority" {

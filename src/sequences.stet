@@ -1,5 +1,6 @@
 // The two sequences with a number in place of each token, which is how the search sees them.
 
+import ./lines { Lines }
 import ./link { Link, is_alignment }
 import ./token { Token }
 
@@ -14,15 +15,23 @@ pub type Sequences {
   pub readonly after: List<Id>,
   pub readonly tokens: List<Token>,
   pub readonly roles: List<Role>,
+  pub readonly before_lines: Lines,
+  pub readonly after_lines: Lines,
 }
   claim @roles.size == @tokens.size < 1 << 32
   claim every id in @before { @has_id(id) }
   claim every id in @after { @has_id(id) }
+  claim @before_lines.marks.size == @before.size and @after_lines.marks.size == @after.size
 
 pub spec fn Sequences.has_id(self, id: Int) -> Bool { 0 <= id < @tokens.size }
 
 pub spec fn Sequences.is_aligned_by(self, links: [Link]) -> Bool {
   is_alignment(links, @before.size, @after.size)
+}
+
+// Whether the tokens from `start` up to `end` are inside both sequences.
+pub spec fn Sequences.has_span(self, start: Link, end: Link) -> Bool {
+  0 <= start.before <= end.before <= @before.size and 0 <= start.after <= end.after <= @after.size
 }
 
 // Stands in for the id of a name whose spelling is being ignored.
@@ -35,7 +44,14 @@ pub fn Sequences.new(before: [Token], after: [Token], pinned: [Text]) -> Sequenc
   for name in pinned { roles[Token.name(name)] = :pinned }
   before_ids = number(edit roles, before)
   after_ids = number(edit roles, after)
-  Sequences { before: before_ids, after: after_ids, tokens: roles.keys(), roles: roles.values() }
+  Sequences {
+    before: before_ids,
+    after: after_ids,
+    tokens: roles.keys(),
+    roles: roles.values(),
+    before_lines: Lines(before),
+    after_lines: Lines(after),
+  }
 }
 
 // A token's id is its position in `roles`.

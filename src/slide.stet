@@ -74,5 +74,5 @@ fn is_at_line_edge(sequences: Sequences, link: Link, step: Step) -> Bool {
   proved require -1 <= link.before and min(link.before, link.before + step) < sequences.before.size
 
   earlier = min(link.before, link.before + step)
-  earlier < 0 or sequences.tokens[sequences.before[earlier]].spelling().ends_with("\n")
+  earlier < 0 or sequences.before_lines.start_at(earlier + 1)
 }

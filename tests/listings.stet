@@ -63,6 +63,9 @@ pub fn generate(seed: Int, lines: Size, extra: Size, stale: Size) -> Versions {
 
     versions[0].extend(first)
     versions[1].extend(second)
+    if form.starts_with("R") {
+      for edit numbering in numberings { numbering.usable.push(numbering.latest) }
+    }
   }
 
   for (index, name) in rng.sample(renumbered, min(stale, renumbered.size)) {

@@ -37,5 +37,6 @@ fn is_torn_run(run: [Token], tokens: [Token], index: Int) -> Bool {
   if not run[..run.size - 1].any(token => token.spelling().ends_with("\n")) { return false }
 
   text = run.map(token => token.spelling()).join("")
-  not (text.trim_prefix("\r").starts_with("\n") and index + run.size == tokens.size)
+  starts_with_break = run[0].spelling() != "" and text.trim_prefix("\r").starts_with("\n")
+  not (starts_with_break and index + run.size == tokens.size)
 }

@@ -1,0 +1,157 @@
+// Makes torn lines whole. That usually takes a new alignment and a new pair of names at once, which
+// the search wouldn't find by changing each in turn. Each place is decided by itself, so that one
+// which isn't worth mending doesn't hold back the others.
+
+import ./align
+import ./evidence { Pairing, Vote }
+import ./link { Link, is_alignment, rise_between }
+import ./sequences { Id, Sequences, any_name }
+import ./tears
+
+// The lines from one linked line break to the next.
+data Block { start: Link, end: Link }
+
+// Which of a block's lines are paired, if one sequence has more of them.
+type Side = top | bottom
+
+// A pairing, and how often each pair of ids is linked.
+type Tally { pairing: Pairing, counts: Map<(Id, Id), Int> }
+
+// Returns an alignment with as few torn edits or fewer, and the pairing that it was made for.
+pub fn torn_lines(
+  sequences: Sequences,
+  links: [Link],
+  votes: [Vote],
+  pairing: Pairing,
+) -> (List<Link>, Pairing) {
+  proved require sequences.is_aligned_by(links) and pairing.is_about(sequences)
+  claim sequences.is_aligned_by(result.0) and result.1.is_about(sequences)
+
+  var tally = Tally {
+    pairing,
+    counts: Map.of(votes, vote => ((vote.from, vote.to), Int(vote.count))),
+  }
+
+  var mended = List<Link>(), start = Link { before: 0, after: 0 }, first = 0
+  for i, link in links {
+    end = link.plus(1)
+    if sequences.before_lines.start_at(end.before) and sequences.after_lines.start_at(end.after) {
+      // Most blocks are one line, with every token linked.
+      if end == start.plus(i + 1 - first) {
+        mended.extend(links[first..i + 1])
+      } else {
+        mended.append(tally.mend(sequences, Block { start, end }, links[first..i + 1]))
+      }
+
+      (start, first) = (end, i + 1)
+    }
+  }
+
+  mended.append(tally.mend(sequences, Block { start, end: sequences.end() }, links[first..]))
+  (mended, tally.pairing)
+}
+
+spec fn Block.holds(self, sequences: Sequences, links: [Link]) -> Bool {
+  sequences.has_span(@start, @end) and rise_between(links, @start, @end)
+}
+
+fn Tally.mend(edit self, sequences: Sequences, block: Block, links: [Link]) -> List<Link> {
+  proved require block.holds(sequences, links) and @pairing.is_about(sequences)
+  claim block.holds(sequences, result) and @pairing.is_about(sequences)
+
+  var best = copy links
+  for side in Side.all {
+    if tears.count(sequences, @pairing, best, block.start, block.end) == 0 { break }
+    other = line_by_line(sequences, block, side)
+    if @switch(sequences, block, best, other) { best = other }
+  }
+
+  best
+}
+
+// Pairs a block's lines in turn, and links tokens only within each pair.
+fn line_by_line(sequences: Sequences, block: Block, side: Side) -> List<Link> {
+  proved require sequences.has_span(block.start, block.end)
+  claim block.holds(sequences, result)
+
+  before = sequences.before_lines.edges(block.start.before, block.end.before)
+  after = sequences.after_lines.edges(block.start.after, block.end.after)
+  count = min(before.size, after.size)
+  (i, j) = if side == :top { (0, 0) } else { (before.size - count, after.size - count) }
+
+  var links = List<Link>()
+  for k in 1..count {
+    start = Link { before: before[i + k - 1], after: after[j + k - 1] }
+    piece = align.equal_keys(
+      likenesses(sequences, sequences.before[start.before..before[i + k]]),
+      likenesses(sequences, sequences.after[start.after..after[j + k]]),
+    )
+    links.append(piece.map(link => {
+      Link { before: start.before + link.before, after: start.after + link.after }
+    }))
+  }
+
+  links
+}
+
+// Keys by which any name matches any other, even if it's pinned.
+fn likenesses(sequences: Sequences, ids: [Id]) -> List<Int> {
+  proved require every id in ids { sequences.has_id(id) }
+
+  ids.map(id => if sequences.roles[id] == :fixed { id } else { any_name })
+}
+
+// Takes `other` in place of a block's links, with the pairs of names that suit it, if that leaves
+// fewer torn edits and no more changes in all. Otherwise it changes nothing, and returns false.
+fn Tally.switch(
+  edit self,
+  sequences: Sequences,
+  block: Block,
+  links: [Link],
+  other: [Link],
+) -> Bool {
+  proved require block.holds(sequences, links) and block.holds(sequences, other)
+  proved require @pairing.is_about(sequences)
+  claim @pairing.is_about(sequences)
+
+  torn = tears.count(sequences, @pairing, links, block.start, block.end)
+  var saved = i128(@pairing.savings(sequences, other) - @pairing.savings(sequences, links))
+  @recount(sequences, links, other)
+
+  var changes = List<evidence.Change>()
+  for i, link in other {
+    (from, to) = (sequences.before[link.before], sequences.after[link.after])
+    if not (sequences.is_renamable(from) and sequences.is_renamable(to)) { continue }
+
+    // While the block's first tokens are paired, trimming tears the edit again. So they lose a tie.
+    wins_tie = i == 0 and link != block.start and tears.is_trimmed(sequences, @pairing, block.start)
+    gain = @count(from, to) - @count(from, @pairing.new_of[from]) - @count(@pairing.old_of[to], to)
+    if gain > 0 or (gain == 0 and wins_tie) {
+      changes.push(@pairing.pair_anew(from, to))
+      saved += gain
+    }
+  }
+
+  mended = torn - tears.count(sequences, @pairing, other, block.start, block.end)
+  if mended > 0 and saved + mended >= 0 { return true }
+
+  for change in reverse changes { @pairing.undo(change) }
+  @recount(sequences, other, links)
+  false
+}
+
+fn Tally.count(self, from: Id?, to: Id?) -> i128 {
+  if from is some(one) and to is some(other) { @counts.get((one, other)) else 0 } else { 0 }
+}
+
+fn Tally.recount(edit self, sequences: Sequences, dropped: [Link], added: [Link]) {
+  proved require sequences.is_aligned_by(dropped) and sequences.is_aligned_by(added)
+
+  for link in dropped {
+    @counts.get_or_insert((sequences.before[link.before], sequences.after[link.after]), 0) -= 1
+  }
+
+  for link in added {
+    @counts.increment((sequences.before[link.before], sequences.after[link.after]))
+  }
+}

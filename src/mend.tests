@@ -1,0 +1,33 @@
+import ./helpers { listing, repeated, repeated_links }
+
+// Mends an ordinary diff, and spells the tokens of the second listing that are left unlinked.
+fn unlinked(before: Str, after: Str) -> Text {
+  sequences = Sequences(listing(before), listing(after), [])
+  plain = align.equal_keys(sequences.before, sequences.after)
+  votes = evidence.gather(sequences, plain)
+  (links, _) = torn_lines(sequences, plain, votes, evidence.by_majority(sequences, votes))
+
+  var tokens = listing(after)
+  for link in reverse links { _ = tokens.remove(link.after) }
+  tokens.map(token => token.spelling()).join("")
+}
+
+test "a block's lines are paired from its top or from its bottom, whichever fits" {
+  expect unlinked("%1 = f\n", "%1 = g\n%2 = f\n") == "%1 = g\n"
+  expect unlinked("f %1;\n", "f %2;\ng(%1;\n") == "g(%1;\n"
+}
+
+test "a name that's given up elsewhere counts against mending" {
+  uses = each(0..=2)
+  rest = "use %1\n".repeat(uses)
+  expect unlinked("%1 = f\n{rest}", "%1 = g\n%2 = f\n{rest}")
+    == if uses < 2 { "%1 = g\n" } else { "g\n%2 = " }
+}
+
+test "mending takes linear time" {
+  (before, after) = (listing("(a\n"), listing("(\n(a\n"))
+  sequences = Sequences(repeated(before), repeated(after), [])
+  torn = repeated_links([(0, 0), (1, 3), (2, 4)], (3, 5))
+  (links, _) = torn_lines(sequences, torn, [], Pairing(sequences, []))
+  expect links == repeated_links([(0, 2), (1, 3), (2, 4)], (3, 5))
+}
