@@ -15,6 +15,7 @@ import ./src/link { Link }
 import ./src/renaming { Renaming }
 import ./src/search
 import ./src/token
+import ./src/whole_lines
 
 pub type Token = token.Token
 pub type Rename = findings.Rename
@@ -91,14 +92,7 @@ pub fn compare(before: [Token], after: [Token], pinned: [Text] = []) -> Comparis
   claim every change in result.edits { outcome.none_is_missed(change, result.breaks) }
   claim every change in result.edits { outcome.ends_are_reported(change, result.breaks) }
 
-  (renaming, links) = if exact.find_renaming(before, after, pinned) is some(found) {
-    (found, List.filled_by(before.size, i => Link { before: i, after: i }))
-  } else {
-    proposal = search.propose(before, after, pinned)
-    (Renaming.of_pairs(pinned, proposal.pairs), proposal.links)
-  }
-
-  changes = edits.find(before, after, renaming, links)
+  (renaming, links, changes) = choose(before, after, pinned)
   kept = findings.kept_uses(before, changes)
   renames = findings.renames(renaming, kept)
   known = Set.of(kept.keys() + pinned)
@@ -109,6 +103,35 @@ pub fn compare(before: [Token], after: [Token], pinned: [Text] = []) -> Comparis
     renaming,
     before,
   }
+}
+
+// Returns a renaming, the links that say which names line up inside an edit, and the edits.
+fn choose(before: [Token], after: [Token], pinned: [Text]) -> (Renaming, List<Link>, List<Edit>) {
+  (renaming, links) = if exact.find_renaming(before, after, pinned) is some(found) {
+    (found, List.filled_by(before.size, i => Link { before: i, after: i }))
+  } else {
+    proposal = search.propose(before, after, pinned)
+    (Renaming.of_pairs(pinned, proposal.pairs), proposal.links)
+  }
+
+  changes = edits.find(before, after, renaming, links)
+
+  // No answer is shorter than one run of whole lines, but the search's may be as good.
+  if whole_lines.find(before, after, pinned) is some((found, change)) {
+    is_better = edits.has_torn(changes, before, after)
+      or sizes(before, found, [change]) < sizes(before, renaming, changes)
+    if is_better { return (found, [], [change]) }
+  }
+
+  (renaming, links, changes)
+}
+
+// Counts the tokens in the edits, and the rows in the table.
+fn sizes(before: [Token], renaming: Renaming, changes: [Edit]) -> (i128, Int) {
+  proved require edits.are_apart(changes)
+
+  rows = findings.renames(renaming, findings.kept_uses(before, changes))
+  (changes.sum(change => i128(change.removed.size + change.added.size)), rows.size)
 }
 
 // Returns what renaming makes of a name. One that isn't in `renames` keeps its spelling, unless

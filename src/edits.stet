@@ -1,5 +1,6 @@
 // The changes that remain after renaming: reading them off an alignment, and applying them.
 
+import ./lines { Lines }
 import ./link { Link, is_alignment }
 import ./renaming { Renaming }
 import ./token { Token, quoted }
@@ -108,6 +109,17 @@ fn is_kept(before: [Token], after: [Token], renaming: Renaming, link: Link) -> B
   proved require link.is_inside(before.size, after.size)
 
   renaming.new_token(before[link.before]) == after[link.after]
+}
+
+// Whether the run that one of the edits removes or adds tears a line.
+pub fn has_torn(edits: [Edit], before: [Token], after: [Token]) -> Bool {
+  proved require every change in edits { quotes(change, before, after) }
+
+  (first, second) = (Lines(before), Lines(after))
+  edits.any(change => {
+    first.are_torn_by(change.before_index, change.before_index + change.removed.size)
+      or second.are_torn_by(change.after_index, change.after_index + change.added.size)
+  })
 }
 
 // Applies edits to the tokens that they were made for, which have already been renamed.

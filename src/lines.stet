@@ -36,9 +36,16 @@ pub fn Lines.are_torn_by(self, start: Int, end: Int) -> Bool {
     and @marks[start..end - 1].any(mark => mark.ends_line)
 }
 
+// Whether a run is one or more whole lines.
+pub fn Lines.are_whole(self, start: Int, end: Int) -> Bool {
+  proved require 0 <= start < end <= @marks.size
+
+  @is_clean_start(start, end) and (end == @marks.size or @start_at(end))
+}
+
 // Whether a run starts where added lines would. If the last line has no line break, those that are
 // added after it have to start with one.
-pub fn Lines.is_clean_start(self, start: Int, end: Int) -> Bool {
+fn Lines.is_clean_start(self, start: Int, end: Int) -> Bool {
   proved require 0 <= start < @marks.size
 
   @start_at(start) or (@marks[start].starts_break and end == @marks.size)

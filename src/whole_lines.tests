@@ -1,0 +1,35 @@
+import ../tests/cases
+import ./helpers { listing }
+
+test "of two lines that could be the added one, it takes the one with fewer renames" {
+  (after, index) = each(("f %1\nf %2\n", 4), ("f %2\nf %1\n", 0))
+  expect find(listing("f %1\n"), listing(after), [])?.1.text() == "at {index}: added \"f %2\\n\""
+}
+
+test "part of a line isn't whole, and nor is a line with another change" {
+  expect find(listing("f %1 %1\n"), listing(each("g f %1 %1\n", "g\nf %1 %2\n")), []) is none
+}
+
+// Otherwise `find` would try them in turn, and take quadratic time.
+test "exactly the places that don't fit are ruled out" (seed: u32) {
+  case = if each(true, false) {
+    cases.draw_one_line(seed, each(6, 25))
+  } else {
+    cases.draw(seed, 6)
+  }
+
+  (before, after) = (case.before, case.after)
+  if before.size == after.size { return }
+
+  size = min(before.size, after.size)
+  lines = Lines(if before.size > size { before } else { after })
+  fitting = List.filled_by(size + 1, i => i).filter(i => {
+    (first, second) =
+      (before[..i] + before.last_items(size - i), after[..i] + after.last_items(size - i))
+    lines.are_whole(i, i + lines.marks.size - size)
+      and exact.find_renaming(first, second, case.pinned) is not none
+  })
+
+  expect likely_places(Pair { before, after }, Set.of(case.pinned)).map(place => Int(place.index))
+    == fitting
+}
