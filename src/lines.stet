@@ -27,6 +27,16 @@ pub fn Lines.start_at(self, index: Int) -> Bool {
   index == 0 or @marks[index - 1].ends_line
 }
 
+// Returns the start of the line that `index` is in, unless that's before `limit`.
+pub fn Lines.last_start(self, limit: Int, index: Int) -> Int {
+  proved require 0 <= limit <= index <= @marks.size
+  claim limit <= result <= index
+
+  var start = index
+  while start > limit and not @start_at(start) { start -= 1 }
+  start
+}
+
 // Whether a run starts in the middle of a line and goes on into the next.
 pub fn Lines.are_torn_by(self, start: Int, end: Int) -> Bool {
   proved require 0 <= start <= end <= @marks.size

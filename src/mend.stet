@@ -5,6 +5,7 @@
 import ./align
 import ./evidence { Pairing, Vote }
 import ./link { Link, is_alignment, rise_between }
+import ./replacements
 import ./sequences { Id, Sequences, any_name }
 import ./tears
 
@@ -17,7 +18,7 @@ type Side = top | bottom
 // A pairing, and how often each pair of ids is linked.
 type Tally { pairing: Pairing, counts: Map<(Id, Id), Int> }
 
-// Returns an alignment with as few torn edits or fewer, and the pairing that it was made for.
+// Returns the mended alignment, and the pairing that it was made for.
 pub fn torn_lines(
   sequences: Sequences,
   links: [Link],
@@ -32,23 +33,54 @@ pub fn torn_lines(
     counts: Map.of(votes, vote => ((vote.from, vote.to), Int(vote.count))),
   }
 
-  var mended = List<Link>(), start = Link { before: 0, after: 0 }, first = 0
+  var mended = List<Link>(), rest = links, start = Link { before: 0, after: 0 }
+  mended.reserve(links.size)
+  while start != sequences.end() {
+    first = copy start
+    var pending = List<Link>()
+    var (block, own) = next_block(sequences, start, rest)
+    while tally.torn(sequences, block, own) > 0 {
+      pending.append(tally.mend(sequences, block, own))
+      (start, rest) = (block.end, rest[own.size..])
+      (block, own) = next_block(sequences, start, rest)
+    }
+
+    // Their line breaks may be linked wrongly too, as a diff can scatter a few lines over many
+    // added ones. So torn blocks in a row are also tried as one, with the unlinked lines that
+    // follow.
+    if start != first {
+      end = last_line_starts(sequences, start, rest.first() else sequences.end())
+      mended.append(tally.mend(sequences, Block { start: first, end }, pending))
+    }
+
+    mended.extend(own)
+    (start, rest) = (block.end, rest[own.size..])
+  }
+
+  (replacements.fill_gaps(sequences, mended), tally.pairing)
+}
+
+// Returns the block at `start`, and its links. At the end of the sequences it's empty.
+fn next_block(sequences: Sequences, start: Link, links: [Link]) -> (Block, [Link]) {
+  proved require Block { start, end: sequences.end() }.holds(sequences, links)
+
   for i, link in links {
     end = link.plus(1)
     if sequences.before_lines.start_at(end.before) and sequences.after_lines.start_at(end.after) {
-      // Most blocks are one line, with every token linked.
-      if end == start.plus(i + 1 - first) {
-        mended.extend(links[first..i + 1])
-      } else {
-        mended.append(tally.mend(sequences, Block { start, end }, links[first..i + 1]))
-      }
-
-      (start, first) = (end, i + 1)
+      return (Block { start, end }, links[..i + 1])
     }
   }
 
-  mended.append(tally.mend(sequences, Block { start, end: sequences.end() }, links[first..]))
-  (mended, tally.pairing)
+  (Block { start, end: sequences.end() }, links)
+}
+
+fn last_line_starts(sequences: Sequences, limit: Link, link: Link) -> Link {
+  proved require sequences.has_span(limit, link)
+
+  Link {
+    before: sequences.before_lines.last_start(limit.before, link.before),
+    after: sequences.after_lines.last_start(limit.after, link.after),
+  }
 }
 
 spec fn Block.holds(self, sequences: Sequences, links: [Link]) -> Bool {
@@ -61,7 +93,6 @@ fn Tally.mend(edit self, sequences: Sequences, block: Block, links: [Link]) -> L
 
   var best = copy links
   for side in Side.all {
-    if tears.count(sequences, @pairing, best, block.start, block.end) == 0 { break }
     other = line_by_line(sequences, block, side)
     if @switch(sequences, block, best, other) { best = other }
   }
@@ -102,7 +133,7 @@ fn likenesses(sequences: Sequences, ids: [Id]) -> List<Int> {
 }
 
 // Takes `other` in place of a block's links, with the pairs of names that suit it, if that leaves
-// fewer torn edits and no more changes in all. Otherwise it changes nothing, and returns false.
+// fewer changes, or as many and fewer torn edits. Otherwise it changes nothing, and returns false.
 fn Tally.switch(
   edit self,
   sequences: Sequences,
@@ -114,7 +145,7 @@ fn Tally.switch(
   proved require @pairing.is_about(sequences)
   claim @pairing.is_about(sequences)
 
-  torn = tears.count(sequences, @pairing, links, block.start, block.end)
+  torn = @torn(sequences, block, links)
   var saved = i128(@pairing.savings(sequences, other) - @pairing.savings(sequences, links))
   @recount(sequences, links, other)
 
@@ -132,12 +163,18 @@ fn Tally.switch(
     }
   }
 
-  mended = torn - tears.count(sequences, @pairing, other, block.start, block.end)
-  if mended > 0 and saved + mended >= 0 { return true }
+  mended = torn - @torn(sequences, block, other)
+  if saved + mended > 0 or (saved + mended == 0 and mended > 0) { return true }
 
   for change in reverse changes { @pairing.undo(change) }
   @recount(sequences, other, links)
   false
+}
+
+fn Tally.torn(self, sequences: Sequences, block: Block, links: [Link]) -> Size {
+  proved require block.holds(sequences, links) and @pairing.is_about(sequences)
+
+  tears.count(sequences, @pairing, links, block.start, block.end)
 }
 
 fn Tally.count(self, from: Id?, to: Id?) -> i128 {

@@ -1,4 +1,4 @@
-import ./helpers { listing, repeated, repeated_links }
+import ./helpers { links_of, listing, repeated, repeated_links }
 
 // Mends an ordinary diff, and spells the tokens of the second listing that are left unlinked.
 fn unlinked(before: Str, after: Str) -> Text {
@@ -22,6 +22,20 @@ test "a name that's given up elsewhere counts against mending" {
   rest = "use %1\n".repeat(uses)
   expect unlinked("%1 = f\n{rest}", "%1 = g\n%2 = f\n{rest}")
     == if uses < 2 { "%1 = g\n" } else { "g\n%2 = " }
+}
+
+test "a line that's scattered over added lines is found in the gap after them" {
+  sequences = Sequences(listing("(a)\nend"), listing("(\n-a)\nb\n(a)\nend"), [])
+  scattered = links_of([(0, 0), (1, 3), (2, 4), (3, 5), (4, 12)])
+  (links, _) = torn_lines(sequences, scattered, [], Pairing(sequences, []))
+  expect links.map(link => link.after) == [8, 9, 10, 11, 12]
+}
+
+test "so are two lines" {
+  sequences = Sequences(listing("(a)\n[b]\n"), listing("(\n-a)\n[\n-b]\n(a)\n[b]\n"), [])
+  scattered = links_of([(0, 0), (1, 3), (2, 4), (3, 5), (4, 6), (5, 9), (6, 10), (7, 11)])
+  (links, _) = torn_lines(sequences, scattered, [], Pairing(sequences, []))
+  expect links.map(link => link.after) == [12, 13, 14, 15, 16, 17, 18, 19]
 }
 
 test "mending takes linear time" {

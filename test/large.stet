@@ -2,6 +2,7 @@
 
 import random
 import renamediff { Token }
+import ../tests/listings
 import ../tests/measure { distance_of }
 import ../tests/programs { Recipe, generate }
 
@@ -38,6 +39,25 @@ fn main() {
   })
 
   check("only renumbered", names(1_000_000, i => i), names(1_000_000, i => i + 1), 0)
+
+  (loads, with_calls) = listings.with_many_calls(80_000)
+  check("many added lines", loads, with_calls, with_calls.size - loads.size)
+
+  // Any of these lines could be the added one, until the last is read.
+  body = "print %2\n".repeat(100_000)
+  same_lines = listings.tokens("%1 = load x\n{body}return %1\n")
+  check(
+    "one line among its like",
+    same_lines,
+    listings.tokens("%3 = load x\n{body}print %2\nreturn %3\n"),
+    4,
+  )
+  check(
+    "and a stale use",
+    same_lines,
+    listings.tokens("%3 = load x\n{body}print %2\nreturn %1\n"),
+    5,
+  )
 
   size = 200_000
   var rng = random.new(1)

@@ -15,3 +15,7 @@ test "one added or removed line is never torn" (seed: u32) {
     expect check_one_line(cases.draw_one_line(seed, max_size)) succeeds
   }
 }
+
+test "names that face each other once a line is mended are linked" {
+  expect check(cases.draw(66_551, 25)) succeeds
+}
