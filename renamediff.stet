@@ -71,6 +71,13 @@ pub fn compare(before: [Token], after: [Token], pinned: [Text] = []) -> Comparis
 
   claim every change in result.edits { edits.is_tight(change, result.renaming) }
 
+  // If the only change is one run of added or removed lines, no edit is torn.
+  claim every place: Int {
+    if whole_lines.differ_at(before, after, pinned, place) {
+      every change in result.edits { not edits.is_torn(change, before, after) }
+    }
+  }
+
   // The table's counts are right, and nothing is renamed behind its back.
   claim every row in result.renames {
     0 < row.uses == findings.use_count(row.from, before, result.edits, before.size)

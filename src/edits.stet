@@ -114,6 +114,7 @@ fn is_kept(before: [Token], after: [Token], renaming: Renaming, link: Link) -> B
 // Whether the run that one of the edits removes or adds tears a line.
 pub fn has_torn(edits: [Edit], before: [Token], after: [Token]) -> Bool {
   proved require every change in edits { quotes(change, before, after) }
+  claim result or every change in edits { not is_torn(change, before, after) }
 
   (first, second) = (Lines(before), Lines(after))
   edits.any(change => {
@@ -160,6 +161,11 @@ pub spec fn is_tight(change: Edit, renaming: Renaming) -> Bool {
     renaming.new_token(removed[0]) != added[0]
       and renaming.new_token(removed[removed.size - 1]) != added[added.size - 1]
   }
+}
+
+pub spec fn is_torn(change: Edit, before: [Token], after: [Token]) -> Bool {
+  lines.is_torn_run(before, change.before_index, change.before_index + change.removed.size)
+    or lines.is_torn_run(after, change.after_index, change.after_index + change.added.size)
 }
 
 // Whether one of the edits removes the token at this index.

@@ -30,9 +30,13 @@ pub fn gather(sequences: Sequences, links: [Link]) -> List<Vote> {
 pub data Pairing { new_of: List<Id?>, old_of: List<Id?> }
 
 pub spec fn Pairing.is_about(self, sequences: Sequences) -> Bool {
-  @new_of.size == sequences.tokens.size == @old_of.size and every counterpart in @new_of {
-    if counterpart is some(id) { sequences.has_id(id) }
-  }
+  @new_of.size == sequences.tokens.size == @old_of.size
+    and (every counterpart in @new_of { is_known(counterpart, sequences) })
+    and every counterpart in @old_of { is_known(counterpart, sequences) }
+}
+
+spec fn is_known(counterpart: Id?, sequences: Sequences) -> Bool {
+  if counterpart is some(id) { sequences.has_id(id) }
 }
 
 // Whether renaming makes a link's two tokens equal.
@@ -124,8 +128,18 @@ fn Pairing.pair(edit self, vote: Vote) {
 // Two names that were paired, and the counterparts that they had until then.
 pub data Change { from: Id, to: Id, former_to: Id?, former_from: Id? }
 
+pub spec fn Change.is_about(self, sequences: Sequences) -> Bool {
+  sequences.has_id(@from)
+    and sequences.has_id(@to)
+    and is_known(@former_to, sequences)
+    and is_known(@former_from, sequences)
+}
+
 // Pairs two names, and frees their counterparts.
-pub fn Pairing.pair_anew(edit self, from: Id, to: Id) -> Change {
+pub fn Pairing.pair_anew(edit self, sequences: Sequences, from: Id, to: Id) -> Change {
+  proved require @is_about(sequences) and sequences.has_id(from) and sequences.has_id(to)
+  claim @is_about(sequences) and result.is_about(sequences)
+
   change = Change { from, to, former_to: @new_of[from], former_from: @old_of[to] }
   if change.former_to is some(id) { @old_of[id] = none }
   if change.former_from is some(id) { @new_of[id] = none }
@@ -134,7 +148,10 @@ pub fn Pairing.pair_anew(edit self, from: Id, to: Id) -> Change {
   change
 }
 
-pub fn Pairing.undo(edit self, change: Change) {
+pub fn Pairing.undo(edit self, sequences: Sequences, change: Change) {
+  proved require @is_about(sequences) and change.is_about(sequences)
+  claim @is_about(sequences)
+
   @new_of[change.from] = change.former_to
   @old_of[change.to] = change.former_from
   if change.former_to is some(id) { @old_of[id] = change.from }

@@ -9,16 +9,27 @@ pub data Mark { starts_break: Bool, ends_line: Bool }
 pub data Lines { marks: List<Mark> }
 
 pub fn Lines.new(tokens: [Token]) -> Lines {
-  Lines { marks: List.filled_by(tokens.size, i => mark(tokens[i].spelling(), tokens[i + 1..])) }
+  claim result.describe(tokens)
+
+  Lines {
+    marks: List.filled_by(tokens.size, i => Mark {
+      starts_break: starts_break(tokens, i),
+      ends_line: ends_line(tokens[i]),
+    }),
+  }
 }
 
-fn mark(spelling: Str, later: [Token]) -> Mark {
+fn ends_line(token: Token) -> Bool { token.spelling().ends_with("\n") }
+
+fn starts_break(tokens: [Token], index: Int) -> Bool {
+  token = tokens.get(index) else return false
+
   // `tokenize` makes two tokens of CR LF.
-  is_split = spelling == "\r" and later.first() is some(next) and next.spelling().starts_with("\n")
-  Mark {
-    starts_break: spelling.starts_with("\n") or spelling.starts_with("\r\n") or is_split,
-    ends_line: spelling.ends_with("\n"),
+  if token.spelling() == "\r" {
+    return tokens.get(index + 1) is some(next) and next.spelling().starts_with("\n")
   }
+
+  token.spelling().starts_with("\n") or token.spelling().starts_with("\r\n")
 }
 
 pub fn Lines.start_at(self, index: Int) -> Bool {
@@ -64,6 +75,7 @@ fn Lines.is_clean_start(self, start: Int, end: Int) -> Bool {
 // Returns both ends of a run, and the start of each line between them. An empty run has one edge.
 pub fn Lines.edges(self, start: Int, end: Int) -> List<Int> {
   proved require 0 <= start <= end <= @marks.size
+  claim not result.is_empty()
   claim every j, edge in result {
     start <= edge <= end and every i in 0..j { result[i] < edge }
   }
@@ -74,4 +86,30 @@ pub fn Lines.edges(self, start: Int, end: Int) -> List<Int> {
   }
 
   edges
+}
+
+pub spec fn Lines.describe(self, tokens: [Token]) -> Bool {
+  @marks.size == tokens.size and every i, mark in @marks {
+    mark.ends_line == ends_line(tokens[i]) and mark.starts_break == starts_break(tokens, i)
+  }
+}
+
+spec fn is_line_start(tokens: [Token], index: Int) -> Bool {
+  index == 0 or (0 < index <= tokens.size and ends_line(tokens[index - 1]))
+}
+
+// These two say in README.md's words what the claims mean by torn and whole.
+pub spec fn is_torn_run(tokens: [Token], start: Int, end: Int) -> Bool {
+  not is_line_start(tokens, start)
+    and (any i in start + 1..end { is_line_start(tokens, i) })
+    and not (0 <= start < end == tokens.size and starts_break(tokens, start))
+}
+
+pub spec fn is_whole_run(tokens: [Token], start: Int, end: Int) -> Bool {
+  0 <= start < end <= tokens.size
+    and if end == tokens.size {
+      is_line_start(tokens, start) or starts_break(tokens, start)
+    } else {
+      is_line_start(tokens, start) and is_line_start(tokens, end)
+    }
 }

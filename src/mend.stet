@@ -36,10 +36,19 @@ pub fn torn_lines(
   var mended = List<Link>(), rest = links, start = Link { before: 0, after: 0 }
   mended.reserve(links.size)
   while start != sequences.end() {
+    invariant Block { start, end: sequences.end() }.holds(sequences, rest)
+    invariant is_alignment(mended, start.before, start.after) and tally.pairing.is_about(sequences)
+    decreases sequences.before.size - start.before + sequences.after.size - start.after
+
     first = copy start
     var pending = List<Link>()
     var (block, own) = next_block(sequences, start, rest)
     while tally.torn(sequences, block, own) > 0 {
+      invariant block.start == start and block.is_next(sequences, own, rest)
+      invariant Block { start: first, end: start }.holds(sequences, pending)
+      invariant tally.pairing.is_about(sequences)
+      decreases sequences.before.size - start.before + sequences.after.size - start.after
+
       pending.append(tally.mend(sequences, block, own))
       (start, rest) = (block.end, rest[own.size..])
       (block, own) = next_block(sequences, start, rest)
@@ -49,8 +58,13 @@ pub fn torn_lines(
     // added ones. So torn blocks in a row are also tried as one, with the unlinked lines that
     // follow.
     if start != first {
-      end = last_line_starts(sequences, start, rest.first() else sequences.end())
+      end = last_line_starts(sequences, start, own.first() else block.end)
       mended.append(tally.mend(sequences, Block { start: first, end }, pending))
+    }
+
+    prove is_alignment(mended, block.end.before, block.end.after)
+    prove every link in mended {
+      every later in own { link.precedes(later) }
     }
 
     mended.extend(own)
@@ -63,6 +77,7 @@ pub fn torn_lines(
 // Returns the block at `start`, and its links. At the end of the sequences it's empty.
 fn next_block(sequences: Sequences, start: Link, links: [Link]) -> (Block, [Link]) {
   proved require Block { start, end: sequences.end() }.holds(sequences, links)
+  claim result.0.start == start and result.0.is_next(sequences, result.1, links)
 
   for i, link in links {
     end = link.plus(1)
@@ -85,6 +100,14 @@ fn last_line_starts(sequences: Sequences, limit: Link, link: Link) -> Link {
 
 spec fn Block.holds(self, sequences: Sequences, links: [Link]) -> Bool {
   sequences.has_span(@start, @end) and rise_between(links, @start, @end)
+}
+
+// Whether a block has `own`, which are the first few of `links`, and the others come after it.
+spec fn Block.is_next(self, sequences: Sequences, own: [Link], links: [Link]) -> Bool {
+  @holds(sequences, own)
+    and own.size <= links.size
+    and rise_between(links[own.size..], @end, sequences.end())
+    and (@start != @end or @end == sequences.end())
 }
 
 fn Tally.mend(edit self, sequences: Sequences, block: Block, links: [Link]) -> List<Link> {
@@ -112,6 +135,11 @@ fn line_by_line(sequences: Sequences, block: Block, side: Side) -> List<Link> {
 
   var links = List<Link>()
   for k in 1..count {
+    invariant rise_between(links, block.start, Link {
+      before: before[i + k - 1],
+      after: after[j + k - 1],
+    })
+
     start = Link { before: before[i + k - 1], after: after[j + k - 1] }
     piece = align.equal_keys(
       likenesses(sequences, sequences.before[start.before..before[i + k]]),
@@ -158,7 +186,7 @@ fn Tally.switch(
     wins_tie = i == 0 and link != block.start and tears.is_trimmed(sequences, @pairing, block.start)
     gain = @count(from, to) - @count(from, @pairing.new_of[from]) - @count(@pairing.old_of[to], to)
     if gain > 0 or (gain == 0 and wins_tie) {
-      changes.push(@pairing.pair_anew(from, to))
+      changes.push(@pairing.pair_anew(sequences, from, to))
       saved += gain
     }
   }
@@ -166,7 +194,7 @@ fn Tally.switch(
   mended = torn - @torn(sequences, block, other)
   if saved + mended > 0 or (saved + mended == 0 and mended > 0) { return true }
 
-  for change in reverse changes { @pairing.undo(change) }
+  for change in reverse changes { @pairing.undo(sequences, change) }
   @recount(sequences, other, links)
   false
 }

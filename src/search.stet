@@ -47,7 +47,7 @@ pub fn propose(before: [Token], after: [Token], pinned: [Text]) -> Proposal {
   if restore_spellings(sequences, best, by_spelling) is some(restored) { best = restored }
 
   // Adjusting an ordinary diff saves tokens, but can tear a line that it had whole.
-  if best.cost.distance > by_spelling.cost.distance - by_spelling.cost.torn {
+  if best.cost.distance > i128(by_spelling.cost.distance) - by_spelling.cost.torn {
     links = plain_diff.kept_items(sequences.before, sequences.after)
     plain = keep_spellings(sequences, replacements.fill_gaps(sequences, links))
     if plain.cost < best.cost { best = plain }

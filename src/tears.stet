@@ -14,6 +14,7 @@ pub fn count(
 ) -> Size {
   proved require pairing.is_about(sequences) and sequences.has_span(start, end)
   proved require rise_between(links, start, end)
+  claim result <= links.size + 1 and if start == end { result == 0 }
 
   var torn = 0, next = start
   for link in links {

@@ -3,16 +3,33 @@
 
 import ./edits { Edit }
 import ./exact
-import ./lines { Lines }
+import ./lines { Lines, is_whole_run }
 import ./link { Link }
 import ./renaming { Renaming }
 import ./token { Token }
 
+// Whether the longer sequence has whole lines at `place`, without which only a renaming is left.
+pub spec fn differ_at(before: [Token], after: [Token], pinned: [Text], place: Int) -> Bool {
+  long = if before.size > after.size { before } else { after }
+  rest = min(before.size, after.size) - place
+  rest >= 0
+    and is_whole_run(long, place, long.size - rest)
+    and exact.differ_only_by_renaming(
+      before[..place] + before[before.size - rest..],
+      after[..place] + after[after.size - rest..],
+      pinned,
+    )
+}
+
 // Two sequences, of which the longer has a run of tokens at some place that the other lacks.
-pub data Pair { before: [Token], after: [Token] }
+data Pair { before: [Token], after: [Token] }
 
 // How many tokens are outside the run, in either sequence.
 fn Pair.size(self) -> Int { min(@before.size, @after.size) }
+
+fn Pair.longer(self) -> [Token] {
+  if @before.size > @after.size { @before } else { @after }
+}
 
 // Links the tokens that are at index `i` once the run is taken out at `place`.
 fn Pair.link(self, i: Size, place: Int) -> Link {
@@ -23,10 +40,30 @@ fn Pair.link(self, i: Size, place: Int) -> Link {
 // Returns a renaming and one edit that adds or removes whole lines, if they're enough. Of several
 // answers, it gives one with the fewest renames.
 pub fn find(before: [Token], after: [Token], pinned: [Text]) -> (Renaming, Edit)? {
+  claim every place: Int {
+    if differ_at(before, after, pinned, place) { result is not none }
+  }
+
+  claim if result is some((renaming, change)) {
+    edits.lead_to([change], renaming, before, after)
+      and edits.quotes(change, before, after)
+      and change.before_index == change.after_index
+      and (change.removed.is_empty() or change.added.is_empty())
+      and not edits.is_torn(change, before, after)
+      and before.size != after.size
+      and every name in pinned { renaming.new_name(name) == name }
+  }
+
   if before.size == after.size { return none }
 
-  pair = Pair { before, after }
-  for place in likely_places(pair, Set.of(pinned)).sorted_by(each => each.renames) {
+  (pair, pins) = (Pair { before, after }, Set.of(pinned))
+  prove every place: Int {
+    if differ_at(before, after, pinned, place) { pair.fits(pins, place) }
+  } by {
+    fits_where_they_differ(pair, pinned, pins, place)
+  }
+
+  for place in likely_places(pair, pins).sorted_by(each => each.renames) {
     start = place.index
     end = pair.link(start, start)
     renaming = exact.find_renaming(
@@ -48,45 +85,99 @@ data Place { index: Size, renames: Int }
 // Trying each line would take quadratic time. So this rules places out in one pass, by links that
 // can't both be kept.
 fn likely_places(pair: Pair, pinned: Set<Text>) -> List<Place> {
-  lines = Lines(if pair.before.size > pair.after.size { pair.before } else { pair.after })
-  size = pair.size()
-  var places = List<Place>(), lowest = 0, highest = size, renames = 0
-  var ahead = Uses {}, behind = Uses {}
-  for i in 0..size + 1 {
-    if lines.are_whole(i, i + lines.marks.size - size) { places.push(Place { index: i, renames }) }
-    if i == size { break }
+  proved require pair.before.size != pair.after.size
+  claim every place in result { pair.is_whole_at(place.index) }
+  claim every index: Int {
+    if pair.fits(pinned, index) { has_index(result, index) }
+  }
 
-    // These tokens are either ahead of the run, or behind it.
-    (early, late) = (pair.link(i, size), pair.link(i, 0))
-    if not pair.can_keep(early, pinned) { highest = min(highest, i) }
-    if not pair.can_keep(late, pinned) { lowest = i + 1 }
-    for other in ahead.sharing_a_name(pair, early)
-        + ahead.sharing_a_name(pair, late)
-        + behind.sharing_a_name(pair, late) {
-      if pair.clash(other, i, size) { highest = min(highest, i) }
-      if pair.clash(other, i, 0) { lowest = max(lowest, other + 1) }
-      if pair.clash(other, i, i) {
-        while places.last() is some(last) and last.index > other { _ = places.pop() }
-      }
+  (lines, size) = (Lines(pair.longer()), pair.size())
+  var open = OpenPlaces { highest: size }, ahead = Uses {}, behind = Uses {}, renames = 0
+  for i in 0..size + 1 {
+    invariant every place in open.passed { place.index < i and pair.is_whole_at(place.index) }
+    invariant every index: Int {
+      if pair.fits(pinned, index) { open.has(index, i) }
     }
 
-    if lowest > highest { return [] }
-    if ahead.sharing_a_name(pair, early).is_empty() {
+    invariant ahead.are_before(i) and behind.are_before(i)
+
+    if lines.are_whole(i, i + lines.marks.size - size) {
+      open.passed.push(Place { index: i, renames })
+    }
+
+    prove every index: Int {
+      if pair.fits(pinned, index) { open.has(index, i + 1) }
+    }
+
+    if i == size { continue }
+
+    // The tokens at `i` are either ahead of the run, or behind it.
+    (early, late) = (pair.link(i, size), pair.link(i, 0))
+    if not pair.can_keep(early, pinned) { open.highest = min(open.highest, i) }
+    if not pair.can_keep(late, pinned) { open.lowest = i + 1 }
+
+    first_uses = ahead.sharing_a_name(pair, early)
+    others = first_uses + ahead.sharing_a_name(pair, late) + behind.sharing_a_name(pair, late)
+    for other in others {
+      invariant every place in open.passed { place.index <= i and pair.is_whole_at(place.index) }
+      invariant every index: Int {
+        if pair.fits(pinned, index) { open.has(index, i + 1) }
+      }
+
+      open.rule_out(pair, other, i)
+    }
+
+    if open.lowest > open.highest { return [] }
+
+    // `ahead` keeps each name's first use, and `behind` its latest.
+    behind.add(pair, late, i)
+    if first_uses.is_empty() {
       ahead.add(pair, early, i)
       if pair.differs(early) { renames += 1 }
       if pair.differs(late) { renames -= 1 }
     }
-
-    behind.add(pair, late, i)
   }
 
-  places.filter(place => lowest <= place.index <= highest)
+  open.passed.filter(place => open.lowest <= place.index <= open.highest)
 }
 
-fn Pair.differs(self, link: Link) -> Bool { @before[link.before] != @after[link.after] }
+// The places that haven't been ruled out. Those that the pass has reached are listed, in order.
+type OpenPlaces { passed: List<Place> = [], lowest: Int = 0, highest: Int }
+
+spec fn OpenPlaces.has(self, index: Int, reached: Int) -> Bool {
+  @lowest <= index <= @highest and (index >= reached or has_index(@passed, index))
+}
+
+// Rules out the places that make two tokens clash: those after both, before both or between them.
+fn OpenPlaces.rule_out(edit self, pair: Pair, i: Size, j: Size) {
+  proved require i < j < pair.size() and every place in @passed { place.index <= j }
+  claim every place in @passed { (old @passed).has(place) }
+  claim every index: Int {
+    if (old self).has(index, j + 1) and not pair.clash(i, j, index) { @has(index, j + 1) }
+  }
+
+  if pair.clash(i, j, j + 1) { @highest = min(@highest, j) }
+  if pair.clash(i, j, i) { @lowest = max(@lowest, i + 1) }
+  if pair.clash(i, j, j) {
+    while @passed.last() is some(last) and last.index > i {
+      invariant @passed.size <= (old @passed).size and @passed == (old @passed)[..@passed.size]
+      invariant every place in (old @passed)[@passed.size..] { place.index > i }
+
+      _ = @passed.pop()
+    }
+  }
+}
+
+fn Pair.differs(self, link: Link) -> Bool {
+  proved require link.is_inside(@before.size, @after.size)
+
+  @before[link.before] != @after[link.after]
+}
 
 // Whether some renaming makes a link's two tokens equal.
 fn Pair.can_keep(self, link: Link, pinned: Set<Text>) -> Bool {
+  proved require link.is_inside(@before.size, @after.size)
+
   not @differs(link)
     or (@before[link.before] is :name(from)
       and @after[link.after] is :name(to)
@@ -95,6 +186,8 @@ fn Pair.can_keep(self, link: Link, pinned: Set<Text>) -> Bool {
 
 // Whether the tokens at two indexes are equal in just one sequence, once the run is taken out.
 fn Pair.clash(self, i: Size, j: Size, place: Int) -> Bool {
+  proved require i < @size() and j < @size()
+
   (one, other) = (@link(i, place), @link(j, place))
   (@before[one.before] == @before[other.before]) != (@after[one.after] == @after[other.after])
 }
@@ -103,13 +196,52 @@ fn Pair.clash(self, i: Size, j: Size, place: Int) -> Bool {
 type Uses { before: Map<Text, Size> = Map(), after: Map<Text, Size> = Map() }
 
 fn Uses.add(edit self, pair: Pair, link: Link, i: Size) {
+  proved require link.is_inside(pair.before.size, pair.after.size)
+
   if pair.before[link.before] is :name(name) { @before[name] = i }
   if pair.after[link.after] is :name(name) { @after[name] = i }
 }
 
 fn Uses.sharing_a_name(self, pair: Pair, link: Link) -> List<Size> {
+  proved require link.is_inside(pair.before.size, pair.after.size)
+
   var found = List<Size>()
   if pair.before[link.before] is :name(name) and @before.get(name) is some(i) { found.push(i) }
   if pair.after[link.after] is :name(name) and @after.get(name) is some(i) { found.push(i) }
   found
+}
+
+spec fn Uses.are_before(self, end: Int) -> Bool {
+  (every _, i in @before { i < end }) and every _, i in @after { i < end }
+}
+
+spec fn has_index(places: [Place], index: Int) -> Bool {
+  any place in places { place.index == index }
+}
+
+spec fn Pair.is_whole_at(self, place: Int) -> Bool {
+  is_whole_run(@longer(), place, place + @longer().size - @size())
+}
+
+// This says of links what `differ_at` says of lists.
+spec fn Pair.fits(self, pinned: Set<Text>, place: Int) -> Bool {
+  @is_whole_at(place)
+    and (every i in 0..@size() { @can_keep(@link(i, place), pinned) })
+    and every j in 0..@size() {
+      every i in 0..j { not @clash(i, j, place) }
+    }
+}
+
+proof fn fits_where_they_differ(pair: Pair, pinned: [Text], pins: Set<Text>, place: Int) {
+  require every name: Text { pins.has(name) == pinned.has(name) }
+  claim if differ_at(pair.before, pair.after, pinned, place) { pair.fits(pins, place) }
+
+  if not differ_at(pair.before, pair.after, pinned, place) { return }
+  rest = pair.size() - place
+  first = pair.before[..place] + pair.before[pair.before.size - rest..]
+  second = pair.after[..place] + pair.after[pair.after.size - rest..]
+  prove every i in 0..pair.size() {
+    first[i] == pair.before[pair.link(i, place).before]
+      and second[i] == pair.after[pair.link(i, place).after]
+  }
 }
