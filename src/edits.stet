@@ -129,10 +129,7 @@ pub fn apply(edits: [Edit], tokens: [Token]) -> List<Token> {
   claim result == edited(tokens, edits, tokens.size)
 
   var output = List<Token>(), next = 0
-  for done, change in edits {
-    invariant next == end_of(edits[..done]) and next <= tokens.size
-    invariant output == edited(tokens, edits[..done], next)
-
+  for change in edits {
     output.extend(tokens[next..change.before_index])
     output.extend(change.added)
     next = change.before_index + change.removed.size

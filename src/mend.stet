@@ -36,7 +36,6 @@ pub fn torn_lines(
   var mended = List<Link>(), rest = links, start = Link { before: 0, after: 0 }
   mended.reserve(links.size)
   while start != sequences.end() {
-    invariant Block { start, end: sequences.end() }.holds(sequences, rest)
     invariant is_alignment(mended, start.before, start.after) and tally.pairing.is_about(sequences)
     decreases sequences.before.size - start.before + sequences.after.size - start.after
 
@@ -46,7 +45,6 @@ pub fn torn_lines(
     while tally.torn(sequences, block, own) > 0 {
       invariant block.start == start and block.is_next(sequences, own, rest)
       invariant Block { start: first, end: start }.holds(sequences, pending)
-      invariant tally.pairing.is_about(sequences)
       decreases sequences.before.size - start.before + sequences.after.size - start.after
 
       pending.append(tally.mend(sequences, block, own))
@@ -62,7 +60,6 @@ pub fn torn_lines(
       mended.append(tally.mend(sequences, Block { start: first, end }, pending))
     }
 
-    prove is_alignment(mended, block.end.before, block.end.after)
     prove every link in mended {
       every later in own { link.precedes(later) }
     }

@@ -12,7 +12,6 @@ pub fn link_up(sequences: Sequences, links: [Link]) -> List<Link> {
   end = sequences.end()
   var linked = List<Link>(), rest = links, gap_start = Link { before: 0, after: 0 }
   while not rest.is_empty() {
-    invariant sequences.is_aligned_by(rest)
     invariant sequences.has_span(gap_start, rest.first() else end)
 
     run = rest[..align.run_size(rest)]

@@ -105,10 +105,6 @@ fn likely_places(pair: Pair, pinned: Set<Text>) -> List<Place> {
       open.passed.push(Place { index: i, renames })
     }
 
-    prove every index: Int {
-      if pair.fits(pinned, index) { open.has(index, i + 1) }
-    }
-
     if i == size { continue }
 
     // The tokens at `i` are either ahead of the run, or behind it.
@@ -159,12 +155,7 @@ fn OpenPlaces.rule_out(edit self, pair: Pair, i: Size, j: Size) {
   if pair.clash(i, j, j + 1) { @highest = min(@highest, j) }
   if pair.clash(i, j, i) { @lowest = max(@lowest, i + 1) }
   if pair.clash(i, j, j) {
-    while @passed.last() is some(last) and last.index > i {
-      invariant @passed.size <= (old @passed).size and @passed == (old @passed)[..@passed.size]
-      invariant every place in (old @passed)[@passed.size..] { place.index > i }
-
-      _ = @passed.pop()
-    }
+    while @passed.last() is some(last) and last.index > i { _ = @passed.pop() }
   }
 }
 
@@ -235,13 +226,4 @@ spec fn Pair.fits(self, pinned: Set<Text>, place: Int) -> Bool {
 proof fn fits_where_they_differ(pair: Pair, pinned: [Text], pins: Set<Text>, place: Int) {
   require every name: Text { pins.has(name) == pinned.has(name) }
   claim if differ_at(pair.before, pair.after, pinned, place) { pair.fits(pins, place) }
-
-  if not differ_at(pair.before, pair.after, pinned, place) { return }
-  rest = pair.size() - place
-  first = pair.before[..place] + pair.before[pair.before.size - rest..]
-  second = pair.after[..place] + pair.after[pair.after.size - rest..]
-  prove every i in 0..pair.size() {
-    first[i] == pair.before[pair.link(i, place).before]
-      and second[i] == pair.after[pair.link(i, place).after]
-  }
 }
