@@ -33,3 +33,17 @@ test "exactly the places that don't fit are ruled out" (seed: u32) {
   expect likely_places(Pair { before, after }, Set.of(case.pinned)).map(place => Int(place.index))
     == fitting
 }
+
+test "the places are ranked by the renames that they take" (seed: u32) {
+  case = cases.draw_one_line(seed, each(6, 25))
+  pair = Pair { before: case.before, after: case.after }
+  if pair.before.size == pair.after.size { return }
+
+  offsets = likely_places(pair, Set.of(case.pinned)).map(place => {
+    links = List.filled_by(pair.size(), i => pair.link(i, place.index))
+    renamed = links.filter(link => case.before[link.before] != case.after[link.after])
+    Set.of(renamed.map(link => case.before[link.before])).size - place.renames
+  })
+
+  expect Set.of(offsets).size == 1
+}
