@@ -1,7 +1,9 @@
 # Notes
 
 ## Open questions
-- **Should an added line be shown whole, even if that takes one more rename?** Today it isn't. Put `%1 = load z` before `%1 = call puts`, whose result is unused, and the report is `added "load z\n%2 = "`, with no row for `%1`. If a use follows and was left as `%1`, it isn't a break either. Preferring whole lines would show both, but would give up "fewest tokens, then fewest renames" below.
+- **Should a tie blame a name's first use or its later one?** If `%1 = call puts\nreturn %1\n` gains `%1 = load z` at its top, the break is at the `return`. If those lines are indented, the added line is whole either way, so fewer renames win: the break is at `%2 = call puts`, and there's no row.
+- **What's a line break?** LF, or CR LF, even as the two tokens that `tokenize` makes of it. A lone CR isn't one. A token such as `";\n"` ends a line, but doesn't start with a line break.
+- **Should a pinned name line up in the middle of an edit?** With `%1` pinned, `neg(%1)` to `abs[%2]` is an edit with no break, as the search aligns a pinned name like a fixed token. Unpinned, it's a break.
 
 ## Rules that must always hold
 1. Renaming my first sequence and then applying the edits gives exactly my second.
@@ -15,9 +17,10 @@
 9. No input makes a comparison panic or run forever.
 10. If my sequences differ by a renaming and one stray use, I'm shown at most one change, and it's a break.
 11. `apply_edits` gives exactly my second sequence when it's given the renamed first, and fails on anything else.
+12. If my sequences differ only by a renaming and one added or removed line, no edit is torn.
 
 ## Other rules
-- Of the results that the search finds, the one with the fewest tokens removed, added or replaced wins, and then the one with the fewest renames.
+- Of the results that the search finds, the one with the fewest changes wins. Each token that's removed, added or replaced is one, and so is each torn edit, which README.md defines. In a tie, fewer torn edits win, and then fewer renames.
 - One place is enough evidence for a rename, as rule 4 requires of a name that's used once.
 - A fixed token never equals a name, even one that's spelled the same. Pinning applies only to names.
 - A deleted name whose spelling is reused takes a spelling that fell free, and has no row. If `t2` is deleted and `t3` becomes `t2`, renaming turns the old `t2` into `t3`, and the edits then remove it.
