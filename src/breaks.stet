@@ -125,7 +125,7 @@ fn break_at(outcome: Outcome, link: Link, known: Set<Text>) -> Break? {
   :name(found) = outcome.after[link.after] else return none
   renamed: Text = outcome.renaming.new_name(name)
   expected: Text? = if known.has(name) { renamed } else { none }
-  is_taken = known.has(outcome.renaming.old_name(found))
+  is_taken = known.has(outcome.renaming.old_token(:name(found)).spelling())
   if renamed == found or (expected is none and not is_taken) { return none }
 
   Break { before_index: link.before, after_index: link.after, name, expected, found }

@@ -2,7 +2,7 @@ import ./helpers { Letter, Symbol, tokens_of, words }
 
 fn a_becomes_b() -> Renaming {
   var renaming = Renaming.new([])
-  renaming.settle("a", "b")
+  renaming.settle(:name("a"), :name("b"))
   renaming
 }
 
@@ -36,7 +36,7 @@ test "any alignment gives edits that apply" (
   skips: [(Bool, Bool)],
 ) {
   var renaming = Renaming.new([]), links = List<Link>(), i = 0, j = 0
-  renaming.settle(from.name, to.name)
+  renaming.settle(:name(from.name), :name(to.name))
   for (skip_before, skip_after) in skips {
     if skip_before { i += 1 }
     if skip_after { j += 1 }

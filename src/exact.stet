@@ -22,30 +22,25 @@ spec fn is_renamable(token: Token, pinned: [Text]) -> Bool {
 // Returns a renaming that turns `before` into `after` by itself, if there is one.
 pub fn find_renaming(before: [Token], after: [Token], pinned: [Text]) -> Renaming? {
   claim if differ_only_by_renaming(before, after, pinned) { result is not none }
-  claim if result is some(found) {
-    found.renamed(before) == after and every name in pinned { found.new_name(name) == name }
-  }
+  claim if result is some(found) { found.renamed(before) == after and found.pins(pinned) }
 
   if before.size != after.size { return none }
 
   var renaming = Renaming.new(pinned)
   for i, token in before {
-    invariant every name in pinned {
-      renaming.is_settled(name) and renaming.new_name(name) == name
-    }
-
+    invariant renaming.pins(pinned)
     invariant every j in 0..i { renaming.new_token(before[j]) == after[j] }
     invariant every j in 0..i {
-      if before[j] is :name(name) { renaming.is_settled(name) }
+      if before[j].is_name() { renaming.is_settled(before[j]) }
     }
 
-    invariant every name: Text {
+    invariant every name: Token {
       if renaming.is_settled(name) {
-        pinned.has(name) or any j in 0..i { before[j] is :name(used) and used == name }
+        any j in 0..i { before[j] == name }
       }
     }
 
-    if token is :name(from) and after[i] is :name(to) { renaming.settle(from, to) }
+    renaming.settle(token, after[i])
     if renaming.new_token(token) != after[i] { return none }
   }
 

@@ -1,81 +1,53 @@
 // A one-to-one renaming, which is built up a name at a time.
-//
-// It's a permutation of all possible names, and only ever changes by a swap. A plain table wouldn't
-// do: with just "t3 becomes t2", an old t2 would keep its spelling and merge with t3.
 
+import ./permutation { Permutation }
 import ./token { Token }
 
-// A name that the maps don't have keeps its spelling. A settled name is one whose new spelling has
-// been decided. The others may still be moved out of the way.
-pub type Renaming { forward: Map<Text, Text>, backward: Map<Text, Text>, settled: Set<Text> }
-  claim every name: Text { look_up(@backward, look_up(@forward, name)) == name }
-  claim every name: Text { look_up(@forward, look_up(@backward, name)) == name }
+pub type Renaming { pub readonly pinned: Set<Text>, names: Permutation<Token> }
+  claim every token: Token { token.can_become(@names.new_value(token), @pinned) }
 
-fn look_up(names: Map<Text, Text>, name: Str) -> Str {
-  if names.get(name) is some(found) { found } else { name }
-}
-
-// Returns a renaming that changes nothing, in which the pinned names are already settled.
+// Returns a renaming that changes nothing.
 pub fn Renaming.new(pinned: [Text]) -> Renaming {
-  claim every name: Text { result.new_name(name) == name }
-  claim every name: Text { result.is_settled(name) == pinned.has(name) }
+  claim result.pins(pinned)
+  claim every token: Token {
+    result.new_token(token) == token and not result.is_settled(token)
+  }
 
-  Renaming { forward: Map(), backward: Map(), settled: Set.of(pinned) }
+  Renaming { pinned: Set.of(pinned), names: Permutation() }
 }
 
 // Settles each pair of an old name and a new one, in turn.
-pub fn Renaming.of_pairs(pinned: [Text], pairs: [(Text, Text)]) -> Renaming {
-  claim every name in pinned { result.new_name(name) == name }
+pub fn Renaming.of_pairs(pinned: [Text], pairs: [(Token, Token)]) -> Renaming {
+  claim result.pins(pinned)
 
   var renaming = Renaming.new(pinned)
-  for (from, to) in pairs {
-    invariant every name in pinned {
-      renaming.is_settled(name) and renaming.new_name(name) == name
-    }
-
-    renaming.settle(from, to)
-  }
+  for (from, to) in pairs { renaming.settle(from, to) }
 
   renaming
 }
 
-pub fn Renaming.new_name(self, name: Str) -> Str { look_up(@forward, name) }
+// Whether these are the spellings that it pins.
+pub spec fn Renaming.pins(self, pinned: [Text]) -> Bool {
+  every spelling: Text { @pinned.has(spelling) == pinned.has(spelling) }
+}
 
-pub fn Renaming.old_name(self, name: Str) -> Str { look_up(@backward, name) }
+pub spec fn Renaming.is_settled(self, name: Token) -> Bool { @names.is_settled(name) }
 
-pub fn Renaming.is_settled(self, name: Str) -> Bool { @settled.has(name) }
+// Decides that `from` becomes `to`, unless it can't, or an earlier decision has used either of
+// them.
+pub fn Renaming.settle(edit self, from: Token, to: Token) {
+  if from.is_name() and from.can_become(to, @pinned) { @names.settle(from, to) }
+}
 
-// Decides that `from` becomes `to`, unless an earlier decision has used either of them.
-pub fn Renaming.settle(edit self, from: Text, to: Text) {
-  spec is_free =
-    not (old self).is_settled(from) and not (old self).is_settled((old self).old_name(to))
-
-  claim if is_free { @new_name(from) == to } else { identical(self, old self) }
-  claim every name: Text {
-    @is_settled(name) == ((old self).is_settled(name) or (is_free and name == from))
-  }
-
-  claim every name: Text {
-    if (old self).is_settled(name) { @new_name(name) == (old self).new_name(name) }
-  }
-
-  displaced: Text = @old_name(to)
-  if @is_settled(from) or @is_settled(displaced) { return }
-
-  vacated: Text = @new_name(from)
-  @forward[displaced] = vacated
-  @backward[vacated] = displaced
-  @forward[from] = to
-  @backward[to] = from
-  @settled.add(from)
+pub fn Renaming.new_name(self, name: Str) -> Str {
+  if @names.moved_to(:name(name)) is some(found) { found.spelling() } else { name }
 }
 
 pub fn Renaming.new_token(self, token: Token) -> Token {
-  match token {
-    :fixed(_) => token
-    :name(name) => :name(@new_name(name))
-  }
+  if token.is_name() { @names.new_value(token) } else { token }
 }
+
+pub fn Renaming.old_token(self, token: Token) -> Token { @names.old_value(token) }
 
 pub fn Renaming.rename(self, tokens: [Token]) -> List<Token> {
   claim result == @renamed(tokens)

@@ -16,8 +16,8 @@ import ./token { Token }
 // Related sequences settle in a few rounds. Unrelated ones could go on gaining a token at a time.
 const max_rounds = 8
 
-// `pairs` has the old and new spellings of each name that has a counterpart.
-pub data Proposal { pairs: List<(Text, Text)>, links: List<Link> }
+// `pairs` has each old name that has a counterpart, and that counterpart.
+pub data Proposal { pairs: List<(Token, Token)>, links: List<Link> }
 
 // `distance` counts the tokens that are removed, added or replaced, and one more for each torn
 // edit. The other two only break ties.
@@ -191,13 +191,13 @@ fn cost_of(sequences: Sequences, links: [Link], pairing: Pairing) -> Cost {
   Cost { distance: token_count - savings + torn, torn, renames }
 }
 
-fn spell_out(sequences: Sequences, pairing: Pairing) -> List<(Text, Text)> {
+fn spell_out(sequences: Sequences, pairing: Pairing) -> List<(Token, Token)> {
   proved require pairing.is_about(sequences)
 
-  var pairs = List<(Text, Text)>()
+  var pairs = List<(Token, Token)>()
   for from, counterpart in pairing.new_of {
     to = counterpart else continue
-    pairs.push((sequences.tokens[from].spelling(), sequences.tokens[to].spelling()))
+    pairs.push((sequences.tokens[from], sequences.tokens[to]))
   }
 
   pairs

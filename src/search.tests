@@ -15,7 +15,7 @@ test "a torn edit is one more change, and in a tie it counts for more than renam
 
 test "the ordinary diff keeps each name that it matches, even against a majority" {
   sequences = Sequences(words("a + a + a"), words("b + b + a"), [])
-  expect spell_out(sequences, start_from_spelling(sequences).pairing) == [("a", "a")]
+  expect spell_out(sequences, start_from_spelling(sequences).pairing) == [(:name("a"), :name("a"))]
 }
 
 test "realigning follows the pairs, where shapes alone can't choose" {
@@ -30,6 +30,6 @@ test "realigning follows the pairs, where shapes alone can't choose" {
 
 test "a proposal pairs the names that stay too, but not the pinned ones" {
   proposal = propose(words("a = b + pin ;"), words("x = b + pin"), ["pin"])
-  expect proposal.pairs == [("a", "x"), ("b", "b")]
+  expect proposal.pairs == [(:name("a"), :name("x")), (:name("b"), :name("b"))]
   expect proposal.links == List.filled_by(5, i => Link { before: i, after: i })
 }

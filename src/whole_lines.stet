@@ -169,10 +169,7 @@ fn Pair.differs(self, link: Link) -> Bool {
 fn Pair.can_keep(self, link: Link, pinned: Set<Text>) -> Bool {
   proved require link.is_inside(@before.size, @after.size)
 
-  not @differs(link)
-    or (@before[link.before] is :name(from)
-      and @after[link.after] is :name(to)
-      and not (pinned.has(from) or pinned.has(to)))
+  @before[link.before].can_become(@after[link.after], pinned)
 }
 
 // Whether the tokens at two indexes are equal in just one sequence, once the run is taken out.
