@@ -81,8 +81,16 @@ fn look_up(rows: [Rename], token: Token) -> Token {
   if rows.first_where(row => row.from == name) is some(row) { :name(row.to) } else { token }
 }
 
-pub proof fn names_never_merge(comparison: Comparison, one: Text, other: Text) {
-  claim if one != other { comparison.new_name(one) != comparison.new_name(other) }
+pub proof fn names_never_merge(comparison: Comparison, one: Token, other: Token) {
+  claim if one != other { comparison.new_token(one) != comparison.new_token(other) }
+  claim if one is :name(first) and other is :name(second) and first != second {
+    comparison.new_name(first) != comparison.new_name(second)
+  }
+}
+
+pub proof fn scopes_are_never_joined_or_split(comparison: Comparison, one: Token, other: Token) {
+  claim (comparison.new_token(one).scope() == comparison.new_token(other).scope())
+    == (one.scope() == other.scope())
 }
 
 pub proof fn only_names_are_renamed(comparison: Comparison, tokens: [Token]) {
@@ -93,15 +101,23 @@ pub proof fn only_names_are_renamed(comparison: Comparison, tokens: [Token]) {
     match token {
       :fixed(_) => renamed[i] == token
       :name(name) => renamed[i] is :name(new) and new == comparison.new_name(name)
+      :local(_, _) => renamed[i] is :local(_, _) and renamed[i] == comparison.new_token(token)
     }
   }
 }
 
-pub proof fn pinned_names_stay(before: [Token], after: [Token], pinned: [Text], name: Text) {
+pub proof fn pinned_names_stay(
+  before: [Token],
+  after: [Token],
+  pinned: [Text],
+  name: Text,
+  scope: Int,
+) {
   require pinned.has(name)
 
   claim if compare(before, after, pinned) returns comparison {
     comparison.new_name(name) == name
+      and comparison.new_token(:local(name, scope)).spelling() == name
       and every row in comparison.renames { row.from != name and row.to != name }
   }
 }

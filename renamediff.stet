@@ -34,12 +34,14 @@ pub type Comparison {
 }
   claim edits.fit_in(@edits, @before.size)
   claim every row in @renames {
-    row.to == @renaming.new_name(row.from) and row.to != row.from
+    row.to == @renaming.new_token(row.old_token()).spelling() and row.to != row.from
   }
 
   claim every j, later in @renames {
     every i in 0..j {
-      @renames[i].from != later.from and @renames[i].to != later.to
+      if @renames[i].scope == later.scope {
+        @renames[i].from != later.from and @renames[i].to != later.to
+      }
     }
   }
 
@@ -53,13 +55,13 @@ pub Comparison is Shown {
   }
 }
 
-// Finds a renaming and edits that turn `before` into `after`. A pinned name is never renamed, and
-// no other name is renamed to it.
+// Finds a renaming and edits that turn `before` into `after`. A pinned spelling is never changed,
+// as a global or in any scope, and no other name is renamed to it.
 pub fn compare(before: [Token], after: [Token], pinned: [Text] = []) -> Comparison {
   spec outcome = Outcome { before, after, pinned, renaming: result.renaming, edits: result.edits }
 
   claim terminates
-  claim every name in pinned { result.new_name(name) == name }
+  claim result.renaming.pins(pinned)
   claim if exact.differ_only_by_renaming(before, after, pinned) { result.edits.is_empty() }
 
   // The edits are right, and each of them changes something.
@@ -80,12 +82,12 @@ pub fn compare(before: [Token], after: [Token], pinned: [Text] = []) -> Comparis
 
   // The table's counts are right, and nothing is renamed behind its back.
   claim every row in result.renames {
-    0 < row.uses == findings.use_count(row.from, before, result.edits, before.size)
+    0 < row.uses == findings.use_count(row.old_token(), before, result.edits, before.size)
   }
 
   claim every i, item in before {
-    if item is :name(name) and result.new_name(name) != name {
-      edits.is_removed(result.edits, i) or any row in result.renames { row.from == name }
+    if result.new_token(item).spelling() != item.spelling() {
+      edits.is_removed(result.edits, i) or any row in result.renames { row.old_token() == item }
     }
   }
 
@@ -102,11 +104,10 @@ pub fn compare(before: [Token], after: [Token], pinned: [Text] = []) -> Comparis
   (renaming, links, changes) = choose(before, after, pinned)
   kept = findings.kept_uses(before, changes)
   renames = findings.renames(renaming, kept)
-  known = Set.of(kept.keys() + pinned)
   Comparison {
     renames,
     edits: changes,
-    breaks: breaks.find(Outcome { before, after, pinned, renaming, edits: changes }, links, known),
+    breaks: breaks.find(Outcome { before, after, pinned, renaming, edits: changes }, links, kept),
     renaming,
     before,
   }
@@ -141,11 +142,15 @@ fn sizes(before: [Token], renaming: Renaming, changes: [Edit]) -> (i128, Int) {
   (changes.sum(change => i128(change.removed.size + change.added.size)), rows.size)
 }
 
-// Returns what renaming makes of a name. One that isn't in `renames` keeps its spelling, unless
+// Returns what renaming makes of a global. One that isn't in `renames` keeps its spelling, unless
 // another name took that. Then it gets a spelling that fell free, so that the two don't merge.
 pub fn Comparison.new_name(self, name: Str) -> Str { @renaming.new_name(name) }
 
-// Gives each name its new spelling, all at once.
+// The same for any one token. A local also gets the number of its scope's partner, or a free number
+// if there's none.
+pub fn Comparison.new_token(self, item: Token) -> Token { @renaming.new_token(item) }
+
+// Gives each name its new spelling, and each local its new scope, all at once.
 pub fn Comparison.rename(self, tokens: [Token]) -> List<Token> { @renaming.rename(tokens) }
 
 // Makes the edits to the result of `rename`. It fails on any tokens but the renamed first sequence.

@@ -32,11 +32,11 @@ pub data Outcome {
   edits: [Edit],
 }
 
-// `known` has the old names that have a counterpart in the second sequence.
-pub fn find(outcome: Outcome, links: [Link], known: Set<Text>) -> List<Break> {
+// `kept` has the old names with a use that no edit removes.
+pub fn find(outcome: Outcome, links: [Link], kept: Map<Token, Int>) -> List<Break> {
   proved require rise(links) and are_apart(outcome.edits)
   proved require every change in outcome.edits { quotes(change, outcome.before, outcome.after) }
-  proved require every name: Text { known.has(name) == outcome.has_counterpart(name) }
+  proved require every name: Token { kept.has(name) == outcome.is_kept(name) }
   claim are_in_order(result)
   claim every place in result {
     outcome.is_real(place) and is_in_an_edit(place, outcome.edits)
@@ -51,15 +51,15 @@ pub fn find(outcome: Outcome, links: [Link], known: Set<Text>) -> List<Break> {
       outcome.is_real(place) and is_in_an_edit(place, outcome.edits[..done])
     }
 
-    places.append(in_edit(outcome, change, links, known))
+    places.append(in_edit(outcome, change, links, kept))
   }
 
   places
 }
 
-fn in_edit(outcome: Outcome, change: Edit, links: [Link], known: Set<Text>) -> List<Break> {
+fn in_edit(outcome: Outcome, change: Edit, links: [Link], kept: Map<Token, Int>) -> List<Break> {
   proved require rise(links) and quotes(change, outcome.before, outcome.after)
-  proved require every name: Text { known.has(name) == outcome.has_counterpart(name) }
+  proved require every name: Token { kept.has(name) == outcome.is_kept(name) }
   claim are_in_order(result) and outcome.none_is_missed(change, result)
   claim outcome.ends_are_reported(change, result)
   claim every place in result {
@@ -83,7 +83,7 @@ fn in_edit(outcome: Outcome, change: Edit, links: [Link], known: Set<Text>) -> L
       every k in 0..done { outcome.is_reported(change, k, places) }
     }
 
-    if break_at(outcome, link, known) is some(place) { places.push(place) }
+    if break_at(outcome, link, kept) is some(place) { places.push(place) }
   }
 
   if change.removed.is_empty() or change.added.is_empty() { return places }
@@ -96,12 +96,12 @@ fn in_edit(outcome: Outcome, change: Edit, links: [Link], known: Set<Text>) -> L
   }
 
   if not places.any(place => place.has_a_token_of(first))
-      and break_at(outcome, first, known) is some(place) {
+      and break_at(outcome, first, kept) is some(place) {
     places.insert(0, place)
   }
 
   if not places.any(place => place.has_a_token_of(last))
-      and break_at(outcome, last, known) is some(place) {
+      and break_at(outcome, last, kept) is some(place) {
     places.push(place)
   }
 
@@ -113,9 +113,9 @@ fn Break.has_a_token_of(self, link: Link) -> Bool {
 }
 
 // Returns a break if two tokens are names, and one can't stand for the other.
-fn break_at(outcome: Outcome, link: Link, known: Set<Text>) -> Break? {
+fn break_at(outcome: Outcome, link: Link, kept: Map<Token, Int>) -> Break? {
   proved require link.is_inside(outcome.before.size, outcome.after.size)
-  proved require every name: Text { known.has(name) == outcome.has_counterpart(name) }
+  proved require every name: Token { kept.has(name) == outcome.is_kept(name) }
   claim (result is not none) == outcome.is_broken_at(link.before, link.after)
   claim if result is some(place) {
     outcome.is_real(place) and place.before_index == link.before and place.after_index == link.after
@@ -124,8 +124,14 @@ fn break_at(outcome: Outcome, link: Link, known: Set<Text>) -> Break? {
   :name(name) = outcome.before[link.before] else return none
   :name(found) = outcome.after[link.after] else return none
   renamed: Text = outcome.renaming.new_name(name)
-  expected: Text? = if known.has(name) { renamed } else { none }
-  is_taken = known.has(outcome.renaming.old_token(:name(found)).spelling())
+  expected: Text? = if kept.has(:name(name)) or outcome.renaming.pinned.has(name) {
+    renamed
+  } else {
+    none
+  }
+
+  is_taken =
+    kept.has(outcome.renaming.old_token(:name(found))) or outcome.renaming.pinned.has(found)
   if renamed == found or (expected is none and not is_taken) { return none }
 
   Break { before_index: link.before, after_index: link.after, name, expected, found }
@@ -159,7 +165,11 @@ fn are_names(tokens: [Token]) -> Bool { tokens.all(token => token is :name(_)) }
 
 // Whether an old name is pinned, or has a use that no edit removes.
 pub spec fn Outcome.has_counterpart(self, name: Str) -> Bool {
-  @pinned.has(name) or use_count(name, @before, @edits, @before.size) > 0
+  @pinned.has(name) or @is_kept(:name(name))
+}
+
+pub spec fn Outcome.is_kept(self, name: Token) -> Bool {
+  use_count(name, @before, @edits, @before.size) > 0
 }
 
 // Whether a new name is the counterpart of an old one.

@@ -6,8 +6,7 @@ fn breaks_in(removed: Str, added: Str, links: [(Int, Int)]) -> List<(Size, Size)
   (before, after, renaming) = (words(removed), words(added), Renaming.new(["pin"]))
   changes = edits.find(before, after, renaming, [])
   outcome = Outcome { before, after, pinned: ["pin"], renaming, edits: changes }
-  find(outcome, links_of(links), Set.of(outcome.pinned))
-    .map(place => (place.before_index, place.after_index))
+  find(outcome, links_of(links), Map()).map(place => (place.before_index, place.after_index))
 }
 
 test "in the middle of an edit, the alignment says which names line up" {

@@ -4,19 +4,24 @@
 import ./renaming { Renaming }
 import ./token { Token }
 
-// Whether only unpinned names differ, and the tokens repeat in the same pattern in both sequences.
+// Whether only unpinned spellings and scope numbers differ, and both the tokens and their scopes
+// repeat in the same pattern in the two sequences.
 pub spec fn differ_only_by_renaming(before: [Token], after: [Token], pinned: [Text]) -> Bool {
   before.size == after.size
-    and (every i in 0..before.size {
-      before[i] == after[i] or (is_renamable(before[i], pinned) and is_renamable(after[i], pinned))
-    })
+    and (every i in 0..before.size { may_stand_for(before[i], after[i], pinned) })
     and every i in 0..before.size {
-      every j in 0..before.size { (before[i] == before[j]) == (after[i] == after[j]) }
+      every j in 0..before.size {
+        (before[i] == before[j]) == (after[i] == after[j])
+          and (before[i].scope() == before[j].scope()) == (after[i].scope() == after[j].scope())
+      }
     }
 }
 
-spec fn is_renamable(token: Token, pinned: [Text]) -> Bool {
-  token is :name(name) and not pinned.has(name)
+spec fn may_stand_for(one: Token, other: Token, pinned: [Text]) -> Bool {
+  are_unpinned = not pinned.has(one.spelling()) and not pinned.has(other.spelling())
+  (one is :name(_)) == (other is :name(_))
+    and (one is :local(_, _)) == (other is :local(_, _))
+    and (one.spelling() == other.spelling() or (one is not :fixed(_) and are_unpinned))
 }
 
 // Returns a renaming that turns `before` into `after` by itself, if there is one.
@@ -38,6 +43,16 @@ pub fn find_renaming(before: [Token], after: [Token], pinned: [Text]) -> Renamin
       if renaming.is_settled(name) {
         any j in 0..i { before[j] == name }
       }
+    }
+
+    invariant every scope: Int {
+      if renaming.has_partner(scope) {
+        any j in 0..i { before[j].scope() == scope }
+      }
+    }
+
+    invariant every j in 0..i {
+      if before[j] is :local(_, scope) { renaming.has_partner(scope) }
     }
 
     renaming.settle(token, after[i])

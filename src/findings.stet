@@ -3,35 +3,39 @@
 import json { quote }
 import ./edits { Edit, are_apart, is_removed }
 import ./renaming { Renaming }
-import ./token { Token }
+import ./token { Token, name_in, quoted_name }
 
 // A row in the table of renamings. `uses` counts the places, outside the edits, where `from` became
-// `to`. A row with only one may just as well be a real change.
-pub data Rename { from: Text, to: Text, uses: Int }
+// `to`. A row with only one may just as well be a real change. `scope` is a local's old scope, and
+// is none for a global.
+pub data Rename { from: Text, to: Text, uses: Int, scope: Int? = none }
+
+// The name in the first sequence that a row is about.
+pub fn Rename.old_token(self) -> Token { name_in(@from, @scope) }
 
 pub Rename is Shown {
   fn text(self) -> Text {
-    "renamed {quote(@from)} to {quote(@to)} ({@uses.with_noun("use", "uses")})"
+    "renamed {quote(@from)} to {quoted_name(@to, @scope)} ({@uses.with_noun("use", "uses")})"
   }
 }
 
 // Counts the uses of each old name that no edit touches, in order of the first such use.
-pub fn kept_uses(before: [Token], edits: [Edit]) -> Map<Text, Int> {
+pub fn kept_uses(before: [Token], edits: [Edit]) -> Map<Token, Int> {
   proved require are_apart(edits)
-  claim every name: Text {
+  claim every name: Token {
     (result.get(name) else 0) == use_count(name, before, edits, before.size)
   }
 
   claim every _, count in result { count > 0 }
   claim every i, token in before {
-    if token is :name(name) and not is_removed(edits, i) { result.has(name) }
+    if token.is_name() and not is_removed(edits, i) { result.has(token) }
   }
 
   // `next` is the first edit that hasn't ended.
-  var counts = Map<Text, Int>(), next = 0
+  var counts = Map<Token, Int>(), next = 0
   for i, token in before {
     // The counts are exact for the tokens so far.
-    invariant every name: Text {
+    invariant every name: Token {
       (counts.get(name) else 0) == use_count(name, before, edits, i)
     }
 
@@ -44,36 +48,42 @@ pub fn kept_uses(before: [Token], edits: [Edit]) -> Map<Text, Int> {
     }
 
     prove not is_removed(edits, i)
-    if token is :name(name) { counts.increment(name) }
+    if token.is_name() { counts.increment(token) }
   }
 
   counts
 }
 
 // How many of the tokens before `end` are this name, and aren't removed by an edit.
-pub spec fn use_count(name: Str, before: [Token], edits: [Edit], end: Int) -> Int {
+pub spec fn use_count(name: Token, before: [Token], edits: [Edit], end: Int) -> Int {
   range_list(0, end).count(i => {
-    before.get(i) is some(:name(used)) and used == name and not is_removed(edits, i)
+    before.get(i) is some(used) and used.is_name() and used == name and not is_removed(edits, i)
   })
 }
 
-pub fn renames(renaming: Renaming, kept: Map<Text, Int>) -> List<Rename> {
-  claim every row in result { row.to == renaming.new_name(row.from) and row.to != row.from }
-  claim every row in result { kept.get(row.from) == row.uses }
+// Returns a row for each kept name whose spelling changes.
+pub fn renames(renaming: Renaming, kept: Map<Token, Int>) -> List<Rename> {
+  claim every row in result {
+    row.to == renaming.new_token(row.old_token()).spelling() and row.to != row.from
+  }
+
+  claim every row in result { kept.get(row.old_token()) == row.uses }
   claim every j, later in result {
-    every i in 0..j { result[i].from != later.from }
+    every i in 0..j { result[i].old_token() != later.old_token() }
   }
 
   claim every name, _ in kept {
-    renaming.new_name(name) == name or any row in result { row.from == name }
+    renaming.new_token(name).spelling() == name.spelling()
+      or any row in result { row.old_token() == name }
   }
 
   var rows = List<Rename>()
-  for from, count in kept {
-    invariant every row in rows { not _rest.has(row.from) }
+  for name, uses in kept {
+    invariant every row in rows { not _rest.has(row.old_token()) }
 
-    to = renaming.new_name(from)
-    if to != from { rows.push(Rename { from, to, uses: count }) }
+    renamed = renaming.new_token(name)
+    (from, to) = (name.spelling(), renamed.spelling())
+    if to != from { rows.push(Rename { from, to, uses, scope: name.scope() }) }
   }
 
   rows

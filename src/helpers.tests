@@ -1,10 +1,14 @@
 import ./lexer
 import ./link { Link }
-import ./token { Token }
+import ./token { Token, name_in }
 
-// Splits a text at its spaces. A word that starts with a lower-case letter is a name.
+// Splits a text at its spaces. A word that starts with a lower-case letter is a name, and `x/1` is
+// the local `x` of scope 1.
 pub fn words(text: Str) -> List<Token> {
-  text.words().map(word => if word[0] is 'a'..='z' { Token.name(word) } else { Token.fixed(word) })
+  text.words().map(word => {
+    (spelling, scope) = word.cut('/')
+    if word[0] is 'a'..='z' { name_in(spelling, scope?.to_int()) } else { Token.fixed(word) }
+  })
 }
 
 // Splits a text as README.md's example does.

@@ -3,6 +3,7 @@ fn marked(tokens: [Token]) -> Text {
   tokens
     .map(token => match token {
       :name(name) => "<{name}>"
+      :local(name, scope) => "<{name}/{scope}>"
       :fixed(text) => "{text}"
     })
     .join("|")

@@ -69,8 +69,8 @@ fn number(edit roles: Map<Token, Role>, tokens: [Token]) -> List<Id> {
 }
 
 table role_unless_pinned(token: Token) -> Role {
-  :fixed(_) => :fixed
-  :name(_)  => :renamable
+  :fixed(_)                => :fixed
+  :name(_) or :local(_, _) => :renamable
 }
 
 pub fn Sequences.is_renamable(self, id: Id) -> Bool {

@@ -13,7 +13,7 @@ test "each token has one id, and the role that its kind and the pins give it" (
   for id, token in sequences.tokens {
     expect sequences.roles[id] == match token {
       :fixed(_) => Role.fixed
-      :name(name) => if pinned.has(name) { Role.pinned } else { Role.renamable }
+      :name(name) | :local(name, _) => if pinned.has(name) { Role.pinned } else { Role.renamable }
     }
   }
 }

@@ -1,0 +1,25 @@
+// What a user sees of names that belong to a scope.
+
+import renamediff { Comparison, Rename, Token, compare }
+import ../src/helpers { words }
+
+// Also checks that renaming and then applying the edits gives the second sequence.
+fn checked(before: [Token], after: [Token], pinned: [Text] = []) -> Comparison {
+  comparison = compare(before, after, pinned)
+  expect comparison.apply_edits(comparison.rename(before)) == after
+  comparison
+}
+
+test "scopes may be interleaved, and numbered in any order" {
+  comparison = checked(words("x/1 ( x/2 y/1 x/2 ) x/1"), words("x/9 ( z/1 y/9 z/1 ) x/9"))
+  expect comparison.text() == `renamed "x" to "z" in scope 2 (2 uses)`
+  expect comparison.renames == [Rename { from: "x", to: "z", uses: 2, scope: 2 }]
+  expect comparison.new_token(:local("x", 2)) == :local("z", 1)
+  expect comparison.new_name("x") == "x"
+}
+
+test "a scope may have any number" {
+  (low, high) = (Int.min_value(), Int.max_value())
+  comparison = checked(words("a/{low} a/{high} a"), words("b/{high} a/{low} a"))
+  expect comparison.text() == "renamed \"a\" to \"b\" in scope {low} (1 use)"
+}
