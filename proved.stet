@@ -4,7 +4,7 @@
 // Otherwise a claim here could hold only because its function panics.
 must only panic explicitly
 
-import ./renamediff { Comparison, Rename, Token, compare }
+import ./renamediff { Comparison, Rename, ScopePair, Token, compare }
 import ./src/edits { edited, is_removed }
 import ./src/exact { differ_only_by_renaming }
 
@@ -40,12 +40,16 @@ pub fn other_tokens_are_refused(
 }
 
 // This does by hand what `rename` and `apply_edits` do, and checks where each edit lands.
-pub fn the_table_and_the_edits_are_enough(before: [Token], after: [Token], pinned: [Text]) -> Bool {
+pub fn the_pairs_the_table_and_the_edits_are_enough(
+  before: [Token],
+  after: [Token],
+  pinned: [Text],
+) -> Bool {
   claim result
 
   comparison = compare(before, after, pinned)
   changes = comparison.edits
-  tokens = before.map(token => look_up(comparison.renames, token))
+  tokens = before.map(token => look_up(comparison.pairs, comparison.renames, token))
   spec renamed = comparison.rename(before)
   prove every i in 0..before.size { is_removed(changes, i) or tokens[i] == renamed[i] }
 
@@ -75,10 +79,25 @@ pub fn the_table_and_the_edits_are_enough(before: [Token], after: [Token], pinne
   rebuilt == after
 }
 
-// A name that has no row keeps its spelling.
-fn look_up(rows: [Rename], token: Token) -> Token {
-  :name(name) = token else return token
-  if rows.first_where(row => row.from == name) is some(row) { :name(row.to) } else { token }
+// A name that has no row keeps its spelling, and a scope that has no pair keeps its number.
+fn look_up(pairs: [ScopePair], rows: [Rename], token: Token) -> Token {
+  match token {
+    :fixed(_) => token
+    :name(name) => :name(new_spelling(rows, name, none))
+    :local(name, scope) => :local(new_spelling(rows, name, scope), new_scope(pairs, scope))
+  }
+}
+
+fn new_spelling(rows: [Rename], name: Str, scope: Int?) -> Text {
+  if rows.first_where(row => row.from == name and row.scope == scope) is some(row) {
+    row.to
+  } else {
+    name
+  }
+}
+
+fn new_scope(pairs: [ScopePair], scope: Int) -> Int {
+  pairs.first_where(pair => pair.before == scope)?.after else scope
 }
 
 pub proof fn names_never_merge(comparison: Comparison, one: Token, other: Token) {

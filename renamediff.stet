@@ -18,6 +18,7 @@ import ./src/token
 import ./src/whole_lines
 
 pub type Token = token.Token
+pub type ScopePair = findings.ScopePair
 pub type Rename = findings.Rename
 pub type Edit = edits.Edit
 pub type Break = breaks.Break
@@ -25,6 +26,8 @@ pub type Mismatch = edits.Mismatch
 
 // How one sequence differs from another. Each list is in the order of the sequences.
 pub type Comparison {
+  // Only the pairs that have a use which no edit removes.
+  pub readonly pairs: List<ScopePair>,
   pub readonly renames: List<Rename>,
   pub readonly edits: List<Edit>,
   // These are part of the edits too, so they only explain, and needn't be applied.
@@ -45,7 +48,15 @@ pub type Comparison {
     }
   }
 
-// A report with a line for each renaming, edit and break. It's empty if the sequences are equal.
+  claim every pair in @pairs { pair.after == @renaming.new_scope(pair.before) }
+  claim every j, later in @pairs {
+    every i in 0..j {
+      @pairs[i].before != later.before and @pairs[i].after != later.after
+    }
+  }
+
+// A report with a line for each renaming, edit and break. It leaves out the pairs of scopes, so
+// it's empty if the sequences are equal but for their scope numbers.
 pub Comparison is Shown {
   fn text(self) -> Text {
     lines = @renames.map(row => row.text())
@@ -91,6 +102,19 @@ pub fn compare(before: [Token], after: [Token], pinned: [Text] = []) -> Comparis
     }
   }
 
+  // A scope is in a pair exactly if it has a kept use.
+  claim every pair in result.pairs {
+    any i, item in before {
+      item.scope() == pair.before and not edits.is_removed(result.edits, i)
+    }
+  }
+
+  claim every i, item in before {
+    if item is :local(_, scope) {
+      edits.is_removed(result.edits, i) or any pair in result.pairs { pair.before == scope }
+    }
+  }
+
   // Each break is real and is reported once. None is missed where names replace names, or at the
   // ends of an edit.
   claim breaks.are_in_order(result.breaks)
@@ -104,7 +128,9 @@ pub fn compare(before: [Token], after: [Token], pinned: [Text] = []) -> Comparis
   (renaming, links, changes) = choose(before, after, pinned)
   kept = findings.kept_uses(before, changes)
   renames = findings.renames(renaming, kept)
+  pairs = findings.pairs(renaming, kept)
   Comparison {
+    pairs,
     renames,
     edits: changes,
     breaks: breaks.find(Outcome { before, after, pinned, renaming, edits: changes }, links, kept),

@@ -1,4 +1,4 @@
-// The table of renamings.
+// The table of renamings, and the pairs of scopes.
 
 import json { quote }
 import ./edits { Edit, are_apart, is_removed }
@@ -18,6 +18,9 @@ pub Rename is Shown {
     "renamed {quote(@from)} to {quoted_name(@to, @scope)} ({@uses.with_noun("use", "uses")})"
   }
 }
+
+// The number of a scope in the first sequence, and of its partner in the second.
+pub data ScopePair { before: Int, after: Int }
 
 // Counts the uses of each old name that no edit touches, in order of the first such use.
 pub fn kept_uses(before: [Token], edits: [Edit]) -> Map<Token, Int> {
@@ -87,4 +90,36 @@ pub fn renames(renaming: Renaming, kept: Map<Token, Int>) -> List<Rename> {
   }
 
   rows
+}
+
+// Returns a pair for each scope with a kept name, in the order of `kept`.
+pub fn pairs(renaming: Renaming, kept: Map<Token, Int>) -> List<ScopePair> {
+  claim every pair in result { pair.after == renaming.new_scope(pair.before) }
+  claim every pair in result {
+    any name, _ in kept { name.scope() == pair.before }
+  }
+
+  claim every j, later in result {
+    every i in 0..j { result[i].before != later.before }
+  }
+
+  claim every name, _ in kept {
+    if name is :local(_, scope) {
+      any pair in result { pair.before == scope }
+    }
+  }
+
+  var found = List<ScopePair>(), seen = Set<Int>()
+  for name, _ in kept {
+    invariant every scope: Int {
+      seen.has(scope) == any pair in found { pair.before == scope }
+    }
+
+    if name is :local(_, scope) and not seen.has(scope) {
+      seen.add(scope)
+      found.push(ScopePair { before: scope, after: renaming.new_scope(scope) })
+    }
+  }
+
+  found
 }

@@ -10,9 +10,14 @@ fn checked(before: [Token], after: [Token], pinned: [Text] = []) -> Comparison {
   comparison
 }
 
+fn paired(comparison: Comparison) -> Text {
+  comparison.pairs.map(pair => "{pair.before}>{pair.after}").join(" ")
+}
+
 test "scopes may be interleaved, and numbered in any order" {
   comparison = checked(words("x/1 ( x/2 y/1 x/2 ) x/1"), words("x/9 ( z/1 y/9 z/1 ) x/9"))
   expect comparison.text() == `renamed "x" to "z" in scope 2 (2 uses)`
+  expect paired(comparison) == "1>9 2>1"
   expect comparison.renames == [Rename { from: "x", to: "z", uses: 2, scope: 2 }]
   expect comparison.new_token(:local("x", 2)) == :local("z", 1)
   expect comparison.new_name("x") == "x"
@@ -22,4 +27,9 @@ test "a scope may have any number" {
   (low, high) = (Int.min_value(), Int.max_value())
   comparison = checked(words("a/{low} a/{high} a"), words("b/{high} a/{low} a"))
   expect comparison.text() == "renamed \"a\" to \"b\" in scope {low} (1 use)"
+}
+
+test "only the pairs with a kept use are listed, in order of the first such use" {
+  comparison = checked(words("A a/1 c/3 B ( b/2 + a/1 )"), words("( b/5 + a/4 )"))
+  expect paired(comparison) == "2>5 1>4"
 }
