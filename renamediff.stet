@@ -194,6 +194,21 @@ pub fn Comparison.apply_edits(self, renamed: [Token]) -> List<Token> fails Misma
 // letters, digits and underscores, with any combining marks and joiners that follow them, and is a
 // name if `is_name` says so. Each character of `sigils` starts a new word, so with "#", `id#12` is
 // the words `id` and `#12`. A sigil by itself is a fixed token.
-pub fn tokenize(text: Str, is_name: fn(Str) -> Bool, sigils: Str = "") -> List<Token> {
-  lexer.tokenize(text, is_name, sigils)
+//
+// A name is a local if `is_local` says so. `starts_scope` sees each line without its line break. A
+// scope has the number of the line that starts it, counting from 1, and what comes earlier is
+// scope 0.
+pub fn tokenize(
+  text: Str,
+  is_name: fn(Str) -> Bool,
+  sigils: Str = "",
+  is_local: fn(Str) -> Bool = matches_nothing,
+  starts_scope: fn(Str) -> Bool = matches_nothing,
+) -> List<Token> {
+  var tokens = lexer.tokenize(text, is_name, sigils)
+  lexer.mark_locals(edit tokens, text, is_local, starts_scope)
+  tokens
 }
+
+// The default for the last two tests of `tokenize`.
+pub fn matches_nothing(_text: Str) -> Bool { false }

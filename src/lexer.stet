@@ -24,6 +24,33 @@ pub fn tokenize(text: Str, is_name: fn(Str) -> Bool, sigils: Str) -> List<Token>
   })
 }
 
+// Makes locals of the names that `is_local` picks. `tokens` are the whole of `text`.
+pub fn mark_locals(
+  edit tokens: [Token],
+  text: Str,
+  is_local: fn(Str) -> Bool,
+  starts_scope: fn(Str) -> Bool,
+) {
+  // `unread` has the lines that `starts_scope` hasn't seen, and `offset` is where a token starts.
+  var unread = text, offset = i128(0), line_number = 0, scope = 0
+  for edit token in tokens {
+    // A token can have a line break in it, if that's a sigil. It belongs to the line that it starts
+    // in.
+    if offset >= text.size - unread.size {
+      (line, rest) = unread.cut('\n')
+      line_number += 1
+      if starts_scope(if rest is none { line } else { line.trim_suffix("\r") }) {
+        scope = line_number
+      }
+
+      unread = rest else ""
+    }
+
+    offset += token.spelling().size
+    if token is :name(name) and is_local(name) { token = :local(name, scope) }
+  }
+}
+
 fn class_of(char: Char, previous: Class) -> Class {
   if char is ' ' | '\t' { return :blank }
   if char == '_' { return :word }

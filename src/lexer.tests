@@ -52,3 +52,25 @@ test "of all characters, only letters, digits and what attaches to them are part
       == if continues { "<t{char}>" } else { "<t>|{char}" }
   }
 }
+
+// Every word is a local, unless it starts with a capital. Only the names are shown.
+fn scoped(text: Str, starts_scope: fn(Str) -> Bool, sigils: Str = "") -> Text {
+  var tokens = tokenize(text, _ => true, sigils)
+  mark_locals(edit tokens, text, name => name[0] is not 'A'..='Z', starts_scope)
+  marked(tokens.filter(token => token.is_name()))
+}
+
+test "a scope runs from the start of its line, and has that line's number" {
+  expect scoped("a\n\nb F:\nc\nd:\ne:", line => line.ends_with(":"))
+    == "<a/0>|<b/3>|<F>|<c/3>|<d/5>|<e/6>"
+}
+
+test "a line is seen without its LF or CR LF, but with a lone CR" {
+  expect scoped("a\r\nb\ra\na\r\r\na\na\r", line => line == "a")
+    == "<a/1>|<b/1>|<a/1>|<a/1>|<a/4>|<a/4>"
+  expect scoped("a\n\r\nb\n\nc\n", line => line == "") == "<a/0>|<b/2>|<c/4>"
+}
+
+test "lines are counted even if a line break is a sigil" {
+  expect scoped("a\nb c\nd\ne f", _ => true, "\n") == "<a/1>|<\nb/1>|<c/2>|<\nd/2>|<\ne/3>|<f/4>"
+}

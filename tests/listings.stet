@@ -9,6 +9,17 @@ pub fn tokens(listing: Str) -> List<Token> {
   renamediff.tokenize(listing, word => word.starts_with("%"), sigils: "%")
 }
 
+// Splits a listing of functions. `%1` is a local, `@1` is a global, and `fn ` starts a scope.
+pub fn scoped_tokens(listing: Str) -> List<Token> {
+  renamediff.tokenize(
+    listing,
+    word => word[0] is '%' | '@',
+    sigils: "%@",
+    is_local: name => name.starts_with("%"),
+    starts_scope: line => line.starts_with("fn "),
+  )
+}
+
 // `R` stands for a line's result, `U` for a use of an earlier one, and `V` for a variable.
 const forms: List<Text> = [
   "R = load V\n",

@@ -2,6 +2,11 @@
 
 import renamediff { Comparison, Rename, Token, compare }
 import ../src/helpers { words }
+import ./listings { scoped_tokens }
+
+const f = "fn f\n%1 = load x\nreturn %1\n"
+const g = "fn g\n%1 = load y\nreturn %1\n"
+const h = "fn h\n%1 = load z\nreturn %1\n"
 
 // Also checks that renaming and then applying the edits gives the second sequence.
 fn checked(before: [Token], after: [Token], pinned: [Text] = []) -> Comparison {
@@ -32,4 +37,11 @@ test "a scope may have any number" {
 test "only the pairs with a kept use are listed, in order of the first such use" {
   comparison = checked(words("A a/1 c/3 B ( b/2 + a/1 )"), words("( b/5 + a/4 )"))
   expect paired(comparison) == "2>5 1>4"
+}
+
+test "a text with scopes is split into the same tokens, and only its names can be local" {
+  tokens = scoped_tokens("% %1 @1\n{f}{g}{h}")
+  expect tokens.size == 6 + 3 * 16
+  expect tokens[..5] == [:fixed("%"), :fixed(" "), :local("%1", 0), :fixed(" "), :name("@1")]
+  expect tokens.filter_map(token => token.scope()) == [0, 2, 2, 5, 5, 8, 8]
 }
