@@ -148,19 +148,49 @@ pub proof fn only_a_renaming_has_no_edits(before: [Token], after: [Token], pinne
 }
 
 // A stray use never passes for an ordinary edit. If another name alone replaces one that's pinned
-// or in the table, the user is told so, and what should have been there.
+// or in the table, the user is told so, and either what should have been there or that it crosses
+// scopes, which two globals never do.
 pub proof fn a_stray_use_is_a_break(before: [Token], after: [Token], pinned: [Text]) {
   claim if compare(before, after, pinned) returns comparison {
     every change in comparison.edits {
-      if change.removed is [:name(name)]
-          and change.added is [:name(found)]
-          and (pinned.has(name) or any row in comparison.renames { row.from == name }) {
+      if change.removed is [name]
+          and change.added is [found]
+          and name.is_name()
+          and found.is_name()
+          and (name.scope() is none
+            or name.spelling() != found.spelling()
+            or not pinned.has(name.spelling()))
+          and (pinned.has(name.spelling())
+            or any row in comparison.renames { row.old_token() == name }) {
         any place in comparison.breaks {
           place.before_index == change.before_index
-            and place.name == name
-            and place.found == found
-            and place.expected is some(expected)
-            and expected == comparison.new_name(name)
+            and place.name == name.spelling()
+            and place.found == found.spelling()
+            and if place.crosses_scopes {
+              name is :local(_, _) or found is :local(_, _)
+            } else {
+              place.expected is some(expected) and expected == comparison.new_token(name).spelling()
+            }
+        }
+      }
+    }
+  }
+}
+
+// Nor does a use that has moved to another function, even if it's spelled as before.
+pub proof fn a_use_in_another_scope_is_a_break(before: [Token], after: [Token], pinned: [Text]) {
+  claim if compare(before, after, pinned) returns comparison {
+    every change in comparison.edits {
+      if change.removed is [:local(_, scope)]
+          and change.added is [:local(_, found_scope)]
+          and any pair in comparison.pairs {
+            (pair.before == scope) != (pair.after == found_scope)
+          } {
+        any place in comparison.breaks {
+          place.before_index == change.before_index
+            and place.crosses_scopes
+            and place.scope == scope
+            and place.found_scope == found_scope
         }
       }
     }

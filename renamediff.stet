@@ -6,7 +6,7 @@ pub module
 // A panic here would be one in the caller's program, so every index and sum has to be proved.
 must only panic explicitly
 
-import ./src/breaks { Outcome }
+import ./src/breaks { Kept, Outcome }
 import ./src/edits
 import ./src/exact
 import ./src/findings
@@ -69,7 +69,14 @@ pub Comparison is Shown {
 // Finds a renaming and edits that turn `before` into `after`. A pinned spelling is never changed,
 // as a global or in any scope, and no other name is renamed to it.
 pub fn compare(before: [Token], after: [Token], pinned: [Text] = []) -> Comparison {
-  spec outcome = Outcome { before, after, pinned, renaming: result.renaming, edits: result.edits }
+  spec outcome = Outcome {
+    before,
+    after,
+    pinned,
+    renaming: result.renaming,
+    pairs: result.pairs,
+    edits: result.edits,
+  }
 
   claim terminates
   claim result.renaming.pins(pinned)
@@ -133,7 +140,11 @@ pub fn compare(before: [Token], after: [Token], pinned: [Text] = []) -> Comparis
     pairs,
     renames,
     edits: changes,
-    breaks: breaks.find(Outcome { before, after, pinned, renaming, edits: changes }, links, kept),
+    breaks: breaks.find(
+      Outcome { before, after, pinned, renaming, pairs, edits: changes },
+      links,
+      Kept { names: kept, scopes: Set.of(pairs.map(pair => pair.before)) },
+    ),
     renaming,
     before,
   }

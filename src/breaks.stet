@@ -2,17 +2,35 @@
 
 import json { quote }
 import ./edits { Edit, are_apart, quotes }
-import ./findings { use_count }
+import ./findings { ScopePair, use_count }
 import ./link { Link, rise }
 import ./renaming { Renaming }
-import ./token { Token }
+import ./token { Token, name_in, quoted_name }
 
 // A place where the old `name` lines up with a new one, `found`, that the renaming doesn't give it.
-// `expected` is what it became elsewhere, or none if it's unpinned and none of its uses were kept.
-pub data Break { before_index: Size, after_index: Size, name: Text, expected: Text?, found: Text }
+// There are three kinds: the two cross scopes, another spelling was `expected`, or else `found` is
+// already taken.
+pub data Break {
+  before_index: Size,
+  after_index: Size,
+  name: Text,
+  // What `name` became elsewhere. It's none if the names cross scopes, or if `name` is unpinned and
+  // none of its uses were kept.
+  expected: Text?,
+  found: Text,
+  // Each is numbered as in its own sequence, and is none for a global.
+  scope: Int? = none,
+  found_scope: Int? = none,
+  crosses_scopes: Bool = false,
+}
 
 pub Break is Shown {
   fn text(self) -> Text {
+    if @crosses_scopes {
+      (name, found) = (quoted_name(@name, @scope), quoted_name(@found, @found_scope))
+      return "break at {@before_index}: {name} became {found}, which crosses scopes"
+    }
+
     reason = if @expected is some(expected) {
       "where {quote(expected)} was expected"
     } else {
@@ -23,20 +41,32 @@ pub Break is Shown {
   }
 }
 
-// What was compared, and the renaming and edits that were found for it.
+// What was compared, and what was found for it.
 pub data Outcome {
   before: [Token],
   after: [Token],
   pinned: [Text],
   renaming: read Renaming,
+  pairs: [ScopePair],
   edits: [Edit],
 }
 
-// `kept` has the old names with a use that no edit removes.
-pub fn find(outcome: Outcome, links: [Link], kept: Map<Token, Int>) -> List<Break> {
+// The old names and scopes with a use that no edit removes.
+pub data Kept { names: read Map<Token, Int>, scopes: Set<Int> }
+
+pub spec fn Kept.describes(self, outcome: Outcome) -> Bool {
+  outcome.renaming.pins(outcome.pinned)
+    and (every name: Token { @names.has(name) == outcome.is_kept(name) })
+    and (every pair in outcome.pairs { pair.after == outcome.renaming.new_scope(pair.before) })
+    and every scope: Int {
+      @scopes.has(scope) == any pair in outcome.pairs { pair.before == scope }
+    }
+}
+
+pub fn find(outcome: Outcome, links: [Link], kept: Kept) -> List<Break> {
   proved require rise(links) and are_apart(outcome.edits)
   proved require every change in outcome.edits { quotes(change, outcome.before, outcome.after) }
-  proved require every name: Token { kept.has(name) == outcome.is_kept(name) }
+  proved require kept.describes(outcome)
   claim are_in_order(result)
   claim every place in result {
     outcome.is_real(place) and is_in_an_edit(place, outcome.edits)
@@ -57,9 +87,9 @@ pub fn find(outcome: Outcome, links: [Link], kept: Map<Token, Int>) -> List<Brea
   places
 }
 
-fn in_edit(outcome: Outcome, change: Edit, links: [Link], kept: Map<Token, Int>) -> List<Break> {
+fn in_edit(outcome: Outcome, change: Edit, links: [Link], kept: Kept) -> List<Break> {
   proved require rise(links) and quotes(change, outcome.before, outcome.after)
-  proved require every name: Token { kept.has(name) == outcome.is_kept(name) }
+  proved require kept.describes(outcome)
   claim are_in_order(result) and outcome.none_is_missed(change, result)
   claim outcome.ends_are_reported(change, result)
   claim every place in result {
@@ -113,28 +143,48 @@ fn Break.has_a_token_of(self, link: Link) -> Bool {
 }
 
 // Returns a break if two tokens are names, and one can't stand for the other.
-fn break_at(outcome: Outcome, link: Link, kept: Map<Token, Int>) -> Break? {
+fn break_at(outcome: Outcome, link: Link, kept: Kept) -> Break? {
   proved require link.is_inside(outcome.before.size, outcome.after.size)
-  proved require every name: Token { kept.has(name) == outcome.is_kept(name) }
+  proved require kept.describes(outcome)
   claim (result is not none) == outcome.is_broken_at(link.before, link.after)
   claim if result is some(place) {
     outcome.is_real(place) and place.before_index == link.before and place.after_index == link.after
   }
 
-  :name(name) = outcome.before[link.before] else return none
-  :name(found) = outcome.after[link.after] else return none
-  renamed: Text = outcome.renaming.new_name(name)
-  expected: Text? = if kept.has(:name(name)) or outcome.renaming.pinned.has(name) {
-    renamed
-  } else {
-    none
+  (name, found) = (outcome.before[link.before], outcome.after[link.after])
+  if not (name.is_name() and found.is_name()) { return none }
+
+  place = Break {
+    before_index: link.before,
+    after_index: link.after,
+    name: name.spelling(),
+    expected: none,
+    found: found.spelling(),
+    scope: name.scope(),
+    found_scope: found.scope(),
+    crosses_scopes: kept.are_crossed(outcome, name, found),
   }
 
-  is_taken =
-    kept.has(outcome.renaming.old_token(:name(found))) or outcome.renaming.pinned.has(found)
-  if renamed == found or (expected is none and not is_taken) { return none }
+  if place.crosses_scopes { return place }
 
-  Break { before_index: link.before, after_index: link.after, name, expected, found }
+  renamed = outcome.renaming.new_token(name)
+  if renamed.spelling() == found.spelling() { return none }
+  if kept.is_known(outcome, name) { return Break { ..place, expected: renamed.spelling() } }
+  if kept.is_known(outcome, outcome.renaming.old_token(found)) { place } else { none }
+}
+
+fn Kept.are_crossed(self, outcome: Outcome, name: Token, found: Token) -> Bool {
+  proved require @describes(outcome)
+  claim result == outcome.cross_scopes(name, found)
+
+  (some(scope), some(found_scope)) =
+    (name.scope(), found.scope()) else return name.scope() != found.scope()
+  owner = outcome.renaming.old_scope(found_scope)
+  owner != scope and (@scopes.has(scope) or @scopes.has(owner))
+}
+
+fn Kept.is_known(self, outcome: Outcome, name: Token) -> Bool {
+  @names.has(name) or outcome.renaming.pinned.has(name.spelling())
 }
 
 // The pairs of tokens in an edit that stand in each other's place. If it replaces names with as
@@ -161,11 +211,11 @@ fn lined_up(change: Edit, links: [Link]) -> List<Link> {
   rest[..rest.partition_point(link => link.before < end.before and link.after < end.after)]
 }
 
-fn are_names(tokens: [Token]) -> Bool { tokens.all(token => token is :name(_)) }
+fn are_names(tokens: [Token]) -> Bool { tokens.all(token => token.is_name()) }
 
 // Whether an old name is pinned, or has a use that no edit removes.
-pub spec fn Outcome.has_counterpart(self, name: Str) -> Bool {
-  @pinned.has(name) or @is_kept(:name(name))
+pub spec fn Outcome.has_counterpart(self, name: Token) -> Bool {
+  @pinned.has(name.spelling()) or @is_kept(name)
 }
 
 pub spec fn Outcome.is_kept(self, name: Token) -> Bool {
@@ -173,31 +223,45 @@ pub spec fn Outcome.is_kept(self, name: Token) -> Bool {
 }
 
 // Whether a new name is the counterpart of an old one.
-pub spec fn Outcome.is_taken(self, found: Str) -> Bool {
-  any name: Text { @has_counterpart(name) and @renaming.new_name(name) == found }
+pub spec fn Outcome.is_taken(self, found: Token) -> Bool {
+  any name: Token {
+    @has_counterpart(name) and @renaming.new_token(name) == found
+  }
 }
 
-// Whether `found` can't stand for `name`, because one of the two belongs with another name.
-pub spec fn Outcome.breaks_pattern(self, name: Str, found: Str) -> Bool {
-  @renaming.new_name(name) != found and (@has_counterpart(name) or @is_taken(found))
+// Whether just one name is local, or either's scope is in a pair that isn't with the other's.
+pub spec fn Outcome.cross_scopes(self, name: Token, found: Token) -> Bool {
+  (name is :local(_, _)) != (found is :local(_, _)) or any pair in @pairs {
+    (name.scope() == pair.before) != (found.scope() == pair.after)
+  }
+}
+
+// Whether two tokens are names, and `found` can't stand for `name`. Either they cross scopes, or
+// one of the two belongs with another name.
+pub spec fn Outcome.breaks_pattern(self, name: Token, found: Token) -> Bool {
+  is_misspelled = @renaming.new_token(name).spelling() != found.spelling()
+  name.is_name()
+    and found.is_name()
+    and (@cross_scopes(name, found)
+      or (is_misspelled and (@has_counterpart(name) or @is_taken(found))))
 }
 
 // Whether the tokens at these indexes are names that break the pattern.
 spec fn Outcome.is_broken_at(self, before_index: Int, after_index: Int) -> Bool {
-  @before.get(before_index) is some(:name(name))
-    and @after.get(after_index) is some(:name(found))
+  @before.get(before_index) is some(name)
+    and @after.get(after_index) is some(found)
     and @breaks_pattern(name, found)
 }
 
-// Whether a break's names stand where it says and break the pattern, and `expected` is right.
+// Whether a break's names stand where it says and break the pattern, and it's of the right kind.
 pub spec fn Outcome.is_real(self, place: Break) -> Bool {
-  @before.get(place.before_index) is some(:name(name))
-    and name == place.name
-    and @after.get(place.after_index) is some(:name(found))
-    and found == place.found
+  (name, found) = (name_in(place.name, place.scope), name_in(place.found, place.found_scope))
+  @before.get(place.before_index) == name
+    and @after.get(place.after_index) == found
     and @breaks_pattern(name, found)
-    and (place.expected is not none) == @has_counterpart(name)
-    and if place.expected is some(expected) { expected == @renaming.new_name(name) }
+    and place.crosses_scopes == @cross_scopes(name, found)
+    and (place.expected is not none) == (@has_counterpart(name) and not place.crosses_scopes)
+    and if place.expected is some(expected) { expected == @renaming.new_token(name).spelling() }
 }
 
 pub spec fn is_in_an_edit(place: Break, edits: [Edit]) -> Bool {
@@ -243,14 +307,14 @@ spec fn Outcome.is_mentioned(self, before_index: Int, after_index: Int, places: 
 
 spec fn is_name_for_name(change: Edit) -> Bool {
   change.removed.size == change.added.size and every k in 0..change.removed.size {
-    change.removed[k] is :name(_) and change.added[k] is :name(_)
+    change.removed[k].is_name() and change.added[k].is_name()
   }
 }
 
 // Whether there's a break for an edit's two names at offset `k`, if they break the pattern.
 spec fn Outcome.is_reported(self, change: Edit, k: Int, places: [Break]) -> Bool {
-  if change.removed.get(k) is some(:name(name))
-      and change.added.get(k) is some(:name(found))
+  if change.removed.get(k) is some(name)
+      and change.added.get(k) is some(found)
       and @breaks_pattern(name, found) {
     any place in places {
       place.before_index == change.before_index + k and place.after_index == change.after_index + k

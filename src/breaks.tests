@@ -5,8 +5,9 @@ import ./helpers { links_of, words }
 fn breaks_in(removed: Str, added: Str, links: [(Int, Int)]) -> List<(Size, Size)> {
   (before, after, renaming) = (words(removed), words(added), Renaming.new(["pin"]))
   changes = edits.find(before, after, renaming, [])
-  outcome = Outcome { before, after, pinned: ["pin"], renaming, edits: changes }
-  find(outcome, links_of(links), Map()).map(place => (place.before_index, place.after_index))
+  outcome = Outcome { before, after, pinned: ["pin"], renaming, pairs: [], edits: changes }
+  find(outcome, links_of(links), Kept { names: Map(), scopes: Set() })
+    .map(place => (place.before_index, place.after_index))
 }
 
 test "in the middle of an edit, the alignment says which names line up" {

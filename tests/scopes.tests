@@ -1,6 +1,6 @@
 // What a user sees of names that belong to a scope.
 
-import renamediff { Comparison, Rename, Token, compare }
+import renamediff { Break, Comparison, Rename, Token, compare }
 import ../src/helpers { words }
 import ./listings { scoped_tokens }
 
@@ -13,6 +13,10 @@ fn checked(before: [Token], after: [Token], pinned: [Text] = []) -> Comparison {
   comparison = compare(before, after, pinned)
   expect comparison.apply_edits(comparison.rename(before)) == after
   comparison
+}
+
+fn compared(before: Str, after: Str, pinned: [Text] = []) -> Comparison {
+  checked(scoped_tokens(before), scoped_tokens(after), pinned)
 }
 
 fn paired(comparison: Comparison) -> Text {
@@ -44,4 +48,62 @@ test "a text with scopes is split into the same tokens, and only its names can b
   expect tokens.size == 6 + 3 * 16
   expect tokens[..5] == [:fixed("%"), :fixed(" "), :local("%1", 0), :fixed(" "), :name("@1")]
   expect tokens.filter_map(token => token.scope()) == [0, 2, 2, 5, 5, 8, 8]
+}
+
+test "joining two functions crosses scopes" {
+  start = "fn f\n%1 = load x\nprint %1\n"
+  comparison = compared("{start}fn g\nreturn %1\n", "{start}return %1\n")
+  expect paired(comparison) == "1>1"
+  expect comparison.text().lines() == [
+    `at 16: removed "fn g\n"`,
+    `at 22: replaced "%1" with "%1"`,
+    `break at 22: "%1" in scope 4 became "%1" in scope 1, which crosses scopes`,
+  ]
+}
+
+test "so does splitting a scope" {
+  comparison = checked(words("a/1 a/1 b/1"), words("a/1 a/1 b/2"))
+  expect paired(comparison) == "1>1"
+  expect comparison.text() == """
+    at 2: replaced "b" with "b"
+    break at 2: "b" in scope 1 became "b" in scope 2, which crosses scopes
+    """
+}
+
+test "and so does a local that becomes a global, or the other way round" {
+  comparison = compared("return %1\n", "return @1\n")
+  expect comparison.pairs == []
+  expect comparison.text() == """
+    at 2: replaced "%1" with "@1"
+    break at 2: "%1" in scope 0 became "@1", which crosses scopes
+    """
+  expect checked(words("a"), words("a/3")).breaks.map(place => place.text())
+    == [`break at 0: "a" became "a" in scope 3, which crosses scopes`]
+}
+
+test "crossing scopes takes the place of the other kinds, and each kind has its scopes" {
+  place = Break {
+    before_index: 4,
+    after_index: 4,
+    name: "a",
+    expected: none,
+    found: "b",
+    scope: 1,
+    found_scope: 2,
+  }
+
+  (name, found, wanted) = each(
+    ("a/1", "c/2", Break { ..place, expected: "b", found: "c" }),
+    ("c/1", "b/2", Break { ..place, name: "c" }),
+    ("a/1", "b/3", Break { ..place, found_scope: 3, crosses_scopes: true }),
+    ("a/3", "b/2", Break { ..place, scope: 3, crosses_scopes: true }),
+  )
+
+  expect checked(words("a/1 + a/1 - {name}"), words("b/2 + b/2 - {found}")).breaks == [wanted]
+}
+
+test "two scopes that are in no pair aren't crossed" {
+  comparison = checked(words("pin/1"), words("a/2"), ["pin"])
+  expect comparison.breaks.map(place => place.text())
+    == [`break at 0: "pin" became "a", where "pin" was expected`]
 }
