@@ -112,8 +112,9 @@ fn likely_places(pair: Pair, pinned: Set<Text>) -> List<Place> {
     if not pair.can_keep(early, pinned) { open.highest = min(open.highest, i) }
     if not pair.can_keep(late, pinned) { open.lowest = i + 1 }
 
-    first_uses = ahead.sharing_a_name(pair, early)
-    others = first_uses + ahead.sharing_a_name(pair, late) + behind.sharing_a_name(pair, late)
+    is_first_use = not ahead.has_a_name_of(pair, early)
+    others =
+      ahead.related_to(pair, early) + ahead.related_to(pair, late) + behind.related_to(pair, late)
     for other in others {
       invariant every place in open.passed { place.index <= i and pair.is_whole_at(place.index) }
       invariant every index: Int {
@@ -125,12 +126,12 @@ fn likely_places(pair: Pair, pinned: Set<Text>) -> List<Place> {
 
     if open.lowest > open.highest { return [] }
 
-    // `ahead` keeps each name's first use, and `behind` its latest.
-    behind.add(pair, late, i)
-    if first_uses.is_empty() {
-      ahead.add(pair, early, i)
-      if pair.differs(early) { renames += 1 }
-      if pair.differs(late) { renames -= 1 }
+    // `ahead` keeps the first use of each name and scope, and `behind` the latest.
+    behind.add(pair, late, i, :latest)
+    if is_first_use {
+      ahead.add(pair, early, i, :first)
+      if pair.is_respelled(early) { renames += 1 }
+      if pair.is_respelled(late) { renames -= 1 }
     }
   }
 
@@ -159,10 +160,10 @@ fn OpenPlaces.rule_out(edit self, pair: Pair, i: Size, j: Size) {
   }
 }
 
-fn Pair.differs(self, link: Link) -> Bool {
+fn Pair.is_respelled(self, link: Link) -> Bool {
   proved require link.is_inside(@before.size, @after.size)
 
-  @before[link.before] != @after[link.after]
+  @before[link.before].spelling() != @after[link.after].spelling()
 }
 
 // Whether some renaming makes a link's two tokens equal.
@@ -172,35 +173,65 @@ fn Pair.can_keep(self, link: Link, pinned: Set<Text>) -> Bool {
   @before[link.before].can_become(@after[link.after], pinned)
 }
 
-// Whether the tokens at two indexes are equal in just one sequence, once the run is taken out.
+// Whether the tokens at two indexes are equal in just one sequence, or share a scope in just one,
+// once the run is taken out.
 fn Pair.clash(self, i: Size, j: Size, place: Int) -> Bool {
   proved require i < @size() and j < @size()
 
   (one, other) = (@link(i, place), @link(j, place))
-  (@before[one.before] == @before[other.before]) != (@after[one.after] == @after[other.after])
+  likeness(@before[one.before], @before[other.before])
+    != likeness(@after[one.after], @after[other.after])
 }
 
-// The index of one use of each name, in each sequence.
-type Uses { before: Map<Text, Size> = Map(), after: Map<Text, Size> = Map() }
-
-fn Uses.add(edit self, pair: Pair, link: Link, i: Size) {
-  proved require link.is_inside(pair.before.size, pair.after.size)
-
-  if pair.before[link.before] is :name(name) { @before[name] = i }
-  if pair.after[link.after] is :name(name) { @after[name] = i }
+fn likeness(one: Token, other: Token) -> (Bool, Bool) {
+  (one == other, one.scope() == other.scope())
 }
 
-fn Uses.sharing_a_name(self, pair: Pair, link: Link) -> List<Size> {
+// The index of one use of each name and of each scope, in one sequence.
+type Indexes { names: Map<Token, Size> = Map(), scopes: Map<Int, Size> = Map() }
+type Uses { before: Indexes = Indexes {}, after: Indexes = Indexes {} }
+type Choice = first | latest
+
+fn Uses.add(edit self, pair: Pair, link: Link, i: Size, choice: Choice) {
   proved require link.is_inside(pair.before.size, pair.after.size)
 
+  @before.add(pair.before[link.before], i, choice)
+  @after.add(pair.after[link.after], i, choice)
+}
+
+fn Indexes.add(edit self, token: Token, i: Size, choice: Choice) {
+  if token.is_name() { @names[token] = i }
+  if token is :local(_, scope) and (choice == :latest or not @scopes.has(scope)) {
+    @scopes[scope] = i
+  }
+}
+
+fn Uses.has_a_name_of(self, pair: Pair, link: Link) -> Bool {
+  proved require link.is_inside(pair.before.size, pair.after.size)
+
+  @before.names.has(pair.before[link.before]) or @after.names.has(pair.after[link.after])
+}
+
+// Returns the uses that share a name or a scope with one of a link's tokens.
+fn Uses.related_to(self, pair: Pair, link: Link) -> List<Size> {
+  proved require link.is_inside(pair.before.size, pair.after.size)
+
+  @before.related_to(pair.before[link.before]) + @after.related_to(pair.after[link.after])
+}
+
+fn Indexes.related_to(self, token: Token) -> List<Size> {
   var found = List<Size>()
-  if pair.before[link.before] is :name(name) and @before.get(name) is some(i) { found.push(i) }
-  if pair.after[link.after] is :name(name) and @after.get(name) is some(i) { found.push(i) }
+  if token.is_name() and @names.get(token) is some(i) { found.push(i) }
+  if token is :local(_, scope) and @scopes.get(scope) is some(i) { found.push(i) }
   found
 }
 
 spec fn Uses.are_before(self, end: Int) -> Bool {
-  (every _, i in @before { i < end }) and every _, i in @after { i < end }
+  @before.are_before(end) and @after.are_before(end)
+}
+
+spec fn Indexes.are_before(self, end: Int) -> Bool {
+  (every _, i in @names { i < end }) and every _, i in @scopes { i < end }
 }
 
 spec fn has_index(places: [Place], index: Int) -> Bool {

@@ -13,9 +13,9 @@ test "part of a line isn't whole, and nor is a line with another change" {
 // Otherwise `find` would try them in turn, and take quadratic time.
 test "exactly the places that don't fit are ruled out" (seed: u32) {
   case = if each(true, false) {
-    cases.draw_one_line(seed, each(6, 25))
+    cases.draw_one_line(seed, each(6, 25), each(cases.Names.all))
   } else {
-    cases.draw(seed, 6)
+    cases.draw(seed, 6, each(cases.Names.all))
   }
 
   (before, after) = (case.before, case.after)
@@ -35,13 +35,14 @@ test "exactly the places that don't fit are ruled out" (seed: u32) {
 }
 
 test "the places are ranked by the renames that they take" (seed: u32) {
-  case = cases.draw_one_line(seed, each(6, 25))
+  case = cases.draw_one_line(seed, each(6, 25), each(cases.Names.all))
   pair = Pair { before: case.before, after: case.after }
   if pair.before.size == pair.after.size { return }
 
   offsets = likely_places(pair, Set.of(case.pinned)).map(place => {
     links = List.filled_by(pair.size(), i => pair.link(i, place.index))
-    renamed = links.filter(link => case.before[link.before] != case.after[link.after])
+    renamed =
+      links.filter(link => case.before[link.before].spelling() != case.after[link.after].spelling())
     Set.of(renamed.map(link => case.before[link.before])).size - place.renames
   })
 

@@ -11,8 +11,9 @@ test "one stray use is one break, however few uses its name has" (seed: u32) {
 }
 
 test "one added or removed line is never torn" (seed: u32) {
+  kinds = each(cases.Names.all)
   for max_size in [6, 25, 100] {
-    expect check_one_line(cases.draw_one_line(seed, max_size)) succeeds
+    expect check_one_line(cases.draw_one_line(seed, max_size, kinds)) succeeds
   }
 }
 

@@ -1,6 +1,6 @@
 // What a user sees of names that belong to a scope.
 
-import renamediff { Break, Comparison, Rename, Token, compare }
+import renamediff { Break, Comparison, Mismatch, Rename, Token, compare }
 import ../src/helpers { words }
 import ./listings { scoped_tokens }
 
@@ -106,4 +106,18 @@ test "two scopes that are in no pair aren't crossed" {
   comparison = checked(words("pin/1"), words("a/2"), ["pin"])
   expect comparison.breaks.map(place => place.text())
     == [`break at 0: "pin" became "a", where "pin" was expected`]
+}
+
+test "an added function is one edit, and renumbers the scopes after it" {
+  comparison = compared(g + h, f + g + h)
+  expect paired(comparison) == "1>4 4>7"
+  expect comparison.text() == `at 0: added "fn f\n%1 = load x\nreturn %1\n"`
+  expect comparison.apply_edits(scoped_tokens(g + h)) fails Mismatch { index: 4 }
+}
+
+test "a removed function's scope gets a free number" {
+  comparison = compared(f + g + h, g + h)
+  expect paired(comparison) == "4>1 7>4"
+  expect comparison.text() == `at 0: removed "fn f\n%1 = load x\nreturn %1\n"`
+  expect comparison.new_token(:local("%1", 1)) == :local("%1", 7)
 }
