@@ -11,7 +11,7 @@ pub spec fn are_about(votes: [Vote], sequences: Sequences) -> Bool {
   every vote in votes { sequences.has_id(vote.from) and sequences.has_id(vote.to) }
 }
 
-// Returns a vote for each pair of renamable names that are linked, in order of first appearance.
+// Returns a vote for each two linked names that can be paired, in order of first appearance.
 pub fn gather(sequences: Sequences, links: [Link]) -> List<Vote> {
   proved require sequences.is_aligned_by(links)
   claim are_about(result, sequences)
@@ -20,14 +20,19 @@ pub fn gather(sequences: Sequences, links: [Link]) -> List<Vote> {
   for link in links {
     from = sequences.before[link.before]
     to = sequences.after[link.after]
-    if sequences.is_renamable(from) and sequences.is_renamable(to) { counts.increment((from, to)) }
+    if sequences.can_pair(from, to) { counts.increment((from, to)) }
   }
 
   counts.map(((from, to), count) => Vote { from, to, count })
 }
 
-// Each name's counterpart in the other sequence, by id.
-pub data Pairing { new_of: List<Id?>, old_of: List<Id?> }
+// Each name's counterpart in the other sequence, by id, and each scope's partner.
+pub data Pairing {
+  new_of: List<Id?>,
+  old_of: List<Id?>,
+  new_scopes: Map<Id, Id> = Map(),
+  taken_scopes: Set<Id> = Set(),
+}
 
 pub spec fn Pairing.is_about(self, sequences: Sequences) -> Bool {
   @new_of.size == sequences.tokens.size == @old_of.size
@@ -45,7 +50,7 @@ pub fn Pairing.keeps(self, sequences: Sequences, link: Link) -> Bool {
     and @is_about(sequences)
 
   (from, to) = (sequences.before[link.before], sequences.after[link.after])
-  if sequences.is_renamable(from) { @new_of[from] == to } else { from == to }
+  if sequences.needs_pairing(from) { @new_of[from] == to } else { from == to }
 }
 
 // A link saves removing one token and adding another, but may need a replacement instead.
@@ -62,7 +67,19 @@ pub fn Pairing.savings(self, sequences: Sequences, links: [Link]) -> Int {
   links.sum(link => Int(@saving(sequences, link)))
 }
 
-// Accepts each vote in turn, unless an earlier one has taken either of its names.
+// Whether pairing two names would leave each scope with at most one partner.
+pub fn Pairing.allows(self, sequences: Sequences, from: Id, to: Id) -> Bool {
+  proved require sequences.has_id(from) and sequences.has_id(to)
+
+  (some(scope), some(partner)) = (sequences.scope(from), sequences.scope(to)) else return true
+  if @new_scopes.get(scope) is some(found) {
+    found == partner
+  } else {
+    not @taken_scopes.has(partner)
+  }
+}
+
+// Accepts each vote in turn, unless an earlier one has taken either of its names or their scopes.
 pub fn Pairing.new(sequences: Sequences, ranked: [Vote]) -> Pairing {
   proved require are_about(ranked, sequences)
   claim result.is_about(sequences)
@@ -70,7 +87,10 @@ pub fn Pairing.new(sequences: Sequences, ranked: [Vote]) -> Pairing {
   unpaired = List<Id?>.filled(sequences.tokens.size, none)
   var pairing = Pairing { new_of: unpaired, old_of: unpaired }
   for vote in ranked {
-    if pairing.new_of[vote.from] is none and pairing.old_of[vote.to] is none { pairing.pair(vote) }
+    are_free = pairing.new_of[vote.from] is none and pairing.old_of[vote.to] is none
+    if are_free and pairing.allows(sequences, vote.from, vote.to) {
+      pairing.pair(sequences, vote.from, vote.to)
+    }
   }
 
   pairing
@@ -81,7 +101,45 @@ pub fn by_majority(sequences: Sequences, votes: [Vote]) -> Pairing {
   proved require are_about(votes, sequences)
   claim result.is_about(sequences)
 
-  ranked = votes.sorted_by(vote => (-vote.count, vote.from != vote.to))
+  var ranked = votes.sorted_by(vote => (-vote.count, sequences.is_respelled(vote.from, vote.to)))
+  if sequences.has_locals {
+    scopes = by_rank(sequences, scope_votes(sequences, ranked))
+    ranked.retain(vote => {
+      scope = sequences.scope(vote.from) else return true
+      scopes.new_of[scope] == sequences.scope(vote.to)
+    })
+  }
+
+  by_rank(sequences, ranked)
+}
+
+// Ranks pairs of scopes by the uses that their locals would keep, and then by the fewest renames.
+fn scope_votes(sequences: Sequences, ranked: [Vote]) -> List<Vote> {
+  proved require are_about(ranked, sequences)
+  claim are_about(result, sequences)
+
+  // A local counts once for each scope that it lines up with.
+  var old_seen = Set<(Id, Id)>(), new_seen = Set<(Id, Id)>(), totals = Map<(Id, Id), (Int, Int)>()
+  for vote in ranked {
+    (some(from), some(to)) = (sequences.scope(vote.from), sequences.scope(vote.to)) else continue
+    if old_seen.has((vote.from, to)) or new_seen.has((from, vote.to)) { continue }
+
+    old_seen.add((vote.from, to))
+    new_seen.add((from, vote.to))
+    edit total = totals.get_or_insert((from, to), (0, 0))
+    total.0 += vote.count
+    if sequences.is_respelled(vote.from, vote.to) { total.1 += 1 }
+  }
+
+  totals.entry_list()
+    .sorted_by(entry => (-entry.value.0, entry.value.1))
+    .map(entry => Vote { from: entry.key.0, to: entry.key.1, count: entry.value.0 })
+}
+
+fn by_rank(sequences: Sequences, ranked: [Vote]) -> Pairing {
+  proved require are_about(ranked, sequences)
+  claim result.is_about(sequences)
+
   var pairing = Pairing(sequences, ranked)
   pairing.split_pairs(sequences, ranked)
   pairing
@@ -112,21 +170,27 @@ fn Pairing.split_pairs(edit self, sequences: Sequences, ranked: [Vote]) {
     other = for_new.get(vote.to) else continue
     are_free = @old_of[one.to] is none and @new_of[other.from] is none
     if are_free and one.count + other.count > vote.count {
-      @pair(one)
-      @pair(other)
+      @pair(sequences, one.from, one.to)
+      @pair(sequences, other.from, other.to)
     }
   }
 }
 
-fn Pairing.pair(edit self, vote: Vote) {
-  proved require 0 <= vote.from < @new_of.size and 0 <= vote.to < @old_of.size
+fn Pairing.pair(edit self, sequences: Sequences, from: Id, to: Id) {
+  proved require @is_about(sequences) and sequences.has_id(from) and sequences.has_id(to)
+  claim @is_about(sequences)
 
-  @new_of[vote.from] = vote.to
-  @old_of[vote.to] = vote.from
+  @new_of[from] = to
+  @old_of[to] = from
+  if sequences.scope(from) is some(scope) and sequences.scope(to) is some(partner) {
+    @new_scopes[scope] = partner
+    @taken_scopes.add(partner)
+  }
 }
 
-// Two names that were paired, and the counterparts that they had until then.
-pub data Change { from: Id, to: Id, former_to: Id?, former_from: Id? }
+// Two names that were paired, and the counterparts that they had until then. `pairs_scopes` is
+// true if that made partners of their scopes.
+pub data Change { from: Id, to: Id, former_to: Id?, former_from: Id?, pairs_scopes: Bool }
 
 pub spec fn Change.is_about(self, sequences: Sequences) -> Bool {
   sequences.has_id(@from)
@@ -140,11 +204,11 @@ pub fn Pairing.pair_anew(edit self, sequences: Sequences, from: Id, to: Id) -> C
   proved require @is_about(sequences) and sequences.has_id(from) and sequences.has_id(to)
   claim @is_about(sequences) and result.is_about(sequences)
 
-  change = Change { from, to, former_to: @new_of[from], former_from: @old_of[to] }
+  pairs_scopes = sequences.scope(from) is some(scope) and not @new_scopes.has(scope)
+  change = Change { from, to, former_to: @new_of[from], former_from: @old_of[to], pairs_scopes }
   if change.former_to is some(id) { @old_of[id] = none }
   if change.former_from is some(id) { @new_of[id] = none }
-  @new_of[from] = to
-  @old_of[to] = from
+  @pair(sequences, from, to)
   change
 }
 
@@ -156,6 +220,11 @@ pub fn Pairing.undo(edit self, sequences: Sequences, change: Change) {
   @old_of[change.to] = change.former_from
   if change.former_to is some(id) { @old_of[id] = change.from }
   if change.former_from is some(id) { @new_of[id] = change.to }
+  if change.pairs_scopes
+      and sequences.scope(change.from) is some(scope)
+      and @new_scopes.swap_remove(scope) is some(partner) {
+    _ = @taken_scopes.swap_remove(partner)
+  }
 }
 
 // Keeps each of the guide's pairs that has a vote, and pairs the other names by majority.
@@ -195,14 +264,22 @@ pub fn without_needless_renames(
   claim result.is_about(sequences)
 
   accepted = votes.filter(vote => current.new_of[vote.from] == vote.to)
-  unchanged = plain_votes.filter(vote => vote.from == vote.to)
+  unchanged = plain_votes.filter(
+    vote => not sequences.is_respelled(vote.from, vote.to)
+      and current.allows(sequences, vote.from, vote.to)
+  )
 
   var chains = graph.UnionFind.new()
-  for vote in accepted { _ = chains.union(vote.from, vote.to) }
-  chain_of = chains.labels(sequences.tokens.size)
+  for vote in accepted + unchanged {
+    // An old local and a new one may share an id only because their scopes have the same number.
+    offset = if sequences.scope(vote.to) is none { 0 } else { sequences.tokens.size }
+    _ = chains.union(vote.from, vote.to + offset)
+  }
+
+  chain_of = chains.labels(2 * sequences.tokens.size)
 
   // With an i128, the sums can be proved to fit without knowing where the votes came from.
-  var gains = List<i128>.filled(sequences.tokens.size, 0)
+  var gains = List<i128>.filled(chain_of.size, 0)
   for vote in accepted { gains[chain_of[vote.from]] += vote.count }
   for vote in unchanged { gains[chain_of[vote.from]] -= vote.count }
 

@@ -82,3 +82,22 @@ test "a chain of renames is undone only if the old spellings line up as often" {
   guide = without_needless_renames(sequences, current, votes, [Vote { from: b, to: b, count }])
   expect guide.spelled(sequences) == if count == 2 { "b>b t>u" } else { "a>b b>c t>u" }
 }
+
+test "a scope goes to the partner that keeps most of its uses, though one local disagrees" {
+  sequences = sequences_of("a/1 a/1 b/1 c/1 d/1", "v/2 v/2 x/3 y/3 z/3")
+  expect by_majority(sequences, votes_in(sequences)).spelled(sequences) == "b>x c>y d>z"
+}
+
+test "uses that can't all be kept don't all count for a scope" {
+  sequences = sequences_of("a/1 b/1 c/1 d/1 d/1", "x/2 x/2 x/2 y/3 y/3")
+  expect by_majority(sequences, votes_in(sequences)).spelled(sequences) == "d>y"
+}
+
+test "undoing a pair frees its scopes, unless they were partners already" {
+  sequences = sequences_of("a/1 b/1", "x/2 y/2")
+  start = Pairing(sequences, votes_in(sequences)[..each(0, 1)])
+  var pairing = copy start
+  change = pairing.pair_anew(sequences, sequences.before[1], sequences.after[1])
+  pairing.undo(sequences, change)
+  expect pairing == start
+}

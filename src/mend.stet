@@ -177,7 +177,7 @@ fn Tally.switch(
   var changes = List<evidence.Change>()
   for i, link in other {
     (from, to) = (sequences.before[link.before], sequences.after[link.after])
-    if not (sequences.is_renamable(from) and sequences.is_renamable(to)) { continue }
+    if not (sequences.can_pair(from, to) and @pairing.allows(sequences, from, to)) { continue }
 
     // While the block's first tokens are paired, trimming tears the edit again. So they lose a tie.
     wins_tie = i == 0 and link != block.start and tears.is_trimmed(sequences, @pairing, block.start)

@@ -46,8 +46,10 @@ pub fn propose(before: [Token], after: [Token], pinned: [Text]) -> Proposal {
 
   if restore_spellings(sequences, best, by_spelling) is some(restored) { best = restored }
 
-  // Adjusting an ordinary diff saves tokens, but can tear a line that it had whole.
-  if best.cost.distance > i128(by_spelling.cost.distance) - by_spelling.cost.torn {
+  // Adjusting an ordinary diff saves tokens, but can tear a line that it had whole. With locals,
+  // that diff also goes by the scope numbers, which nothing above has looked at.
+  if sequences.has_locals
+      or best.cost.distance > i128(by_spelling.cost.distance) - by_spelling.cost.torn {
     links = plain_diff.kept_items(sequences.before, sequences.after)
     plain = keep_spellings(sequences, replacements.fill_gaps(sequences, links))
     if plain.cost < best.cost { best = plain }
@@ -59,7 +61,10 @@ pub fn propose(before: [Token], after: [Token], pinned: [Text]) -> Proposal {
 fn start_from_spelling(sequences: Sequences) -> Candidate {
   claim result.is_about(sequences)
 
-  keep_spellings(sequences, link_by(sequences, sequences.before, sequences.after))
+  before = sequences.before.map(id => sequences.spelling(id))
+  after = sequences.after.map(id => sequences.spelling(id))
+  links = link_by(sequences, before, after)
+  if sequences.has_locals { judge(sequences, links) } else { keep_spellings(sequences, links) }
 }
 
 // Given the links of an ordinary diff, the result is no longer than that diff.
@@ -182,7 +187,7 @@ fn cost_of(sequences: Sequences, links: [Link], pairing: Pairing) -> Cost {
 
   var renames = 0
   for from, to in pairing.new_of {
-    if to is not none and to != from { renames += 1 }
+    if to is some(id) and sequences.is_respelled(from, id) { renames += 1 }
   }
 
   token_count = sequences.before.size + sequences.after.size

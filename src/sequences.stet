@@ -9,18 +9,26 @@ pub type Id = Int
 
 pub type Role = fixed | pinned | renamable
 
-// `tokens` and `roles` are indexed by id.
+// The ids of the first locals that have a local's spelling, and its scope number.
+pub data Local { spelling: Id, scope: Id }
+
+// `tokens`, `roles` and `locals` are indexed by id.
 pub type Sequences {
   pub readonly before: List<Id>,
   pub readonly after: List<Id>,
   pub readonly tokens: List<Token>,
   pub readonly roles: List<Role>,
+  pub readonly locals: List<Local?>,
+  pub readonly has_locals: Bool,
   pub readonly before_lines: Lines,
   pub readonly after_lines: Lines,
 }
-  claim @roles.size == @tokens.size < 1 << 32
+  claim @locals.size == @tokens.size and @roles.size == @tokens.size < 1 << 32
   claim every id in @before { @has_id(id) }
   claim every id in @after { @has_id(id) }
+  claim every entry in @locals {
+    if entry is some(local) { @has_id(local.spelling) and @has_id(local.scope) }
+  }
   claim @before_lines.marks.size == @before.size and @after_lines.marks.size == @after.size
 
 pub spec fn Sequences.has_id(self, id: Int) -> Bool { 0 <= id < @tokens.size }
@@ -34,43 +42,111 @@ pub spec fn Sequences.has_span(self, start: Link, end: Link) -> Bool {
   0 <= start.before <= end.before <= @before.size and 0 <= start.after <= end.after <= @after.size
 }
 
-// Stands in for the id of a name whose spelling is being ignored.
+// These stand in for the id of a name whose spelling is being ignored.
 pub const any_name = -1
+pub const any_local = -(1 << 60)
 
 pub fn Sequences.new(before: [Token], after: [Token], pinned: [Text]) -> Sequences {
   claim result.before.size == before.size and result.after.size == after.size
 
   var roles = Map<Token, Role>()
   for name in pinned { roles[Token.name(name)] = :pinned }
-  before_ids = number(edit roles, before)
-  after_ids = number(edit roles, after)
+  pins = Set.of(pinned)
+  before_ids = number(edit roles, before, pins)
+  after_ids = number(edit roles, after, pins)
+  tokens = roles.keys()
+  locals = describe_locals(tokens)
+  has_locals = locals.any(local => local is not none)
   Sequences {
     before: before_ids,
     after: after_ids,
-    tokens: roles.keys(),
+    tokens,
     roles: roles.values(),
+    locals,
+    has_locals,
     before_lines: Lines(before),
     after_lines: Lines(after),
   }
 }
 
 // A token's id is its position in `roles`.
-fn number(edit roles: Map<Token, Role>, tokens: [Token]) -> List<Id> {
+fn number(edit roles: Map<Token, Role>, tokens: [Token], pins: Set<Text>) -> List<Id> {
   claim result.size == tokens.size and roles.size >= (old roles).size
   claim every id in result { 0 <= id < roles.size }
 
   var ids = List<Id>()
   ids.reserve(tokens.size)
   for token in tokens {
-    ids.push(roles.position_or_insert(token, role_unless_pinned(token)))
+    ids.push(roles.position_or_insert(token, role_of_new(token, pins)))
   }
 
   ids
 }
 
-table role_unless_pinned(token: Token) -> Role {
-  :fixed(_)                => :fixed
-  :name(_) or :local(_, _) => :renamable
+// The pinned globals are numbered first, so they're never new.
+fn role_of_new(token: Token, pins: Set<Text>) -> Role {
+  match token {
+    :fixed(_) => :fixed
+    :local(spelling, _) if pins.has(spelling) => :pinned
+    :name(_) | :local(_, _) => :renamable
+  }
+}
+
+fn describe_locals(tokens: [Token]) -> List<Local?> {
+  claim result.size == tokens.size
+  claim every entry in result {
+    if entry is some(local) {
+      0 <= local.spelling < tokens.size and 0 <= local.scope < tokens.size
+    }
+  }
+
+  var spellings = Map<Text, Id>()
+  var scopes = Map<Int, Id>()
+  var locals = List<Local?>.filled(tokens.size, none)
+  for id, token in tokens {
+    invariant every _, first in spellings { 0 <= first < tokens.size }
+    invariant every _, first in scopes { 0 <= first < tokens.size }
+
+    :local(spelling, scope) = token else continue
+    locals[id] = Local {
+      spelling: spellings.get_or_insert(spelling, id),
+      scope: scopes.get_or_insert(scope, id),
+    }
+  }
+
+  locals
+}
+
+pub fn Sequences.scope(self, id: Id) -> Id? {
+  proved require @has_id(id)
+
+  @locals[id]?.scope
+}
+
+// What's left of a token without its scope number.
+pub fn Sequences.spelling(self, id: Id) -> Id {
+  proved require @has_id(id)
+
+  if @has_locals and @locals[id] is some(local) { local.spelling } else { id }
+}
+
+pub fn Sequences.is_respelled(self, from: Id, to: Id) -> Bool {
+  proved require @has_id(from) and @has_id(to)
+
+  @spelling(from) != @spelling(to)
+}
+
+// Whether a token has to be paired to be kept. A pinned local does, since its scope has to.
+pub fn Sequences.needs_pairing(self, id: Id) -> Bool {
+  proved require @has_id(id)
+
+  @is_renamable(id) or (@roles[id] == :pinned and @locals[id] is not none)
+}
+
+pub fn Sequences.can_pair(self, from: Id, to: Id) -> Bool {
+  proved require @has_id(from) and @has_id(to)
+
+  @needs_pairing(from) and @shape(from) == @shape(to)
 }
 
 pub fn Sequences.is_renamable(self, id: Id) -> Bool {
@@ -83,7 +159,8 @@ pub fn Sequences.is_renamable(self, id: Id) -> Bool {
 pub fn Sequences.shape(self, id: Id) -> Int {
   proved require @has_id(id)
 
-  if @is_renamable(id) { any_name } else { id }
+  if not @is_renamable(id) { return @spelling(id) }
+  if @has_locals and @locals[id] is not none { any_local } else { any_name }
 }
 
 // Whether two tokens are equal, or are both names.

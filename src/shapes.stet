@@ -1,7 +1,7 @@
 // Ways to describe a sequence that no renaming can change. In generated code many lines have the
 // same fixed tokens, and only the way that their names are used tells them apart.
 
-import ./sequences { Id, Sequences, any_name }
+import ./sequences { Id, Sequences }
 
 // What's kept of each name. An edit spoils the distances that span it, and the counts of the names
 // that are in it, so neither is always the better one.
@@ -19,16 +19,16 @@ pub fn describe(sequences: Sequences, ids: [Id], detail: Detail) -> List<Int> {
   }
 
   List.filled_by(ids.size, i => if sequences.is_renamable(ids[i]) {
-    any_name - details[i]
+    sequences.shape(ids[i]) - details[i]
   } else {
-    ids[i]
+    sequences.shape(ids[i])
   })
 }
 
 // A first use has the distance 0.
 fn distances(ids: [Id], id_count: Size) -> List<Int> {
   proved require every id in ids { 0 <= id < id_count }
-  claim result.size == ids.size and every detail in result { detail >= 0 }
+  claim result.size == ids.size and every detail in result { 0 <= detail <= ids.size }
 
   var last_use = List<Int?>.filled(id_count, none), found = List<Int>()
   for i, id in ids {
@@ -41,7 +41,7 @@ fn distances(ids: [Id], id_count: Size) -> List<Int> {
 
 fn use_counts(ids: [Id], id_count: Size) -> List<Int> {
   proved require every id in ids { 0 <= id < id_count }
-  claim result.size == ids.size and every detail in result { detail >= 0 }
+  claim result.size == ids.size and every detail in result { 0 <= detail <= ids.size }
 
   var counts = List.filled(id_count, 0)
   for id in ids { counts[id] += 1 }

@@ -56,5 +56,8 @@ pub fn is_trimmed(sequences: Sequences, pairing: Pairing, link: Link) -> Bool {
 
   (from, to) = (sequences.before[link.before], sequences.after[link.after])
   pairing.keeps(sequences, link)
-    or (from == to and pairing.new_of[from] is none and pairing.old_of[to] is none)
+    or (not sequences.is_respelled(from, to)
+      and pairing.new_of[from] is none
+      and pairing.old_of[to] is none
+      and pairing.allows(sequences, from, to))
 }

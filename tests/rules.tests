@@ -1,12 +1,14 @@
 import ./cases
 
 test "drawn cases keep every rule" (seed: u32) {
-  for max_size in [6, 25, 100] { expect check(cases.draw(seed, max_size)) succeeds }
+  kinds = each(cases.Names.all)
+  for max_size in [6, 25, 100] { expect check(cases.draw(seed, max_size, kinds)) succeeds }
 }
 
 test "one stray use is one break, however few uses its name has" (seed: u32) {
+  kinds = each(cases.Names.all)
   for max_size in [6, 25, 100] {
-    expect check_stray_use(cases.draw_stray_use(seed, max_size)) succeeds
+    expect check_stray_use(cases.draw_stray_use(seed, max_size, kinds)) succeeds
   }
 }
 

@@ -121,3 +121,66 @@ test "a removed function's scope gets a free number" {
   expect comparison.text() == `at 0: removed "fn f\n%1 = load x\nreturn %1\n"`
   expect comparison.new_token(:local("%1", 1)) == :local("%1", 7)
 }
+
+test "the unchanged functions don't outvote the changed one" {
+  comparison = compared(f + g + h, "{f}fn g\n%1 = call puts\n%2 = load y\nreturn %2\n{h}")
+  expect paired(comparison) == "1>1 4>4 7>8"
+  expect comparison.new_token(:local("%1", 7)) == :local("%1", 8)
+  expect comparison.text().lines()
+    == [`renamed "%1" to "%2" in scope 4 (2 uses)`, `at 20: added "%1 = call puts\n"`]
+}
+
+test "a stale use is blamed within its function, which takes scopes" {
+  before = "{f}fn g\n%1 = load y\nprint %1\nreturn %1\n"
+  after = "{f}fn g\n%1 = call puts\n%2 = load y\nprint %2\nreturn %1\n"
+  expect compared(before, after).text().lines() == [
+    `renamed "%1" to "%2" in scope 4 (2 uses)`,
+    `at 20: added "%1 = call puts\n"`,
+    `at 34: replaced "%1" with "%1"`,
+    `break at 34: "%1" became "%1", where "%2" was expected`,
+  ]
+
+  unscoped = checked(listings.tokens(before), listings.tokens(after))
+  expect unscoped.pairs == []
+  expect unscoped.text().lines() == [
+    `at 24: added "call puts\n%2 = "`,
+    `at 30: replaced "%1" with "%2"`,
+    `break at 30: "%1" became "%2", where "%1" was expected`,
+  ]
+}
+
+test "a global is checked across functions" {
+  comparison = compared(
+    "fn @1\nreturn 0\nfn @2\n%1 = call @1\n%2 = call @1\n",
+    "fn @5\nreturn 0\nfn @6\n%2 = call @5\n%3 = call @1\n",
+  )
+
+  expect paired(comparison) == "3>3"
+  expect comparison.text() == """
+    renamed "@1" to "@5" (2 uses)
+    renamed "@2" to "@6" (1 use)
+    renamed "%1" to "%2" in scope 3 (1 use)
+    renamed "%2" to "%3" in scope 3 (1 use)
+    at 26: replaced "@1" with "@1"
+    break at 26: "@1" became "@1", where "@5" was expected
+    """
+}
+
+test "a pinned local keeps its spelling, and moves with its scope" {
+  before = "fn f\nreturn %0\nfn g\n%1 = neg %0\nreturn %1\n"
+  after = "nop\nfn f\nreturn %0\nfn g\n%1 = neg %5\nreturn %1\n"
+  (pinned, unpinned) = (compared(before, after, ["%0"]), compared(before, after))
+  expect paired(pinned) == "1>2 3>4" == paired(unpinned)
+  expect pinned.text().lines() == [
+    `at 0: added "nop\n"`,
+    `at 18: replaced "%0" with "%5"`,
+    `break at 18: "%0" became "%5", where "%0" was expected`,
+  ]
+  expect unpinned.text().lines()
+    == [`renamed "%0" to "%5" in scope 3 (1 use)`, `at 0: added "nop\n"`]
+}
+
+test "in a tie, a new spelling counts as a rename, and a new scope number doesn't" {
+  comparison = checked(words("a/1"), words(each("b/1 a/2", "a/2 b/1")))
+  expect paired(comparison) == "1>2" and comparison.renames == []
+}
