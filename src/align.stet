@@ -19,6 +19,22 @@ pub fn equal_keys(before: [Int], after: [Int]) -> List<Link> {
     }
   }
 
+  joined(links, before, after)
+}
+
+// The same, starting from a diff of each piece between the cuts.
+pub fn equal_keys_between(before: [Int], after: [Int], cuts: [Link]) -> List<Link> {
+  proved require is_alignment(cuts, before.size, after.size)
+  claim is_alignment(result, before.size, after.size)
+
+  joined(diff_in_pieces(before, after, cuts), before, after)
+}
+
+fn joined(take found: List<Link>, before: [Int], after: [Int]) -> List<Link> {
+  proved require is_alignment(found, before.size, after.size)
+  claim is_alignment(result, before.size, after.size)
+
+  var links = found
   join_runs(edit links, before, after, Link { before: -1, after: -1 }, 1)
   links.reverse()
   join_runs(edit links, before, after, Link { before: before.size, after: after.size }, -1)

@@ -7,6 +7,7 @@ import ./evidence { Pairing, Vote }
 import ./mend
 import ./plain_diff
 import ./replacements
+import ./sections
 import ./sequences { Sequences, any_name }
 import ./shapes
 import ./slide
@@ -41,6 +42,11 @@ pub fn propose(before: [Token], after: [Token], pinned: [Text]) -> Proposal {
   var best = refine(sequences, by_spelling)
   for detail in shapes.Detail.all {
     candidate = refine(sequences, start_from_shape(sequences, detail))
+    if candidate.cost < best.cost { best = candidate }
+  }
+
+  if sequences.has_locals {
+    candidate = refine(sequences, start_from_sections(sequences))
     if candidate.cost < best.cost { best = candidate }
   }
 
@@ -83,6 +89,15 @@ fn start_from_shape(sequences: Sequences, detail: shapes.Detail) -> Candidate {
   before = shapes.describe(sequences, sequences.before, detail)
   after = shapes.describe(sequences, sequences.after, detail)
   judge(sequences, link_by(sequences, before, after))
+}
+
+fn start_from_sections(sequences: Sequences) -> Candidate {
+  claim result.is_about(sequences)
+
+  before = shapes.describe(sequences, sequences.before, :nothing)
+  after = shapes.describe(sequences, sequences.after, :nothing)
+  equal = align.equal_keys_between(before, after, sections.matching_starts(sequences))
+  judge(sequences, adjusted(sequences, slide.Keys { before, after }, equal))
 }
 
 // Alternates between realigning and pairing, until that stops helping.
@@ -175,8 +190,16 @@ fn link_by(sequences: Sequences, before: [Int], after: [Int]) -> List<Link> {
   proved require before.size == sequences.before.size and after.size == sequences.after.size
   claim sequences.is_aligned_by(result)
 
-  var links = replacements.link_up(sequences, align.equal_keys(before, after))
-  slide.gaps(edit links, sequences, slide.Keys { before, after })
+  adjusted(sequences, slide.Keys { before, after }, align.equal_keys(before, after))
+}
+
+// Adds the names that replace each other to the links between equal keys, and places each gap.
+fn adjusted(sequences: Sequences, keys: slide.Keys, equal: [Link]) -> List<Link> {
+  proved require keys.cover(sequences) and sequences.is_aligned_by(equal)
+  claim sequences.is_aligned_by(result)
+
+  var links = replacements.link_up(sequences, equal)
+  slide.gaps(edit links, sequences, keys)
 
   // Sliding can bring two names face to face in a gap.
   replacements.fill_gaps(sequences, links)

@@ -2,6 +2,7 @@ import random
 import renamediff { Break, Token, compare }
 import ../src/helpers { words }
 import ./cases
+import ./functions
 import ./listings
 import ./measure { distance_of, is_torn }
 import ./programs { Recipe, Versions, generate }
@@ -140,4 +141,33 @@ test "one stray use among renumbered names is the only edit, and is a break" (se
 
 fn renumbered(token: Token, pinned: [Text]) -> Token {
   if token is :name(name) and not pinned.has(name) { :name("{name}0") } else { token }
+}
+
+test "a file of functions is about as short as the right ones, compared one at a time" {
+  recipe = functions.Recipe {
+    functions: 30,
+    percent: each(10, 60),
+    extras: each(functions.Extras.all),
+    naming: each(functions.Naming.all),
+    templates: each(3, 1000),
+  }
+
+  for seed in 0..3 {
+    Versions { before, after, distance, .. } = functions.generate(recipe, seed)
+    expect distance_of(compare(before, after), before, after) <= distance + 2
+  }
+}
+
+test "so it is if they have no landmarks, and too many changes for an exact diff" {
+  recipe = functions.Recipe {
+    functions: 200,
+    percent: 60,
+    extras: :removed,
+    naming: :numbered,
+    max_lines: 5,
+    templates: 3,
+  }
+
+  Versions { before, after, distance, .. } = functions.generate(recipe, each(0..3))
+  expect distance_of(compare(before, after), before, after) <= distance
 }

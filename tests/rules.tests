@@ -1,4 +1,5 @@
 import ./cases
+import ./functions
 
 test "drawn cases keep every rule" (seed: u32) {
   kinds = each(cases.Names.all)
@@ -21,4 +22,15 @@ test "one added or removed line is never torn" (seed: u32) {
 
 test "names that face each other once a line is mended are linked" {
   expect check(cases.draw(66_551, 25)) succeeds
+}
+
+test "files of functions keep every rule" (
+  seed: u32,
+  naming: functions.Naming,
+  pins_argument: Bool,
+) {
+  versions =
+    functions.generate(functions.Recipe { functions: 8, percent: 40, naming, templates: 3 }, seed)
+  pinned: List<Text> = if pins_argument { ["%0"] } else { [] }
+  expect check(Case { before: versions.before, after: versions.after, pinned }) succeeds
 }

@@ -1,0 +1,93 @@
+// Lines up whole functions. A diff with many changes needs landmarks, and functions that look alike
+// may have none. But there are far fewer of them than of tokens, so many more pairs can be tried.
+
+import ./align
+import ./band
+import ./link { Link }
+import ./sequences { Id, Sequences }
+
+// How many pairs of sections are tried on each side of a guide. It depends on the number of tokens,
+// so the time is in proportion to that, however small the sections are. With the extra ones, every
+// pair is tried for up to about two thousand sections.
+const tries_per_token = 8
+const extra_tries = 4_000_000
+
+// Any odd number with well-mixed bits would do.
+const multiplier: u64 = 0x9e37_79b9_7f4a_7c15
+
+// A section's tokens, counted by a hash of each one's shape and the three before it.
+type Sketch = [u16; 32]
+
+// A section ends with a local if the next local is in another scope. So a function's first line is
+// in its own section, unless that has no locals.
+type Sections { starts: List<Int>, sketches: List<Sketch> }
+
+// Returns the starts of sections that resemble each other.
+pub fn matching_starts(sequences: Sequences) -> List<Link> {
+  claim sequences.is_aligned_by(result)
+
+  (before, after) = (split(sequences, sequences.before), split(sequences, sequences.after))
+  if before.starts.is_empty() { return [] }
+
+  var numbers = Map<Sketch, Int>()
+  before_keys = before.sketches.map(sketch => numbers.get_or_insert(sketch, numbers.size))
+  after_keys = after.sketches.map(sketch => numbers.get_or_insert(sketch, numbers.size))
+  unchanged = align.equal_keys(before_keys, after_keys)
+
+  reach = (tries_per_token * sequences.before.size + extra_tries) / before.starts.size
+  guided = band.best_links(before.sketches, after.sketches, unchanged, reach, tokens_in_common)
+
+  // Where most sections have changed, that diff loses its way too. Then a straight line is better.
+  straight = band.best_links(before.sketches, after.sketches, [], reach, tokens_in_common)
+  best = if straight.worth > guided.worth { straight } else { guided }
+  best.links.map(link => {
+    Link { before: before.starts[link.before], after: after.starts[link.after] }
+  })
+}
+
+fn split(sequences: Sequences, ids: [Id]) -> Sections {
+  proved require every id in ids { sequences.has_id(id) }
+  claim result.sketches.size == result.starts.size and rise_below(result.starts, ids.size)
+
+  var starts = List<Int>(), scope: Id? = none, end = 0
+  for i, id in ids {
+    invariant rise_below(starts, end) and 0 <= end <= i
+
+    found = sequences.scope(id) else continue
+    if scope != found { starts.push(end) }
+    (scope, end) = (found, i + 1)
+  }
+
+  sketches = List.filled_by(
+    starts.size,
+    k => sketch_of(sequences, ids[starts[k]..starts.get(k + 1) else ids.size]),
+  )
+  Sections { starts, sketches }
+}
+
+spec fn rise_below(indexes: [Int], end: Int) -> Bool {
+  every j, later in indexes {
+    0 <= later < end and every i in 0..j { indexes[i] < later }
+  }
+}
+
+fn sketch_of(sequences: Sequences, ids: [Id]) -> Sketch {
+  proved require every id in ids { sequences.has_id(id) }
+
+  var sketch: Sketch = [0; 32], recent: u64 = 0
+  for id in ids {
+    recent = (recent <<% 16) ^ ((u64.wrap(sequences.shape(id)) *% multiplier) >> 48)
+    edit count = sketch[Int((recent *% multiplier) >> 59)]
+
+    // A count only fills up in a section of over 65,000 tokens, and then it still says "very many".
+    count = count.saturating_add(1)
+  }
+
+  sketch
+}
+
+fn tokens_in_common(one: Sketch, other: Sketch) -> u32 {
+  var total: u32 = 0
+  for i, count in one { total += min(count, other[i]) }
+  total
+}
