@@ -3,21 +3,8 @@
 import random
 import renamediff { Token }
 import ../tests/listings
-import ../tests/measure { distance_of }
 import ../tests/programs { Recipe, generate }
-
-data WrongResult { case: Text }
-data TooManyEdits { case: Text, distance: Int, limit: Int }
-
-fn check(case: Str, before: [Token], after: [Token], limit: Int, pinned: [Text] = []) {
-  start = Clock.monotonic()
-  comparison = renamediff.compare(before, after, pinned)
-  distance = distance_of(comparison, before, after)
-  Console.print("{case}: {before.size} tokens, {distance} changed, {Clock.monotonic() - start}")
-  if comparison.apply_edits(comparison.rename(before)) != after { fail WrongResult { case } }
-  if pinned.any(name => comparison.new_name(name) != name) { fail WrongResult { case } }
-  if distance > limit { fail TooManyEdits { case, distance, limit } }
-}
+import ../tests/timed { check }
 
 fn check_program(case: Str, recipe: Recipe) {
   versions = generate(recipe, 0)

@@ -102,3 +102,16 @@ pub fn with_many_calls(lines: Size) -> (List<Token>, List<Token>) {
 
   (tokens(before), tokens(after))
 }
+
+// Each function loads a value and returns it. In the second version, one in every `period` starts
+// with a call.
+pub fn with_many_functions(count: Size, period: Size) -> (List<Token>, List<Token>) {
+  (plain, changed) = ("%1 = load x\nreturn %1\n", "%1 = call puts\n%2 = load x\nreturn %2\n")
+  var before = "", after = ""
+  for number in 1..=count {
+    before.add("fn f{number}\n{plain}")
+    after.add("fn f{number}\n{if number % period == 0 { changed } else { plain }}")
+  }
+
+  (scoped_tokens(before), scoped_tokens(after))
+}

@@ -22,3 +22,15 @@ test "ten thousand added lines are each shown whole" {
     expect change.text() == "at {16 * i}: added \"%{3 * i + 1} = call puts\\n\""
   }
 }
+
+test "twenty thousand functions are each paired, and the changed ones each have one edit" {
+  (before, after) = listings.with_many_functions(20_000, 100)
+  comparison = compare(before, after)
+  expect comparison.apply_edits(comparison.rename(before)) == after
+  expect comparison.pairs.size == 20_000
+  expect comparison.renames.size == 200 and comparison.renames.all(row => row.uses == 2)
+  expect comparison.edits.size == 200 and comparison.breaks.is_empty()
+  for i, change in comparison.edits {
+    expect change.text() == "at {1600 * i + 1588}: added \"%1 = call puts\\n\""
+  }
+}

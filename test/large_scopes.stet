@@ -1,0 +1,58 @@
+// Compares sequences with very many scopes, to catch work that grows with the square of their
+// number.
+
+import random
+import renamediff { Token }
+import ../tests/functions { Recipe, generate }
+import ../tests/listings
+import ../tests/timed { check }
+
+fn check_file(case: Str, recipe: Recipe) {
+  versions = generate(recipe, 0)
+  check(case, versions.before, versions.after, versions.distance)
+}
+
+// Each local has the same spelling.
+fn locals(size: Size, scope_at: fn(Int) -> Int) -> List<Token> {
+  List.filled_by(size, i => Token.local("x", scope_at(i)))
+}
+
+fn main() {
+  for (count, period) in [(20_000, 100), (60_000, 1)] {
+    (before, after) = listings.with_many_functions(count, period)
+    check("one function in {period} changed", before, after, after.size - before.size)
+  }
+
+  check_file("changed, added and removed functions", Recipe { functions: 16_000 })
+
+  unmarked = Recipe {
+    functions: 10_000,
+    extras: :removed,
+    naming: :numbered,
+    max_lines: 5,
+    templates: 3,
+  }
+
+  check_file("no landmarks, and many changes", Recipe { ..unmarked, percent: 60 })
+  check_file("no landmarks, and large blocks", Recipe { ..unmarked, percent: 1, block_size: 100 })
+
+  // Any of these lines could be the added one, but for its scope.
+  size = 200_000
+  lines = locals(size, i => i).flat_map(token => [token, Token.fixed("\n")])
+  check(
+    "one line among its like",
+    lines[2..] + [Token.local("y", size - 1)],
+    lines + [Token.local("y", size - 2)],
+    2,
+  )
+
+  var rng = random.new(1)
+  check("a scope for each token", locals(size, i => i), locals(size + 1000, i => -i), 1000)
+  check("one scope split into many", locals(size, _ => 0), locals(size, i => i), size - 1)
+  check(
+    "unrelated scopes",
+    locals(size, _ => rng.below(50_000)),
+    locals(size, _ => rng.below(50_000)),
+    size,
+  )
+}
