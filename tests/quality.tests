@@ -100,16 +100,17 @@ test "names that kept their spelling stay out of the table, while others are ren
 }
 
 test "a short case is nearly always as short as it can be, and never far off" {
+  (kinds, max_longer) = each((cases.Names.globals, 100), (cases.Names.with_locals, 140))
   var longer = 0
   for seed in 0..2000 {
-    case = cases.draw(seed, 8)
+    case = cases.draw(seed, 8, kinds)
     comparison = compare(case.before, case.after, case.pinned)
     excess = distance_of(comparison, case.before, case.after) - shortest.distance(case)
     expect 0 <= excess <= 3
     if excess > 0 { longer += 1 }
   }
 
-  expect longer <= 100
+  expect longer <= max_longer
 }
 
 test "one stray use among renumbered names is the only edit, and is a break" (seed: u32) {

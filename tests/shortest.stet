@@ -1,5 +1,5 @@
-// Works out the fewest changes that any comparison could report, by trying every renaming. It's far
-// too slow for more than a few names.
+// Works out the fewest changes that any comparison could report, by trying every choice of tokens
+// to keep. It's far too slow for more than a few tokens.
 
 import renamediff { Edit, Token }
 import ./cases { Case }
@@ -7,46 +7,38 @@ import ./measure
 
 // Counts the tokens that are removed or added, the names that replace other names, and the torn
 // edits.
-pub fn distance(case: Case) -> Int {
-  tokens = Set.of(case.before + case.after).keys()
-  names = tokens.filter(token => token is :name(name) and not case.pinned.has(name))
-  distances = orders_of(names).map(order => {
-    renamed = case.before.map(token => if names.find(token) is some(i) { order[i] } else { token })
-    edit_distance(case, renamed)
-  })
+pub fn distance(case: Case) -> Int { distance_after(case, []) }
 
-  distances.min() else panic("even no names have one order")
-}
+// The distance between what follows the last of the pairs of indexes that are `kept`.
+fn distance_after(case: Case, kept: [(Int, Int)]) -> Int {
+  (i, j) = kept.last().map(last => (last.0 + 1, last.1 + 1)) else (0, 0)
+  var best = edit_size(case, i, j, case.before.size, case.after.size)
+  for next_i in i..case.before.size {
+    for next_j in j..case.after.size {
+      if not can_keep(case, kept, case.before[next_i], case.after[next_j]) { continue }
 
-fn orders_of(names: [Token]) -> List<List<Token>> {
-  var orders: List<List<Token>> = [[]]
-  for count, name in names {
-    orders = orders.flat_map(order => {
-      List.filled_by(count + 1, at => order[..at] + [name] + order[at..])
-    })
-  }
-
-  orders
-}
-
-// `best[i][j]` is the distance between what's left from those indexes, if an edit may start there.
-fn edit_distance(case: Case, renamed: [Token]) -> Int {
-  (before, after) = (case.before, case.after)
-  var best = List.filled(before.size + 1, List.filled(after.size + 1, 0))
-  for i in reverse 0..before.size + 1 {
-    for j in reverse 0..after.size + 1 {
-      best[i][j] = edit_size(case, i, j, before.size, after.size)
-      for kept_i in i..before.size {
-        for kept_j in j..after.size {
-          if renamed[kept_i] != after[kept_j] { continue }
-          size = edit_size(case, i, j, kept_i, kept_j)
-          best[i][j] = min(best[i][j], size + best[kept_i + 1][kept_j + 1])
-        }
-      }
+      // allow(may-not-terminate): Each call keeps a later token of `before`, which has only a few.
+      rest = distance_after(case, kept + [(next_i, next_j)])
+      best = min(best, edit_size(case, i, j, next_i, next_j) + rest)
     }
   }
 
-  best[0][0]
+  best
+}
+
+// Whether one renaming can keep those pairs, and turn `from` into `to` as well.
+fn can_keep(case: Case, kept: [(Int, Int)], from: Token, to: Token) -> Bool {
+  is_possible = match (from, to) {
+    (:name(one), :name(other)) | (:local(one, _), :local(other, _)) => {
+      one == other or not (case.pinned.has(one) or case.pinned.has(other))
+    }
+    else => from == to
+  }
+
+  is_possible and kept.all(((i, j)) => {
+    (case.before[i] == from) == (case.after[j] == to)
+      and (case.before[i].scope() == from.scope()) == (case.after[j].scope() == to.scope())
+  })
 }
 
 fn edit_size(
@@ -57,7 +49,7 @@ fn edit_size(
   after_end: Int,
 ) -> Int {
   (removed, added) = (case.before[before_index..before_end], case.after[after_index..after_end])
-  replaced = min(removed.count(token => token is :name(_)), added.count(token => token is :name(_)))
+  replaced = min(removed.count(token => token.is_name()), added.count(token => token.is_name()))
   change = Edit { before_index, after_index, removed, added }
   measure.size_of(change, case.before, case.after) - replaced
 }
