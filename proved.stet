@@ -4,7 +4,8 @@
 // Otherwise a claim here could hold only because its function panics.
 must only panic explicitly
 
-import ./renamediff { Comparison, Rename, ScopePair, Token, compare }
+import ./renamediff { Comparison, Edit, Rename, ScopePair, Token, compare }
+import ./src/breaks
 import ./src/edits { edited, is_removed }
 import ./src/exact { differ_only_by_renaming }
 
@@ -108,19 +109,23 @@ pub proof fn names_never_merge(comparison: Comparison, one: Token, other: Token)
 }
 
 pub proof fn scopes_are_never_joined_or_split(comparison: Comparison, one: Token, other: Token) {
-  claim (comparison.new_token(one).scope() == comparison.new_token(other).scope())
-    == (one.scope() == other.scope())
+  claim if one is :local(_, first) and other is :local(_, second) {
+    comparison.new_token(one) is :local(_, new_first)
+      and comparison.new_token(other) is :local(_, new_second)
+      and (new_first == new_second) == (first == second)
+  }
 }
 
 pub proof fn only_names_are_renamed(comparison: Comparison, tokens: [Token]) {
   spec renamed = comparison.rename(tokens)
 
   claim renamed.size == tokens.size
+  claim every i, token in tokens { renamed[i] == comparison.new_token(token) }
   claim every i, token in tokens {
     match token {
       :fixed(_) => renamed[i] == token
       :name(name) => renamed[i] is :name(new) and new == comparison.new_name(name)
-      :local(_, _) => renamed[i] is :local(_, _) and renamed[i] == comparison.new_token(token)
+      :local(_, _) => renamed[i] is :local(_, _)
     }
   }
 }
@@ -147,52 +152,89 @@ pub proof fn only_a_renaming_has_no_edits(before: [Token], after: [Token], pinne
   }
 }
 
-// A stray use never passes for an ordinary edit. If another name alone replaces one that's pinned
-// or in the table, the user is told so, and either what should have been there or that it crosses
-// scopes, which two globals never do.
-pub proof fn a_stray_use_is_a_break(before: [Token], after: [Token], pinned: [Text]) {
+// A stray use never passes for an ordinary edit. If another name alone replaces one that's in the
+// table, or another spelling replaces a pinned one, the user is told so. They're also told what
+// should have been there, unless the names cross scopes, which two globals never do.
+pub proof fn a_stray_use_is_a_break(
+  before: [Token],
+  after: [Token],
+  pinned: [Text],
+  change: Edit,
+  name: Token,
+  found: Token,
+) {
+  require change.removed == [name]
+    and change.added == [found]
+    and name.is_name()
+    and found.is_name()
+
   claim if compare(before, after, pinned) returns comparison {
-    every change in comparison.edits {
-      if change.removed is [name]
-          and change.added is [found]
-          and name.is_name()
-          and found.is_name()
-          and (name.scope() is none
-            or name.spelling() != found.spelling()
-            or not pinned.has(name.spelling()))
-          and (pinned.has(name.spelling())
-            or any row in comparison.renames { row.old_token() == name }) {
-        any place in comparison.breaks {
-          place.before_index == change.before_index
-            and place.name == name.spelling()
-            and place.found == found.spelling()
-            and if place.crosses_scopes {
-              name is :local(_, _) or found is :local(_, _)
-            } else {
-              place.expected is some(expected) and expected == comparison.new_token(name).spelling()
-            }
-        }
+    is_pinned =
+      pinned.has(name.spelling()) and (name is :name(_) or found.spelling() != name.spelling())
+    if comparison.edits.has(change)
+        and (is_pinned or any row in comparison.renames { row.old_token() == name }) {
+      any place in comparison.breaks {
+        place.before_index == change.before_index
+          and place.name == name.spelling()
+          and place.found == found.spelling()
+          and if place.crosses_scopes {
+            name is :local(_, _) or found is :local(_, _)
+          } else {
+            place.expected is some(expected) and expected == comparison.new_token(name).spelling()
+          }
       }
+    }
+  }
+
+  if compare(before, after, pinned) returns comparison and comparison.edits.has(change) {
+    outcome = comparison.outcome(before, after, pinned)
+    prove comparison.new_token(name) != found
+    if any row in comparison.renames { row.old_token() == name } {
+      prove outcome.is_kept(name)
+      prove any i, item in before { item == name and not is_removed(comparison.edits, i) }
+      prove if name is :local(_, scope) {
+        any pair in comparison.pairs { pair.before == scope }
+      }
+
+      breaks.lone_name_is_reported(outcome, change, comparison.breaks, name, found)
+    } else if pinned.has(name.spelling())
+        and (name is :name(_) or found.spelling() != name.spelling()) {
+      breaks.lone_name_is_reported(outcome, change, comparison.breaks, name, found)
     }
   }
 }
 
 // Nor does a use that has moved to another function, even if it's spelled as before.
-pub proof fn a_use_in_another_scope_is_a_break(before: [Token], after: [Token], pinned: [Text]) {
+pub proof fn a_use_in_another_scope_is_a_break(
+  before: [Token],
+  after: [Token],
+  pinned: [Text],
+  change: Edit,
+  name: Token,
+  found: Token,
+) {
+  require change.removed == [name]
+    and change.added == [found]
+    and name.is_name()
+    and found.is_name()
+
   claim if compare(before, after, pinned) returns comparison {
-    every change in comparison.edits {
-      if change.removed is [:local(_, scope)]
-          and change.added is [:local(_, found_scope)]
-          and any pair in comparison.pairs {
-            (pair.before == scope) != (pair.after == found_scope)
-          } {
-        any place in comparison.breaks {
-          place.before_index == change.before_index
-            and place.crosses_scopes
-            and place.scope == scope
-            and place.found_scope == found_scope
-        }
+    if comparison.edits.has(change) and any pair in comparison.pairs {
+      (name.scope() == pair.before) != (found.scope() == pair.after)
+    } {
+      any place in comparison.breaks {
+        place.before_index == change.before_index
+          and place.crosses_scopes
+          and place.scope == name.scope()
+          and place.found_scope == found.scope()
       }
+    }
+  }
+
+  if compare(before, after, pinned) returns comparison and comparison.edits.has(change) {
+    outcome = comparison.outcome(before, after, pinned)
+    if outcome.cross_scopes(name, found) {
+      breaks.lone_name_is_reported(outcome, change, comparison.breaks, name, found)
     }
   }
 }

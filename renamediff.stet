@@ -69,14 +69,7 @@ pub Comparison is Shown {
 // Finds a renaming and edits that turn `before` into `after`. A pinned spelling is never changed,
 // as a global or in any scope, and no other name is renamed to it.
 pub fn compare(before: [Token], after: [Token], pinned: [Text] = []) -> Comparison {
-  spec outcome = Outcome {
-    before,
-    after,
-    pinned,
-    renaming: result.renaming,
-    pairs: result.pairs,
-    edits: result.edits,
-  }
+  spec outcome = result.outcome(before, after, pinned)
 
   claim terminates
   claim result.renaming.pins(pinned)
@@ -148,6 +141,16 @@ pub fn compare(before: [Token], after: [Token], pinned: [Text] = []) -> Comparis
     renaming,
     before,
   }
+}
+
+// What the claims about breaks are stated of, here and in proved.stet.
+internal spec fn Comparison.outcome(
+  self,
+  before: [Token],
+  after: [Token],
+  pinned: [Text],
+) -> Outcome {
+  Outcome { before, after, pinned, renaming: @renaming, pairs: @pairs, edits: @edits }
 }
 
 // Returns a renaming, the links that say which names line up inside an edit, and the edits.

@@ -321,3 +321,29 @@ spec fn Outcome.is_reported(self, change: Edit, k: Int, places: [Break]) -> Bool
     }
   }
 }
+
+// If an edit only replaces one name with another that breaks the pattern, a break has those two.
+pub proof fn lone_name_is_reported(
+  outcome: Outcome,
+  change: Edit,
+  places: [Break],
+  name: Token,
+  found: Token,
+) {
+  require change.removed == [name]
+    and change.added == [found]
+    and outcome.breaks_pattern(name, found)
+  require quotes(change, outcome.before, outcome.after) and outcome.none_is_missed(change, places)
+  require every place in places { outcome.is_real(place) }
+  claim any place in places {
+    place.before_index == change.before_index
+      and place.name == name.spelling()
+      and place.scope == name.scope()
+      and place.found == found.spelling()
+      and place.found_scope == found.scope()
+      and place.crosses_scopes == outcome.cross_scopes(name, found)
+      and if outcome.has_counterpart(name) and not place.crosses_scopes {
+        place.expected is some(expected) and expected == outcome.renaming.new_token(name).spelling()
+      }
+  }
+}

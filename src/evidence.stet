@@ -2,10 +2,11 @@
 
 import graph
 import ./link { Link }
-import ./sequences { Id, Sequences }
+import ./sequences { Id, Local, Sequences }
 
 // An alignment puts the new name `to` in place of the old name `from`, this many times.
-pub data Vote { from: Id, to: Id, count: Size }
+pub data Vote { from: Id, to: Id, count: Count }
+pub type Count = Int where it >= 0
 
 pub spec fn are_about(votes: [Vote], sequences: Sequences) -> Bool {
   every vote in votes { sequences.has_id(vote.from) and sequences.has_id(vote.to) }
@@ -119,21 +120,24 @@ fn scope_votes(sequences: Sequences, ranked: [Vote]) -> List<Vote> {
   claim are_about(result, sequences)
 
   // A local counts once for each scope that it lines up with.
-  var old_seen = Set<(Id, Id)>(), new_seen = Set<(Id, Id)>(), totals = Map<(Id, Id), (Int, Int)>()
+  var old_seen = Set<(Id, Id)>(), new_seen = Set<(Id, Id)>()
+  var uses = Map<(Id, Id), Int>(), renames = Map<(Id, Id), Int>()
   for vote in ranked {
+    invariant every _, count in uses { count >= 0 }
+
     (some(from), some(to)) = (sequences.scope(vote.from), sequences.scope(vote.to)) else continue
     if old_seen.has((vote.from, to)) or new_seen.has((from, vote.to)) { continue }
 
     old_seen.add((vote.from, to))
     new_seen.add((from, vote.to))
-    edit total = totals.get_or_insert((from, to), (0, 0))
-    total.0 += vote.count
-    if sequences.is_respelled(vote.from, vote.to) { total.1 += 1 }
+    if sequences.is_respelled(vote.from, vote.to) { renames.increment((from, to)) }
+
+    // Unlike a sum, a count is known to fit without knowing where the votes came from.
+    for _ in 0..vote.count { uses.increment((from, to)) }
   }
 
-  totals.entry_list()
-    .sorted_by(entry => (-entry.value.0, entry.value.1))
-    .map(entry => Vote { from: entry.key.0, to: entry.key.1, count: entry.value.0 })
+  votes = uses.map(((from, to), count) => Vote { from, to, count })
+  votes.sorted_by(vote => (-vote.count, renames.get((vote.from, vote.to)) else 0))
 }
 
 fn by_rank(sequences: Sequences, ranked: [Vote]) -> Pairing {
@@ -169,7 +173,7 @@ fn Pairing.split_pairs(edit self, sequences: Sequences, ranked: [Vote]) {
     one = for_old.get(vote.from) else continue
     other = for_new.get(vote.to) else continue
     are_free = @old_of[one.to] is none and @new_of[other.from] is none
-    if are_free and one.count + other.count > vote.count {
+    if are_free and one.count > vote.count - other.count {
       @pair(sequences, one.from, one.to)
       @pair(sequences, other.from, other.to)
     }
@@ -264,24 +268,44 @@ pub fn without_needless_renames(
   claim result.is_about(sequences)
 
   accepted = votes.filter(vote => current.new_of[vote.from] == vote.to)
-  unchanged = plain_votes.filter(
-    vote => not sequences.is_respelled(vote.from, vote.to)
-      and current.allows(sequences, vote.from, vote.to)
-  )
-
-  var chains = graph.UnionFind.new()
-  for vote in accepted + unchanged {
-    // An old local and a new one may share an id only because their scopes have the same number.
-    offset = if sequences.scope(vote.to) is none { 0 } else { sequences.tokens.size }
-    _ = chains.union(vote.from, vote.to + offset)
+  var unchanged = List<Vote>()
+  for vote in plain_votes {
+    if sequences.is_respelled(vote.from, vote.to) { continue }
+    if current.allows(sequences, vote.from, vote.to) { unchanged.push(vote) }
   }
 
-  chain_of = chains.labels(2 * sequences.tokens.size)
+  chain_of = label_chains(sequences, accepted)
 
   // With an i128, the sums can be proved to fit without knowing where the votes came from.
-  var gains = List<i128>.filled(chain_of.size, 0)
+  var gains = List<i128>.filled(sequences.tokens.size, 0)
   for vote in accepted { gains[chain_of[vote.from]] += vote.count }
   for vote in unchanged { gains[chain_of[vote.from]] -= vote.count }
 
   Pairing(sequences, unchanged.filter(vote => gains[chain_of[vote.from]] <= 0) + accepted)
+}
+
+// Gives an old name the same label as the one that had its new spelling, in the same scope.
+fn label_chains(sequences: Sequences, accepted: [Vote]) -> List<Int> {
+  proved require are_about(accepted, sequences)
+  claim result.size == sequences.tokens.size and every label in result { sequences.has_id(label) }
+
+  var old_locals = Map<Local, Id>()
+  for id in sequences.before {
+    invariant every _, found in old_locals { sequences.has_id(found) }
+
+    if sequences.locals[id] is some(local) { old_locals[local] = id }
+  }
+
+  var chains = graph.UnionFind.new()
+  for vote in accepted {
+    successor = match (sequences.locals[vote.from], sequences.locals[vote.to]) {
+      (some(from), some(to)) =>
+        old_locals.get(Local { ..from, spelling: to.spelling }) else continue
+      else => vote.to
+    }
+
+    _ = chains.union(vote.from, successor)
+  }
+
+  chains.labels(sequences.tokens.size)
 }

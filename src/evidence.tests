@@ -101,3 +101,12 @@ test "undoing a pair frees its scopes, unless they were partners already" {
   pairing.undo(sequences, change)
   expect pairing == start
 }
+
+test "a chain of locals is followed within its scope, whatever that's numbered" {
+  sequences = sequences_of("a/1 b/1 b/2 b/2", "b/2 c/2 u/3 u/3")
+  votes = votes_in(sequences)
+  current = by_majority(sequences, votes)
+  unchanged = Vote { from: sequences.before[1], to: sequences.after[0], count: each(1, 2) }
+  guide = without_needless_renames(sequences, current, votes, [unchanged])
+  expect guide.spelled(sequences) == if unchanged.count == 2 { "b>b b>u" } else { "a>b b>c b>u" }
+}

@@ -83,9 +83,15 @@ pub fn renames(renaming: Renaming, kept: Map<Token, Int>) -> List<Rename> {
   var rows = List<Rename>()
   for name, uses in kept {
     invariant every row in rows { not _rest.has(row.old_token()) }
+    invariant every done, _ in kept {
+      _rest.has(done)
+        or renaming.new_token(done).spelling() == done.spelling()
+        or any row in rows { row.old_token() == done }
+    }
 
     renamed = renaming.new_token(name)
     (from, to) = (name.spelling(), renamed.spelling())
+    prove name_in(from, name.scope()) == name or to == from
     if to != from { rows.push(Rename { from, to, uses, scope: name.scope() }) }
   }
 

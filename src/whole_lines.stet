@@ -51,7 +51,7 @@ pub fn find(before: [Token], after: [Token], pinned: [Text]) -> (Renaming, Edit)
       and (change.removed.is_empty() or change.added.is_empty())
       and not edits.is_torn(change, before, after)
       and before.size != after.size
-      and every name in pinned { renaming.new_name(name) == name }
+      and renaming.pins(pinned)
   }
 
   if before.size == after.size { return none }
