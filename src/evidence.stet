@@ -102,16 +102,29 @@ pub fn by_majority(sequences: Sequences, votes: [Vote]) -> Pairing {
   proved require are_about(votes, sequences)
   claim result.is_about(sequences)
 
-  var ranked = votes.sorted_by(vote => (-vote.count, sequences.is_respelled(vote.from, vote.to)))
-  if sequences.has_locals {
-    scopes = by_rank(sequences, scope_votes(sequences, ranked))
-    ranked.retain(vote => {
-      scope = sequences.scope(vote.from) else return true
-      scopes.new_of[scope] == sequences.scope(vote.to)
-    })
+  ranked = votes.sorted_by(vote => (-vote.count, sequences.is_respelled(vote.from, vote.to)))
+  if not sequences.has_locals { return by_rank(sequences, ranked) }
+
+  scopes = by_rank(sequences, scope_votes(sequences, ranked))
+  by_rank(sequences, between_partners(sequences, ranked, scopes))
+}
+
+// Drops the votes for two locals whose scopes aren't paired with each other.
+fn between_partners(sequences: Sequences, votes: [Vote], scopes: Pairing) -> List<Vote> {
+  proved require are_about(votes, sequences) and scopes.is_about(sequences)
+  claim are_about(result, sequences)
+
+  var kept = List<Vote>()
+  for vote in votes {
+    if sequences.scope(vote.from) is some(scope)
+        and scopes.new_of[scope] != sequences.scope(vote.to) {
+      continue
+    }
+
+    kept.push(vote)
   }
 
-  by_rank(sequences, ranked)
+  kept
 }
 
 // Ranks pairs of scopes by the uses that their locals would keep, and then by the fewest renames.
