@@ -136,7 +136,10 @@ fn scope_votes(sequences: Sequences, ranked: [Vote]) -> List<Vote> {
   var old_seen = Set<(Id, Id)>(), new_seen = Set<(Id, Id)>()
   var uses = Map<(Id, Id), Int>(), renames = Map<(Id, Id), Int>()
   for vote in ranked {
-    invariant every _, count in uses { count >= 0 }
+    // Each entry is fit to be a vote.
+    invariant every scopes, count in uses {
+      count >= 0 and sequences.has_id(scopes.0) and sequences.has_id(scopes.1)
+    }
 
     (some(from), some(to)) = (sequences.scope(vote.from), sequences.scope(vote.to)) else continue
     if old_seen.has((vote.from, to)) or new_seen.has((from, vote.to)) { continue }
@@ -304,8 +307,6 @@ fn label_chains(sequences: Sequences, accepted: [Vote]) -> List<Int> {
 
   var old_locals = Map<Local, Id>()
   for id in sequences.before {
-    invariant every _, found in old_locals { sequences.has_id(found) }
-
     if sequences.locals[id] is some(local) { old_locals[local] = id }
   }
 

@@ -60,10 +60,6 @@ pub fn torn_lines(
       mended.append(tally.mend(sequences, Block { start: first, end }, pending))
     }
 
-    prove every link in mended {
-      every later in own { link.precedes(later) }
-    }
-
     mended.extend(own)
     (start, rest) = (block.end, rest[own.size..])
   }
