@@ -49,15 +49,18 @@ fn is_torn(sequences: Sequences, pairing: Pairing, start: Link, end: Link) -> Bo
 }
 
 // Whether these two tokens would be trimmed from the end of an edit. A name with no counterpart
-// keeps its spelling, if that's free.
+// keeps its spelling, if that's free, and a scope with no partner keeps its number.
 pub fn is_trimmed(sequences: Sequences, pairing: Pairing, link: Link) -> Bool {
   proved require link.is_inside(sequences.before.size, sequences.after.size)
   proved require pairing.is_about(sequences)
 
+  if pairing.keeps(sequences, link) { return true }
+
   (from, to) = (sequences.before[link.before], sequences.after[link.after])
-  pairing.keeps(sequences, link)
-    or (not sequences.is_respelled(from, to)
-      and pairing.new_of[from] is none
-      and pairing.old_of[to] is none
-      and pairing.allows(sequences, from, to))
+  has_partner = sequences.scope(from) is some(scope) and pairing.new_scopes.has(scope)
+  stays = if has_partner { not sequences.is_respelled(from, to) } else { from == to }
+  stays
+    and pairing.new_of[from] is none
+    and pairing.old_of[to] is none
+    and pairing.allows(sequences, from, to)
 }

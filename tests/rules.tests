@@ -34,3 +34,12 @@ test "files of functions keep every rule" (
   pinned: List<Text> = if pins_argument { ["%0"] } else { [] }
   expect check(Case { before: versions.before, after: versions.after, pinned }) succeeds
 }
+
+test "two locals whose scopes have no partners aren't counted on to be trimmed" {
+  (empty, before_x, after_x) = (Token.fixed(""), Token.local("x", 7), Token.local("x", 1))
+  expect check(Case {
+    before: [:fixed("\n"), empty, before_x],
+    after: [after_x, empty, :local("\n", 0), empty, empty, before_x, :name("\n"), after_x],
+    pinned: ["x"],
+  }) succeeds
+}
