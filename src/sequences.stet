@@ -159,8 +159,12 @@ pub fn Sequences.is_renamable(self, id: Id) -> Bool {
 pub fn Sequences.shape(self, id: Id) -> Int {
   proved require @has_id(id)
 
-  if not @is_renamable(id) { return @spelling(id) }
-  if @has_locals and @locals[id] is not none { any_local } else { any_name }
+  if @has_locals and @locals[id] is some(local) {
+    // Realigning mixes shapes with ids, so a pinned local's mustn't be the id of one in some scope.
+    return if @is_renamable(id) { any_local } else { @tokens.size + local.spelling }
+  }
+
+  if @is_renamable(id) { any_name } else { id }
 }
 
 // Whether two tokens are equal, or are both names.

@@ -43,3 +43,7 @@ test "two locals whose scopes have no partners aren't counted on to be trimmed" 
     pinned: ["x"],
   }) succeeds
 }
+
+test "pinned locals that stand in each other's place aren't lost in an edit" {
+  expect check(cases.draw(733_924, 25, :with_locals)) succeeds
+}
