@@ -1,7 +1,8 @@
 # Notes
 
 ## Open questions
-None.
+- **Should a break that crosses scopes cost more than one change?** It costs one, like any break. So where functions look alike, a shorter answer that splits or joins some wins over one that pairs the right functions and has no breaks.
+- **Must a free scope number be one that the second sequence doesn't use?** It's only one that no other old scope gets. So a removed function may get the number of an added one, and the two aren't listed as a pair.
 
 ## Rules that must always hold
 A name is a global or a local. A renaming covers the globals, the scope numbers and each scope's locals.
@@ -33,7 +34,8 @@ A name is a global or a local. A renaming covers the globals, the scope numbers 
 - Two names that line up are always a break if they cross scopes. Otherwise they're one only if the new spelling isn't the one that was found, and one of them is pinned or is kept somewhere else. If an edit replaces names with as many names, they line up in turn.
 - A pinned name needn't line up in the middle of an edit. With `%1` pinned, `neg(%1)` to `abs[%2]` is an edit with no break.
 - Adjusting an alignment takes time in proportion to its length, and no time grows with the square of the number of scopes.
-- A pinned name that's replaced by another name is a break. A name that's replaced by a fixed token is only an edit.
+- A pinned name that's replaced by a name with another spelling is a break. A name that's replaced by a fixed token is only an edit.
 - An edit that could sit in several places prefers to start after a token that ends with a line break.
 - `tokenize` keeps blanks and line breaks as fixed tokens, so a change of spacing is an edit.
+- `starts_scope` sees a byte order mark as part of the first line. A name that spans lines, as it can if a line break is a sigil, is in the scope where it starts.
 - In `tokenize`, a combining mark or a zero-width joiner adds to a word but doesn't start one. Any other character that isn't a letter, a digit or an underscore, such as a byte order mark, is a fixed token.

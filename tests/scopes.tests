@@ -184,3 +184,11 @@ test "in a tie, a new spelling counts as a rename, and a new scope number doesn'
   comparison = checked(words("a/1"), words(each("b/1 a/2", "a/2 b/1")))
   expect paired(comparison) == "1>2" and comparison.renames == []
 }
+
+test "a moved function is removed and added" {
+  moved = "fn m\nprint(%1)\n"
+  comparison = compared(moved + g + h, g + h + moved)
+  expect paired(comparison) == "3>1 6>4"
+  expect comparison.text().lines()
+    == [`at 0: removed "fn m\nprint(%1)\n"`, `at 41: added "fn m\nprint(%1)\n"`]
+}
