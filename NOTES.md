@@ -1,8 +1,7 @@
 # Notes
 
 ## Open questions
-- **Should a break that crosses scopes cost more than one change?** It costs one, like any break. So where functions look alike, a shorter answer that splits or joins some wins over one that pairs the right functions and has no breaks.
-- **Must a free scope number be one that the second sequence doesn't use?** It's only one that no other old scope gets. So a removed function may get the number of an added one, and the two aren't listed as a pair.
+- **May a folded row reach over a name that didn't take its step?** It doesn't, though "fold as much as you can" would have it so. `t1 t2 t3 t4` to `t11 t2 t13 t14` would print `renamed "t1".."t4" to "t11".."t14"`, which reads as if `t2` went up by ten, and is what would print if `t3` had stayed instead. In place of the full table, that breaks rules 5 and 8, and rule 3 if `t2` is pinned. So a fold stops at such a name, and each side folds if it has three rows.
 
 ## Rules that must always hold
 A name is a global or a local. A renaming covers the globals, the scope numbers and each scope's locals.
@@ -20,14 +19,18 @@ A name is a global or a local. A renaming covers the globals, the scope numbers 
 11. `apply_edits` gives exactly my second sequence when it's given the renamed first, and fails on anything else.
 12. If my sequences differ only by a renaming and one added or removed line, no edit is torn.
 13. Renaming never joins two scopes, splits one, or turns a local into a global or back.
+14. Each row of the full table is counted in exactly one row of the folded table.
+15. A folded row is true as I read it: every kept name from its lowest to its highest took its step, and it covers no pinned name of my first sequence. So rules 3, 5 and 8 hold with the folded table in place of the full one.
 
 ## Other rules
 - Of the results that the search finds, the one with the fewest changes wins. Each token that's removed, added or replaced is one, and so is each torn edit, which README.md defines. In a tie, fewer torn edits win, and then fewer renames, whichever use that blames. A local counts as renamed only if its spelling changes.
+- A break that crosses scopes costs one change, like any other. So where functions look alike, a shorter answer that splits or joins some wins over one that pairs the right functions and has no breaks.
 - A line break is LF or CR LF, even as the two tokens that `tokenize` makes of it. A lone CR isn't one. A token such as `";\n"` ends a line, but doesn't start with a line break.
 - One place is enough evidence for a rename, as rule 4 requires of a name that's used once.
 - A fixed token never equals a name, even one that's spelled the same. Pinning applies only to names.
 - A deleted name whose spelling is reused takes a spelling that fell free, and has no row. If `t2` is deleted and `t3` becomes `t2`, renaming turns the old `t2` into `t3`, and the edits then remove it.
 - A scope with no partner keeps its number, unless another scope takes that. Then it gets one that fell free.
+- A free scope number is one that no other old scope gets. So a removed function may get the number of an added one, and the two aren't listed as a pair.
 - Nothing is renamed to a pinned name, even one that the first sequence doesn't use.
 - The report joins tokens as they're spelled, with nothing between them.
 - Swapped operands are reported as replaced names, though calling it a move would keep one more token. A moved block is a removal and an addition.
