@@ -10,16 +10,22 @@ import ./src/breaks { Kept, Outcome }
 import ./src/edits
 import ./src/exact
 import ./src/findings
+import ./src/folding
 import ./src/lexer
 import ./src/link { Link }
 import ./src/renaming { Renaming }
 import ./src/search
 import ./src/token
 import ./src/whole_lines
+import ./src/numbered
 
 pub type Token = token.Token
 pub type ScopePair = findings.ScopePair
 pub type Rename = findings.Rename
+pub type TableRow = folding.TableRow
+pub type Fold = folding.Fold
+pub type Number = numbered.Number
+pub type Step = numbered.Step
 pub type Edit = edits.Edit
 pub type Break = breaks.Break
 pub type Mismatch = edits.Mismatch
@@ -36,6 +42,7 @@ pub type Comparison {
   before: List<Token>,
 }
   claim edits.fit_in(@edits, @before.size)
+  claim edits.are_apart(@edits)
   claim every row in @renames {
     row.to == @renaming.new_token(row.old_token()).spelling() and row.to != row.from
   }
@@ -58,12 +65,23 @@ pub type Comparison {
 // A report with a line for each renaming, edit and break. It leaves out the pairs of scopes, so
 // it's empty if the sequences are equal but for their scope numbers.
 pub Comparison is Shown {
-  fn text(self) -> Text {
-    lines = @renames.map(row => row.text())
-      + @edits.map(change => change.text())
-      + @breaks.map(place => place.text())
-    lines.join("\n")
-  }
+  fn text(self) -> Text { @report(@renames.map(row => row.text())) }
+}
+
+// The same report, with the folded table in place of the full one.
+pub fn Comparison.folded_report(self) -> Text { @report(@folded_table().map(row => row.text())) }
+
+fn Comparison.report(self, take rows: List<Text>) -> Text {
+  lines = rows + @edits.map(change => change.text()) + @breaks.map(place => place.text())
+  lines.join("\n")
+}
+
+// Returns `renames`, with one row in place of any three or more that share a stem, a step and a
+// scope. Such a row never reaches over a kept or pinned name that didn't take its step.
+pub fn Comparison.folded_table(self) -> List<TableRow> {
+  kept = findings.kept_uses(@before, @edits)
+  pinned = @before.filter(item => item.is_name() and @renaming.pinned.has(item.spelling()))
+  folding.fold(@renames, kept.keys() + pinned, @renaming)
 }
 
 // Finds a renaming and edits that turn `before` into `after`. A pinned spelling is never changed,
