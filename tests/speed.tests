@@ -34,3 +34,12 @@ test "twenty thousand functions are each paired, and the changed ones each have 
     expect change.text() == "at {1600 * i + 1588}: added \"%1 = call puts\\n\""
   }
 }
+
+fn numbered_words(first: Int, count: Size) -> List<Token> {
+  renamediff.tokenize(List.filled_by(count, i => "t{first + i}").join(" "), _ => true)
+}
+
+test "two hundred thousand rows fold into one" {
+  expect compare(numbered_words(1, 200_000), numbered_words(2, 200_000)).folded_report()
+    == `renamed "t1".."t200000" to "t2".."t200001" (200,000 names, 200,000 uses)`
+}
