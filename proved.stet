@@ -4,10 +4,11 @@
 // Otherwise a claim here could hold only because its function panics.
 must only panic explicitly
 
-import ./renamediff { Comparison, Edit, Rename, ScopePair, Token, compare }
+import ./renamediff { Comparison, Edit, Fold, Rename, ScopePair, Token, compare }
 import ./src/breaks
 import ./src/edits { edited, is_removed }
 import ./src/exact { differ_only_by_renaming }
+import ./src/numbered { step_between }
 
 pub fn renaming_then_editing_gives_the_second(
   before: [Token],
@@ -143,6 +144,28 @@ pub proof fn pinned_names_stay(
     comparison.new_name(name) == name
       and comparison.new_token(:local(name, scope)).spelling() == name
       and every row in comparison.renames { row.from != name and row.to != name }
+  }
+}
+
+// Someone who reads a folded row as "these names all took this step" is never wrong about a kept
+// name, and is never led to rename a pinned one.
+pub proof fn a_folded_row_never_misleads(
+  before: [Token],
+  after: [Token],
+  pinned: [Text],
+  row: Fold,
+  index: Int,
+) {
+  require 0 <= index < before.size and row.covers(before[index])
+
+  spec name = before[index]
+
+  claim if compare(before, after, pinned) returns comparison
+      and comparison.folded_table() returns rows
+      and rows.has(:folded(row)) {
+    not pinned.has(name.spelling())
+      and (is_removed(comparison.edits, index)
+        or step_between(name.spelling(), comparison.new_token(name).spelling()) == row.step)
   }
 }
 

@@ -13,11 +13,11 @@ import ./src/findings
 import ./src/folding
 import ./src/lexer
 import ./src/link { Link }
+import ./src/numbered
 import ./src/renaming { Renaming }
 import ./src/search
 import ./src/token
 import ./src/whole_lines
-import ./src/numbered
 
 pub type Token = token.Token
 pub type ScopePair = findings.ScopePair
@@ -43,6 +43,11 @@ pub type Comparison {
 }
   claim edits.fit_in(@edits, @before.size)
   claim edits.are_apart(@edits)
+  claim @renames.sum(row => row.uses) <= @before.size
+  claim every row in @renames {
+    0 < row.uses == findings.use_count(row.old_token(), @before, @edits, @before.size)
+  }
+
   claim every row in @renames {
     row.to == @renaming.new_token(row.old_token()).spelling() and row.to != row.from
   }
@@ -79,8 +84,24 @@ fn Comparison.report(self, take rows: List<Text>) -> Text {
 // Returns `renames`, with one row in place of any three or more that share a stem, a step and a
 // scope. Such a row never reaches over a kept or pinned name that didn't take its step.
 pub fn Comparison.folded_table(self) -> List<TableRow> {
+  claim terminates
+
+  // Each row of the full table is counted in exactly one row of the folded table.
+  claim folding.cover_once(result, @renames)
+  claim every entry in result { entry.agrees_with(@renames) }
+
+  // A folded row covers no pinned name, and is true of every kept name that it covers.
+  claim every entry in result {
+    every i, item in @before {
+      if entry is :folded(row) and row.covers(item) {
+        not @renaming.pinned.has(item.spelling())
+          and (edits.is_removed(@edits, i) or folding.step_of(item, @renaming) == row.step)
+      }
+    }
+  }
+
   kept = findings.kept_uses(@before, @edits)
-  pinned = @before.filter(item => item.is_name() and @renaming.pinned.has(item.spelling()))
+  pinned = @before.filter(item => @renaming.pinned.has(item.spelling()))
   folding.fold(@renames, kept.keys() + pinned, @renaming)
 }
 
@@ -91,6 +112,7 @@ pub fn compare(before: [Token], after: [Token], pinned: [Text] = []) -> Comparis
 
   claim terminates
   claim result.renaming.pins(pinned)
+  claim result.before == before
   claim if exact.differ_only_by_renaming(before, after, pinned) { result.edits.is_empty() }
 
   // The edits are right, and each of them changes something.

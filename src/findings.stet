@@ -30,6 +30,7 @@ pub fn kept_uses(before: [Token], edits: [Edit]) -> Map<Token, Int> {
   }
 
   claim every _, count in result { count > 0 }
+  claim result.values().sum() <= before.size
   claim every i, token in before {
     if token.is_name() and not is_removed(edits, i) { result.has(token) }
   }
@@ -71,6 +72,7 @@ pub fn renames(renaming: Renaming, kept: Map<Token, Int>) -> List<Rename> {
   }
 
   claim every row in result { kept.get(row.old_token()) == row.uses }
+  claim if every _, uses in kept { uses > 0 } { result.sum(row => row.uses) <= kept.values().sum() }
   claim every j, later in result {
     every i in 0..j { result[i].old_token() != later.old_token() }
   }
