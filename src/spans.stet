@@ -94,7 +94,8 @@ proof fn one_more_span(
   claim are_right(spans, steps)
 }
 
-// Brings the names of each series together, with their numbers rising.
+// A series is the names with one scope and stem. This brings each together, with its numbers
+// rising.
 fn in_order(places: [Place]) -> List<Place> {
   proved require places.all_distinct(place => place)
   claim every place: Place { result.has(place) == places.has(place) }
