@@ -1,5 +1,5 @@
-// Checks every rule on many drawn cases.
+// Runs half of the cases in slow/drawn.stet, which takes over a minute.
 
 import ../tests/rules
 
-fn main() { rules.check_many(:globals) }
+fn main() { rules.check_many(:globals, percent: 50) }

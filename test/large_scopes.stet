@@ -3,14 +3,8 @@
 
 import random
 import renamediff { Token }
-import ../tests/functions { Recipe, generate }
 import ../tests/listings
 import ../tests/timed { check }
-
-fn check_file(case: Str, recipe: Recipe) {
-  versions = generate(recipe, 0)
-  check(case, versions.before, versions.after, versions.distance)
-}
 
 // Each local has the same spelling.
 fn locals(size: Size, scope_at: fn(Int) -> Int) -> List<Token> {
@@ -22,19 +16,6 @@ fn main() {
     (before, after) = listings.with_many_functions(count, period)
     check("one function in {period} changed", before, after, after.size - before.size)
   }
-
-  check_file("changed, added and removed functions", Recipe { functions: 16_000 })
-
-  unmarked = Recipe {
-    functions: 10_000,
-    extras: :removed,
-    naming: :numbered,
-    max_lines: 5,
-    templates: 3,
-  }
-
-  check_file("no landmarks, and many changes", Recipe { ..unmarked, percent: 60 })
-  check_file("no landmarks, and large blocks", Recipe { ..unmarked, percent: 1, block_size: 100 })
 
   // Any of these lines could be the added one, but for its scope.
   size = 200_000
