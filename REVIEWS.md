@@ -65,3 +65,40 @@ README.md or NOTES.md allows each of these, but it could mislead a user.
 - **Alternating steps never fold.** `t1 t2 t3 t4 t5 t6` to `t11 t22 t13 t24 t15 t26` prints six rows, where the ticket's "fold as much as you can" gives two. That's the open question in NOTES.md.
 - **Functions that swap places can read as changed,** even with their names pinned. If `@1` loads `x` and `@2` loads `y`, swapping them gives four replacements and two breaks.
 - **An edit can print as no change.** `1 23` to `12 3` prints `replaced "123" with "123"` if the lexer drops blanks. A no-break space, a byte order mark and a right-to-left override are printed unescaped, so they can't be seen.
+
+## 2027-01-08, a second review, at 603f405
+I looked where the review above didn't, and found two more bugs, again in which alignment is chosen. Nothing panicked, and every comparison that I applied gave the second sequence.
+
+### What I tried
+- **Changing one thing:** swapping the sequences, adding an unused pin and renumbering the scopes, on 300,000 short cases. Also 1,250 pairs of source files from this project's history, with and without every name respelled, which added 4% at most.
+- **Known answers:** query plans that gain columns, added and copied functions, up to 1,000 stale uses, moved declarations, LF to CR LF, new indentation, no line breaks, dropped blanks, line numbers, and gcc's SSA and RTL dumps. Only those with numbered lines were over 15% too long.
+- **`tokenize`:** 100,000 odd texts, with sigils such as a blank, a line break or a combining mark. The tokens and scopes matched a model in Python, and each entry of the report stayed on one line.
+- **Time:** 14 more awkward kinds of input of up to 400,000 tokens, such as one scope split into very many, far-apart scope numbers and 400,000 pins. None was quadratic, and the slowest took 3.5 s.
+
+### Bugs
+`body`, `listing` and `statements` are as above, and so are the call of `tokenize` and the way that changes are counted.
+
+**3. If the lines are numbered, one added line loses the renaming.** Here one line is put before 300.
+```python
+def numbered(text):
+    return "".join(f"{n}: {line}\n" for n, line in enumerate(text.splitlines(), 1))
+
+old = body(1, 300)
+before, after = numbered(listing(old)), numbered(listing(body(2, 1), old))
+```
+- **Right answer.** `renamed "%1".."%300" to "%2".."%301"`, the added line and the replaced line numbers, which is at most 614 changes and no breaks. One line that renumbers every temporary is the very case in SPEC.md. The program finds such an answer for 240 lines, and for these 300 if the second file's line numbers are spelled `n1`, `n2` and so on.
+- **What it did.** 750 edits, 987 changes and 525 breaks. The table has 13 rows, of which 5 are right, and says, for example, `renamed "%178" to "%184"`. It shows changes that nobody made, such as `replaced "mul" with "add"`.
+- All 50 seeds that I tried fail. So do 245 lines, 10,000 lines (17,553 breaks), removing the line, and making the names locals. Unlike bug 1, it needs no added block. A user can get around it by making the line numbers names.
+- **A real dump does it too,** since gcc numbers its RTL instructions. Put `statements(1, 100)` between the lines `int f(int x,int y,int z){` and `return x+y;}` in g.c, and run `gcc -c g.c -fdump-rtl-expand-slim=stdout` (12.2). Do it again with the line `y = (y + z) * x;` put first, and write each register `rN` as `%N`. The registers went up by 1 or by 5, which leaves 1,369 changes and no breaks. It gave 7,055 changes and 208 breaks, and 173 of its 404 rows are right.
+
+**4. Pinning a name that's in neither sequence can turn three edits into thousands.** This is bug 2's input, with `random.Random(19)` in place of `random.Random(10)`.
+- **Right answer.** The three additions and no breaks, which it gives with nothing pinned. Pinning `%in` rules out none of that answer, since neither sequence has `%in`. A caller with one list of pins for all files will often have such a pin.
+- **What it did.** With `pinned: ["%in"]`, 4,592 edits, 8,377 changes and 3,223 breaks. With `["%in", "%out"]` it's right again.
+- For 29 of the seeds from 0 to 199, the answer is right or several times too long depending on whether none, one, two or all of `%in`, `%out` and `%sp` are pinned.
+- So bug 2 is less rare than it seemed, and one seed won't show that it's mended. With nothing pinned, the seeds 33, 83, 130, 154, 156, 159, 169 and 171 fail too, and two unused pins make seed 10 pass.
+
+### For the owner to decide
+README.md or NOTES.md allows each of these, but it could mislead a user.
+- **A pin that `tokenize` splits does nothing, with no warning.** With `@` as a sigil, and both `@sin.f32` and `@cos.f32` pinned, `%1 = call @sin.f32(%0)\n` to `%1 = call @cos.f32(%0)\n` gives `renamed "@sin" to "@cos"` and no edits.
+- **`tokenize` finds names inside strings.** `call printf("%d", %1)\n` to `call printf("%s", %1)\n` gives `renamed "%d" to "%s"` and no edits.
+- **`new_name` can lead from a deleted name to an unrelated one.** Take `%1 = load x\n%2 = neg (y, y)\n%3 = abs z\nprint %3, %3, %1\n` to `%1 = load x\n%2 = abs z\nprint %2, %2, %1\n%3 = call puts\n`. The report rightly removes `%2`, but `new_name("%2")` is `%3`, the added call. A caller who moves notes or breakpoints by it would put them on the wrong line.
