@@ -1,7 +1,7 @@
 # Notes
 
 ## Open questions
-- **May a folded row reach over a name that didn't take its step?** It doesn't, though "fold as much as you can" would have it so. `t1 t2 t3 t4` to `t11 t2 t13 t14` would print `renamed "t1".."t4" to "t11".."t14"`, which reads as if `t2` went up by ten, and is what would print if `t3` had stayed instead. In place of the full table, that breaks rules 5 and 8, and rule 3 if `t2` is pinned. So a fold stops at such a name, and each side folds if it has three rows.
+None.
 
 ## Rules that must always hold
 A name is a global or a local. A renaming covers the globals, the scope numbers and each scope's locals.
