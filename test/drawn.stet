@@ -1,5 +1,6 @@
-// Runs half of the cases in slow/drawn.stet, which takes over a minute.
+// Checks every rule on many drawn cases. drawn_rest.stet has the other half, so that neither takes
+// a minute.
 
 import ../tests/rules
 
-fn main() { rules.check_many(:globals, percent: 50) }
+fn main() { rules.check_many(:globals, to_percent: 50) }

@@ -2,4 +2,4 @@
 
 import ../tests/rules
 
-fn main() { rules.check_many(:with_locals, percent: 25) }
+fn main() { rules.check_many(:with_locals, to_percent: 25) }

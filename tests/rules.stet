@@ -14,9 +14,9 @@ pub data FailedCase { seed: Int, max_size: Int, rule: Text }
 
 // Tries far more cases than a test has time for. Some slips in the search show in fewer than one
 // case in ten thousand, and only long cases need anchors.
-pub fn check_many(kinds: cases.Names, percent: Int = 100) {
+pub fn check_many(kinds: cases.Names, from_percent: Int = 0, to_percent: Int = 100) {
   for (max_size, count) in [(8, 50_000), (25, 150_000), (200, 5000), (3000, 100)] {
-    for seed in 0..count * percent / 100 {
+    for seed in count * from_percent / 100..count * to_percent / 100 {
       {
         check(cases.draw(seed, max_size, kinds))
         check_stray_use(cases.draw_stray_use(seed, max_size, kinds))
