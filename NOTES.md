@@ -21,6 +21,7 @@ A name is a global or a local. A renaming covers the globals, the scope numbers 
 13. Renaming never joins two scopes, splits one, or turns a local into a global or back.
 14. Each row of the full table is counted in exactly one row of the folded table.
 15. A folded row is true as I read it: every kept name from its lowest to its highest took its step, and it covers no pinned name of my first sequence. So rules 3, 5 and 8 hold with the folded table in place of the full one.
+16. Pinning a spelling that no name in either sequence has changes nothing in the comparison.
 
 ## Other rules
 - Of the results that the search finds, the one with the fewest changes wins. Each token that's removed, added or replaced is one, and so is each torn edit, which README.md defines. In a tie, fewer torn edits win, and then fewer renames, whichever use that blames. A local counts as renamed only if its spelling changes.

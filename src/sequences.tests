@@ -23,3 +23,15 @@ test "any two names are alike, even pinned ones, but a fixed token is only like 
   expect List.filled_by(7, i => sequences.are_alike(Link { before: i, after: i }))
     == [true, true, true, true, false, false, false]
 }
+
+// The search sees nothing but a `Sequences`, so this covers whatever it does with the ids.
+test "the search is told only which names are pinned" (
+  first: [Symbol],
+  second: [Symbol],
+  pins: [Letter],
+) {
+  (before, after) = (tokens_of(first), tokens_of(second))
+  pinned = pins.map(letter => "{letter.name}")
+  used = pinned.filter(pin => (before + after).has(:name(pin))).sorted()
+  expect Sequences(before, after, pinned) == Sequences(before, after, used)
+}

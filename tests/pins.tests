@@ -1,7 +1,8 @@
 // Pinning a spelling that no name in either sequence has changes nothing.
 
-import renamediff { Comparison }
+import renamediff { Comparison, compare }
 import ./additions
+import ./cases
 
 fn are_same(one: Comparison, other: Comparison) -> Bool {
   (one.pairs, one.renames, one.edits, one.breaks, one.folded_table())
@@ -22,4 +23,16 @@ test "nor does one beside a pin that's used" {
   addition = additions.among_copies(1)
   alone = addition.compare(:adding_globals, ["%1"])
   expect are_same(addition.compare(:adding_globals, ["%1", "%in"]), alone)
+}
+
+test "nor does any on a drawn case, even if a fixed token is spelled like it" (seed: u32) {
+  case = cases.draw(seed, each(6, 25, 1500), each(cases.Names.all))
+  tokens = case.before + case.after
+  names = Set.of(tokens.filter(token => token.is_name()).map(token => "{token.spelling()}"))
+  unused =
+    (["in", "out"] + tokens.map(token => "{token.spelling()}")).filter(pin => not names.has(pin))
+  expect are_same(
+    compare(case.before, case.after, unused + case.pinned),
+    compare(case.before, case.after, case.pinned.filter(pin => names.has(pin))),
+  )
 }
