@@ -50,7 +50,6 @@ pub fn Sequences.new(before: [Token], after: [Token], pinned: [Text]) -> Sequenc
   claim result.before.size == before.size and result.after.size == after.size
 
   var roles = Map<Token, Role>()
-  for name in pinned { roles[Token.name(name)] = :pinned }
   pins = Set.of(pinned)
   before_ids = number(edit roles, before, pins)
   after_ids = number(edit roles, after, pins)
@@ -69,7 +68,8 @@ pub fn Sequences.new(before: [Token], after: [Token], pinned: [Text]) -> Sequenc
   }
 }
 
-// A token's id is its position in `roles`.
+// A token's id is its position in `roles`. The search hashes ids, so nothing but the sequences' own
+// tokens may take one.
 fn number(edit roles: Map<Token, Role>, tokens: [Token], pins: Set<Text>) -> List<Id> {
   claim result.size == tokens.size and roles.size >= (old roles).size
   claim every id in result { 0 <= id < roles.size }
@@ -77,17 +77,16 @@ fn number(edit roles: Map<Token, Role>, tokens: [Token], pins: Set<Text>) -> Lis
   var ids = List<Id>()
   ids.reserve(tokens.size)
   for token in tokens {
-    ids.push(roles.position_or_insert(token, role_of_new(token, pins)))
+    ids.push(roles.position_or_insert(token, role_of(token, pins)))
   }
 
   ids
 }
 
-// The pinned globals are numbered first, so they're never new.
-fn role_of_new(token: Token, pins: Set<Text>) -> Role {
+fn role_of(token: Token, pins: Set<Text>) -> Role {
   match token {
     :fixed(_) => :fixed
-    :local(spelling, _) if pins.has(spelling) => :pinned
+    :name(spelling) | :local(spelling, _) if pins.has(spelling) => :pinned
     :name(_) | :local(_, _) => :renamable
   }
 }

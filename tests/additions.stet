@@ -65,8 +65,8 @@ fn listing(bodies: [Body]) -> Text {
   text
 }
 
-// Copies of two bodies, in a drawn order. `extra` more of each are put first, one line in the middle
-// and one at the end.
+// Copies of two bodies, in a drawn order. `extra` more of each are put first, one line in the
+// middle and one at the end.
 pub fn among_copies(seed: Int, copies: Size = 50, extra: Size = 1, lines: Size = 100) -> Addition {
   var rng = random.new(seed)
   bodies = List.filled_by(2, _ => draw_body(edit rng, lines))

@@ -26,7 +26,14 @@ test "nor does one beside a pin that's used" {
 }
 
 test "nor does any on a drawn case, even if a fixed token is spelled like it" (seed: u32) {
-  case = cases.draw(seed, each(6, 25, 1500), each(cases.Names.all))
+  check_unused_pins(cases.draw(seed, each(6, 25), each(cases.Names.all)))
+}
+
+test "nor on one that's too long for an exact diff" {
+  check_unused_pins(cases.draw(each(0..20), 1500, each(cases.Names.all)))
+}
+
+fn check_unused_pins(case: cases.Case) {
   tokens = case.before + case.after
   names = Set.of(tokens.filter(token => token.is_name()).map(token => "{token.spelling()}"))
   unused =
