@@ -1,0 +1,23 @@
+// Where things were only added, or only removed, nothing else is shown.
+
+test "two added statements are two additions" {
+  addition = Addition(
+    "%1 = load b\nprint %1\n",
+    "%1 = load b\ntest %1\n%2 = load b\nprint %2\n%3 = load a\nprint %3\n",
+  )
+
+  expect addition.compare(:adding_globals).text().lines() == [
+    `renamed "%1" to "%2" (2 uses)`,
+    `at 0: added "%1 = load b\ntest %1\n"`,
+    `at 12: added "%3 = load a\nprint %3\n"`,
+  ]
+  expect addition.compare(:removing_globals).text().lines() == [
+    `renamed "%2" to "%1" (2 uses)`,
+    `at 0: removed "%1 = load b\ntest %1\n"`,
+    `at 24: removed "%3 = load a\nprint %3\n"`,
+  ]
+
+  way = each(Way.all)
+  expect addition.compare(way, ["%in", "%out", "%sp", "load"]).text()
+    == addition.compare(way).text()
+}
