@@ -34,17 +34,37 @@ pub fn Addition.compare(self, way: Way, pinned: [Text] = []) -> Comparison {
   renamediff.compare(before, after, pinned)
 }
 
+// Counts the tokens that are removed or added. A break counts once, and a torn edit adds nothing.
+pub fn changes_in(comparison: Comparison) -> Int {
+  comparison.edits.sum(change => change.removed.size + change.added.size) - comparison.breaks.size
+}
+
+pub data FalseChanges { case: Text, seed: Int, way: Way, excess: Int, breaks: Int }
+
+// Compares each draw in every way. It fails at a break, or at more changes than were made.
+pub fn check(case: Str, draws: Size, draw: fn(Int) -> Addition) {
+  start = Clock.monotonic()
+  for seed in 0..draws {
+    addition = draw(seed)
+    for way in Way.all {
+      comparison = addition.compare(way)
+      (excess, breaks) = (changes_in(comparison) - addition.changes, comparison.breaks.size)
+      if excess > 0 or breaks > 0 { fail FalseChanges { case, seed, way, excess, breaks } }
+    }
+  }
+
+  Console.print("{case}: {draws.with_noun("draw")}, {Clock.monotonic() - start}")
+}
+
 // A line such as `%7 = add %5, %1`, whose operands are `near` and `far` lines back.
 data Line { operation: Text, near: Int = 1, far: Int = 1 }
 
 // No operand reaches back past the first line of its body.
 type Body = List<Line>
 
-const operations: List<Text> = ["add", "mul", "sub", "xor"]
-
 fn draw_body(edit rng: random.Rng, size: Size) -> Body {
   List.filled_by(size, _ => Line {
-    operation: operations[rng.below(operations.size)],
+    operation: draw_word(edit rng, "add mul sub xor"),
     near: 1 + rng.below(5),
     far: 1 + rng.below(30),
   })
@@ -74,4 +94,54 @@ pub fn among_copies(seed: Int, copies: Size = 50, extra: Size = 1, lines: Size =
   first = List.filled_by(2 * extra, i => bodies[i % 2])
   line: List<Body> = [[Line { operation: "div" }]]
   Addition(listing(kept), listing(first + kept[..copies / 2] + line + kept[copies / 2..] + line))
+}
+
+// A statement's lines. In each, `R` stands for a new name, and `U` for the latest one before that.
+type Statement = List<Text>
+
+fn draw_statement(edit rng: random.Rng) -> Statement {
+  load: Statement = ["R = load {draw_word(edit rng, "a b")}"]
+  steps = List.filled_by(rng.below(3), _ => "R = {draw_word(edit rng, "neg abs")} U")
+  load + steps + ["{draw_word(edit rng, "print test store")} U"]
+}
+
+fn draw_word(edit rng: random.Rng, words: Str) -> Text {
+  choices = words.words().list()
+  choices[rng.below(choices.size)]
+}
+
+fn spelled(statements: [Statement]) -> Text {
+  var text = "", latest = 0
+  for statement in statements {
+    for line in statement {
+      text.add("{line.replace("U", "%{latest}").replace("R", "%{latest + 1}")}\n")
+      if line.contains("R") { latest += 1 }
+    }
+  }
+
+  text
+}
+
+// Drawn statements, with more put in at drawn places.
+pub fn among_statements(seed: Int, kept: Size = 6, added: Size = 2) -> Addition {
+  var rng = random.new(seed)
+  before = List.filled_by(kept, _ => draw_statement(edit rng))
+  var after = copy before
+  for _ in 0..added {
+    after.insert(rng.below(after.size + 1), draw_statement(edit rng))
+  }
+
+  Addition(spelled(before), spelled(after))
+}
+
+// Functions that each number their names afresh. Every other one gains a statement.
+pub fn among_functions(seed: Int, functions: Size) -> Addition {
+  var before = "", after = ""
+  for i in 0..functions {
+    function = among_statements(seed * functions + i, kept: 3, added: i % 2)
+    before.add("fn f{i}\n{function.before}")
+    after.add("fn f{i}\n{function.after}")
+  }
+
+  Addition(before, after)
 }
