@@ -145,3 +145,27 @@ pub fn among_functions(seed: Int, functions: Size) -> Addition {
 
   Addition(before, after)
 }
+
+// A drawn body, with one of `block` lines put first.
+pub fn block_first(seed: Int, lines: Size, block: Size) -> Addition {
+  var rng = random.new(seed)
+  kept = draw_body(edit rng, lines)
+  Addition(listing([kept]), listing([draw_body(edit rng, block), kept]))
+}
+
+// Gives each line its number, which stands at `N` in the form. The line itself stands at `L`. The
+// first line has to be an added one, so that every number changes.
+pub fn Addition.numbered(self, form: Str = "N: L") -> Addition {
+  var addition = Addition(with_numbers(@before, form), with_numbers(@after, form))
+  addition.changes += 2 * @before.lines().size
+  addition
+}
+
+fn with_numbers(text: Str, form: Str) -> Text {
+  var output = ""
+  for i, line in text.lines() {
+    output.add("{form.replace("N", "{i + 1}").replace("L", line)}\n")
+  }
+
+  output
+}

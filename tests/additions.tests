@@ -21,3 +21,12 @@ test "two added statements are two additions" {
   expect addition.compare(way, ["%in", "%out", "%sp", "load"]).text()
     == addition.compare(way).text()
 }
+
+test "one line before numbered ones renames them all, and changes only their numbers" {
+  way = each(Way.all)
+  comparison = block_first(1, 300, 1).numbered().compare(way)
+  expect changes_in(comparison) <= 614
+  expect comparison.breaks == []
+  expect comparison.folded_table() is [:folded(fold)]
+    and (fold.names, fold.step) == (300, if way.is_removal { -1 } else { 1 })
+}
