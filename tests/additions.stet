@@ -153,6 +153,25 @@ pub fn block_first(seed: Int, lines: Size, block: Size) -> Addition {
   Addition(listing([kept]), listing([draw_body(edit rng, block), kept]))
 }
 
+// Puts `flag` at the end of one old line in every `period`. Any added lines have to come first. `N`
+// in the flag stands for the line's number.
+pub fn Addition.flagged(self, period: Size, flag: Str = " nsw") -> Addition {
+  lines = @after.lines()
+  block = lines.size - @before.lines().size
+  var after = ""
+  for i, line in lines {
+    after.add(line)
+    if i >= block and (i + 1 - block) % period == 0 { after.add(flag.replace("N", "{i + 1}")) }
+    after.add("\n")
+  }
+
+  Addition(@before, after)
+}
+
+pub fn Addition.on_one_line(self) -> Addition {
+  Addition { ..self, before: @before.replace("\n", ";"), after: @after.replace("\n", ";") }
+}
+
 // Gives each line its number, which stands at `N` in the form. The line itself stands at `L`. The
 // first line has to be an added one, so that every number changes.
 pub fn Addition.numbered(self, form: Str = "N: L") -> Addition {

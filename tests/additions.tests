@@ -30,3 +30,14 @@ test "one line before numbered ones renames them all, and changes only their num
   expect comparison.folded_table() is [:folded(fold)]
     and (fold.names, fold.step) == (300, if way.is_removal { -1 } else { 1 })
 }
+
+test "an added block, with small changes after it, leaves one folded row" {
+  (way, table) = each(
+    (Way.adding_globals, `renamed "%1".."%1000" to "%101".."%1100" (1,000 names, 3,000 uses)`),
+    (Way.removing_globals, `renamed "%101".."%1100" to "%1".."%1000" (1,000 names, 3,000 uses)`),
+  )
+
+  comparison = block_first(1, 1000, 100).flagged(5).compare(way)
+  expect (changes_in(comparison), comparison.edits.size, comparison.breaks.size) == (1500, 201, 0)
+  expect comparison.folded_table().map(row => row.text()) == [table]
+}
