@@ -188,3 +188,19 @@ fn with_numbers(text: Str, form: Str) -> Text {
 
   output
 }
+
+// A drawn body, with one of `block` lines put first. About one old line in `period` is followed by
+// an added one, which looks like the others and uses their names.
+pub fn among_lines(seed: Int, lines: Size, block: Size, period: Size) -> Addition {
+  var rng = random.new(seed), body = Body(), places = List<Int>()
+  kept = draw_body(edit rng, lines)
+  for i, line in kept {
+    places.push(body.size)
+    for each in [line] + draw_body(edit rng, if rng.below(period) == 0 { 1 } else { 0 }) {
+      (near, far) = (places[max(i - each.near, 0)], places[max(i - each.far, 0)])
+      body.push(Line { ..each, near: body.size - near, far: body.size - far })
+    }
+  }
+
+  Addition(listing([kept]), listing([draw_body(edit rng, block), body]))
+}
