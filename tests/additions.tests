@@ -41,3 +41,8 @@ test "an added block, with small changes after it, leaves one folded row" {
   expect (changes_in(comparison), comparison.edits.size, comparison.breaks.size) == (1500, 201, 0)
   expect comparison.folded_table().map(row => row.text()) == [table]
 }
+
+test "three additions among copies of the same code are three edits" {
+  comparison = among_copies(each(14, 20)).compare(:adding_globals)
+  expect (changes_in(comparison), comparison.edits.size, comparison.breaks.size) == (2222, 3, 0)
+}
