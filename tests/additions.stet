@@ -87,13 +87,40 @@ fn listing(bodies: [Body]) -> Text {
 
 // Copies of two bodies, in a drawn order. `extra` more of each are put first, one line in the
 // middle and one at the end.
-pub fn among_copies(seed: Int, copies: Size = 50, extra: Size = 1, lines: Size = 100) -> Addition {
+pub fn among_copies(seed: Int, copies: Size = 50, extra: Size = 1) -> Addition {
   var rng = random.new(seed)
-  bodies = List.filled_by(2, _ => draw_body(edit rng, lines))
+  bodies = List.filled_by(2, _ => draw_body(edit rng, 100))
   kept = List.filled_by(copies, _ => bodies[rng.below(2)])
   first = List.filled_by(2 * extra, i => bodies[i % 2])
   line: List<Body> = [[Line { operation: "div" }]]
   Addition(listing(kept), listing(first + kept[..copies / 2] + line + kept[copies / 2..] + line))
+}
+
+// Copies of three bodies, with `added` more put in at drawn places.
+pub fn more_copies(seed: Int, copies: Size, added: Size, lines: Size) -> Addition {
+  var rng = random.new(seed)
+  bodies = List.filled_by(3, _ => draw_body(edit rng, lines))
+  before = List.filled_by(copies, _ => bodies[rng.below(3)])
+  var after = copy before
+  for _ in 0..added {
+    after.insert(rng.below(after.size + 1), bodies[rng.below(3)])
+  }
+
+  Addition(listing(before), listing(after))
+}
+
+// Each line negates the one before. A call is added after one in every `period`.
+pub fn among_negations(lines: Size, period: Size) -> Addition {
+  var before = "", after = "", latest = 0
+  for line in 1..=lines {
+    number = line + (line - 1) / period
+    before.add("%{line} = neg %{line - 1}\n")
+    after.add("%{number} = neg %{latest}\n")
+    if line % period == 0 { after.add("%{number + 1} = call puts\n") }
+    latest = number
+  }
+
+  Addition(before, after)
 }
 
 // A statement's lines. In each, `R` stands for a new name, and `U` for the latest one before that.
