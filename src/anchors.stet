@@ -1,14 +1,12 @@
 // Finds landmarks in two long lists of keys. After a large insertion, a diff looks for a key that
 // occurs only once to find its place again. Shapes have few of those, but their stretches are rare.
 
+import ./hashing { multiplier }
 import ./link { Link, is_alignment }
 import ./plain_diff
 
 // About ten lines of generated code, which is enough to be rare even if the lines differ little.
 const stretch_size = 64
-
-// Any odd number with well-mixed bits would do.
-const multiplier: u64 = 0x9e37_79b9_7f4a_7c15
 
 // `ordinal` counts the earlier stretches that have the same hash.
 type Stretch { start: Size, hash: u64, ordinal: Int }

@@ -10,6 +10,7 @@ import ./replacements
 import ./sections
 import ./sequences { Sequences, any_name }
 import ./shapes
+import ./similar_lines { Outlines }
 import ./slide
 import ./tears
 import ./token { Token }
@@ -51,6 +52,9 @@ pub fn propose(before: [Token], after: [Token], pinned: [Text]) -> Proposal {
   }
 
   if restore_spellings(sequences, best, by_spelling) is some(restored) { best = restored }
+  if improve_by_lines(sequences, best) is some(better) {
+    best = restore_spellings(sequences, better, by_spelling) else better
+  }
 
   // Adjusting an ordinary diff saves tokens, but can tear a line that it had whole. With locals,
   // that diff also goes by the scope numbers, which nothing above has looked at.
@@ -125,6 +129,41 @@ fn improve(sequences: Sequences, current: Candidate) -> Candidate? {
   if challenger.cost < current.cost { challenger } else { none }
 }
 
+// Tries pairing whole lines in place of a diff.
+fn improve_by_lines(sequences: Sequences, current: Candidate) -> Candidate? {
+  claim if result is some(better) { better.is_about(sequences) }
+
+  // Nothing is shorter than only adding, or only removing.
+  if current.cost.distance <= (sequences.before.size - sequences.after.size).abs() { return none }
+
+  // At the same cost, fewer links means that fewer names are replaced.
+  other = start_from_lines(sequences, current.cost.distance)
+  if (other.cost, other.links.size) < (current.cost, current.links.size) { other } else { none }
+}
+
+fn start_from_lines(sequences: Sequences, limit: Int) -> Candidate {
+  proved require limit >= 0
+  claim result.is_about(sequences)
+
+  outlines = Outlines(sequences)
+  (before, after) = keys_under(sequences, Pairing(sequences, []))
+  keys = slide.Keys { before, after }
+  judge_lines(sequences, outlines, keys, outlines.pair_up(keys, limit))
+}
+
+fn judge_lines(
+  sequences: Sequences,
+  outlines: Outlines,
+  keys: slide.Keys,
+  pairs: [Link],
+) -> Candidate {
+  proved require keys.cover(sequences) and outlines.are_covered_by(keys)
+  proved require outlines.are_aligned_by(pairs)
+  claim result.is_about(sequences)
+
+  judge(sequences, replacements.link_up(sequences, outlines.link_tokens(keys, pairs)))
+}
+
 // Shapes can't tell a list of names that gained an item from one whose names all moved along. This
 // goes back to the old spellings wherever that costs nothing.
 fn restore_spellings(sequences: Sequences, current: Candidate, plain: Candidate) -> Candidate? {
@@ -146,14 +185,22 @@ fn restore_spellings(sequences: Sequences, current: Candidate, plain: Candidate)
   if restored.cost < current.cost { restored } else { none }
 }
 
-// A name that the guide pairs matches only its counterpart, and the others all match each other.
 fn realign(sequences: Sequences, guide: Pairing) -> Candidate {
   proved require guide.is_about(sequences)
   claim result.is_about(sequences)
 
+  (before, after) = keys_under(sequences, guide)
+  judge(sequences, link_by(sequences, before, after))
+}
+
+// A name that the guide pairs matches only its counterpart, and the others all match each other.
+fn keys_under(sequences: Sequences, guide: Pairing) -> (List<Int>, List<Int>) {
+  proved require guide.is_about(sequences)
+  claim result.0.size == sequences.before.size and result.1.size == sequences.after.size
+
   before = sequences.before.map(id => guide.new_of[id] else sequences.shape(id))
   after = sequences.after.map(id => if guide.old_of[id] is none { sequences.shape(id) } else { id })
-  judge(sequences, link_by(sequences, before, after))
+  (before, after)
 }
 
 // Pairs the names as an alignment suggests.

@@ -3,6 +3,7 @@
 
 import ./align
 import ./band
+import ./hashing { multiplier }
 import ./link { Link }
 import ./sequences { Id, Sequences }
 
@@ -11,9 +12,6 @@ import ./sequences { Id, Sequences }
 // pair is tried for up to about two thousand sections.
 const tries_per_token = 8
 const extra_tries = 4_000_000
-
-// Any odd number with well-mixed bits would do.
-const multiplier: u64 = 0x9e37_79b9_7f4a_7c15
 
 // A section's tokens, counted by a hash of each one's shape and the three before it.
 type Sketch = [u16; 32]

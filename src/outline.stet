@@ -1,0 +1,111 @@
+// Sums up each line of one sequence in a few words, so that two lines are quick to compare.
+
+import ./hashing { mix }
+import ./lines { Lines }
+import ./sequences { Id, Sequences }
+
+// How many of a line's equal tokens, such as its blanks, can each have a bit.
+const max_repeats = 16
+
+// `edges` has the start of each line, and then the end of the last.
+pub type Outline { pub readonly edges: List<Int>, pub readonly size: Size, joints: List<Joint> }
+  claim are_edges(@edges, @size) and @edges.size == @joints.size + 1
+
+spec fn are_edges(edges: [Int], size: Int) -> Bool {
+  every j, edge in edges {
+    0 <= edge <= size and every i in 0..j { edges[i] <= edge }
+  }
+}
+
+// How names tie a line to the one before it. `back` has a bit for each of this line's names, by how
+// many lines ago it was last used. `forward` is the same for the previous line's, and their next
+// use.
+data Joint { back: u64 = 0, forward: u64 = 0 }
+
+// `bits` has a bit for each key, and `whole` is a hash of them all.
+pub type Sketch { bits: [u64; 4] = [0; 4], whole: u64 = 0, joint: Joint }
+
+pub fn Outline.new(sequences: Sequences, ids: [Id], lines: Lines) -> Outline {
+  proved require every id in ids { sequences.has_id(id) }
+  proved require lines.marks.size == ids.size
+  claim result.size == ids.size
+
+  edges = lines.edges(0, ids.size)
+  Outline { joints: joints_of(sequences, ids, edges), edges, size: ids.size }
+}
+
+// `ordinal` counts the names that come earlier in the line.
+data Use { line: Size, ordinal: Int }
+
+fn joints_of(sequences: Sequences, ids: [Id], edges: [Int]) -> List<Joint> {
+  proved require every id in ids { sequences.has_id(id) }
+  proved require are_edges(edges, ids.size) and not edges.is_empty()
+  claim result.size == edges.size - 1
+
+  var joints = List.filled(edges.size - 1, Joint {})
+  var last_uses = List<Use?>.filled(sequences.tokens.size, none)
+  for line in 0..edges.size - 1 {
+    var ordinal = 0
+    for id in ids[edges[line]..edges[line + 1]] {
+      if not sequences.is_renamable(id) { continue }
+      if last_uses[id] is some(last) and last.line < line {
+        joints[line].back |= joint_bit(ordinal, line - last.line)
+        joints[last.line + 1].forward |= joint_bit(last.ordinal, line - last.line)
+      }
+
+      last_uses[id] = Use { line, ordinal }
+      ordinal += 1
+    }
+  }
+
+  joints
+}
+
+fn joint_bit(ordinal: Int, distance: Int) -> u64 {
+  u64(1) << Int(mix(mix(0, ordinal), distance) >> 58)
+}
+
+// Sketches each line, given a key for each token.
+pub fn Outline.sketches(self, keys: [Int]) -> List<Sketch> {
+  proved require keys.size == @size
+  claim result.size == @edges.size - 1
+
+  List.filled_by(@joints.size, line => {
+    var sketch = Sketch { joint: @joints[line] }
+    for i in @edges[line]..@edges[line + 1] {
+      sketch.whole = mix(sketch.whole, keys[i])
+      sketch.add(keys[i])
+    }
+
+    sketch
+  })
+}
+
+fn Sketch.add(edit self, key: Int) {
+  var hash: u64 = 0
+  for _ in 0..max_repeats {
+    hash = mix(hash, key)
+    (word, bit) = (Int(hash >> 62), u64(1) << Int((hash >> 56) & 63))
+    if (@bits[word] & bit) == 0 {
+      @bits[word] |= bit
+      return
+    }
+  }
+}
+
+// What it's worth to pair two lines. Being equal counts too, since two keys can share a bit.
+pub fn likeness(one: Sketch, other: Sketch) -> u32 {
+  var shared: u32 = 0
+  for i, word in one.bits { shared += bits_in_common(word, other.bits[i]) }
+  8 * shared + if one.whole == other.whole { 2 } else { 0 }
+}
+
+// What it's worth to leave no gap before two lines that are paired. A gap where their joints agree
+// would part a name from its next use, and probably make a break. Any other only makes an edit.
+pub fn run_bonus(one: Sketch, other: Sketch) -> u32 {
+  back = bits_in_common(one.joint.back, other.joint.back)
+  forward = bits_in_common(one.joint.forward, other.joint.forward)
+  2 * (back + forward) + 1
+}
+
+fn bits_in_common(one: u64, other: u64) -> u32 { u32((one & other).count_ones()) }

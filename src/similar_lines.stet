@@ -1,0 +1,90 @@
+// Lines up whole lines, by how alike they are. A diff of tokens loses its place among very many
+// changes, and can't tell which of two equally short answers keeps each name with its uses.
+
+import ./align
+import ./band
+import ./link { Link, is_alignment }
+import ./outline { Outline, Sketch }
+import ./sequences { Sequences }
+import ./slide { Keys }
+
+// How many pairs of lines are tried on each side of a guide, so that the time is in proportion to
+// the number of tokens. With the extra ones, every pair is tried for up to about a thousand lines.
+const tries_per_token = 4
+const extra_tries = 1_000_000
+
+pub data Outlines { before: Outline, after: Outline }
+
+pub spec fn Outlines.are_covered_by(self, keys: Keys) -> Bool {
+  keys.before.size == @before.size and keys.after.size == @after.size
+}
+
+// Whether some links are an alignment of the lines.
+pub spec fn Outlines.are_aligned_by(self, pairs: [Link]) -> Bool {
+  is_alignment(pairs, @before.edges.size - 1, @after.edges.size - 1)
+}
+
+pub fn Outlines.new(sequences: Sequences) -> Outlines {
+  claim result.before.size == sequences.before.size and result.after.size == sequences.after.size
+
+  Outlines {
+    before: Outline(sequences, sequences.before, sequences.before_lines),
+    after: Outline(sequences, sequences.after, sequences.after_lines),
+  }
+}
+
+// Returns links between lines. It needn't find an alignment that has more than `limit` changes.
+pub fn Outlines.pair_up(self, keys: Keys, limit: Int) -> List<Link> {
+  proved require @are_covered_by(keys) and limit >= 0
+  claim @are_aligned_by(result)
+
+  (before, after) = (@before.sketches(keys.before), @after.sketches(keys.after))
+  line_count = max(before.size, after.size)
+  reach = (tries_per_token * (@before.size + @after.size) + extra_tries) / (line_count + 1)
+  best_near(before, after, [], min(min(line_count, limit), reach)).links
+}
+
+fn best_near(before: [Sketch], after: [Sketch], guide: [Link], reach: Int) -> band.Best {
+  proved require is_alignment(guide, before.size, after.size) and 0 <= reach <= 1 << 60
+  claim is_alignment(result.links, before.size, after.size)
+
+  band.best_links(before, after, guide, reach, outline.likeness, outline.run_bonus, lead: reach)
+}
+
+// Links the tokens that have equal keys, within each pair of lines.
+pub fn Outlines.link_tokens(self, keys: Keys, pairs: [Link]) -> List<Link> {
+  proved require @are_covered_by(keys) and @are_aligned_by(pairs)
+  claim is_alignment(result, @before.size, @after.size)
+
+  var links = List<Link>()
+  spec var reached = Link { before: 0, after: 0 }
+  for done, pair in pairs {
+    invariant reached
+      == if done == 0 { Link { before: 0, after: 0 } } else { @start_of(pairs[done - 1].plus(1)) }
+    invariant is_alignment(links, reached.before, reached.after)
+
+    (start, end) = (@start_of(pair), @start_of(pair.plus(1)))
+    (one, other) = (keys.before[start.before..end.before], keys.after[start.after..end.after])
+
+    // Most lines are unchanged, and a diff of each would be slow.
+    piece = if one == other {
+      List.filled_by(one.size, i => Link { before: i, after: i })
+    } else {
+      align.equal_keys(one, other)
+    }
+
+    links.append(piece.map(link => {
+      Link { before: start.before + link.before, after: start.after + link.after }
+    }))
+
+    spec reached = end
+  }
+
+  links
+}
+
+fn Outlines.start_of(self, pair: Link) -> Link {
+  proved require pair.is_inside(@before.edges.size, @after.edges.size)
+
+  Link { before: @before.edges[pair.before], after: @after.edges[pair.after] }
+}
