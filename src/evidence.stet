@@ -109,6 +109,17 @@ pub fn by_majority(sequences: Sequences, votes: [Vote]) -> Pairing {
   by_rank(sequences, between_partners(sequences, ranked, scopes))
 }
 
+// The same, but only for names that are used more than once. Any other pair has just the place
+// where it was found in its favor, so it would only hold the next alignment to that place.
+pub fn of_reused_names(sequences: Sequences, votes: [Vote]) -> Pairing {
+  proved require are_about(votes, sequences)
+  claim result.is_about(sequences)
+
+  (old_uses, new_uses) =
+    (sequences.count_uses(sequences.before), sequences.count_uses(sequences.after))
+  by_majority(sequences, votes.filter(vote => old_uses[vote.from] > 1 and new_uses[vote.to] > 1))
+}
+
 // Drops the votes for two locals whose scopes aren't paired with each other.
 fn between_partners(sequences: Sequences, votes: [Vote], scopes: Pairing) -> List<Vote> {
   proved require are_about(votes, sequences) and scopes.is_about(sequences)

@@ -110,3 +110,9 @@ test "a chain of locals is followed within its scope, whatever that's numbered" 
   guide = without_needless_renames(sequences, current, votes, [unchanged])
   expect guide.spelled(sequences) == if unchanged.count == 2 { "b>b b>u" } else { "a>b b>c b>u" }
 }
+
+test "a name that's used just once doesn't keep out a pair of reused ones" {
+  sequences = sequences_of("a a b c", "x y y z")
+  expect by_majority(sequences, votes_in(sequences)).spelled(sequences) == "a>x b>y c>z"
+  expect of_reused_names(sequences, votes_in(sequences)).spelled(sequences) == "a>y"
+}

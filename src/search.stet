@@ -141,14 +141,24 @@ fn improve_by_lines(sequences: Sequences, current: Candidate) -> Candidate? {
   if (other.cost, other.links.size) < (current.cost, current.links.size) { other } else { none }
 }
 
+// This has rounds of its own, since `refine` would give up a line's names to keep its number.
 fn start_from_lines(sequences: Sequences, limit: Int) -> Candidate {
   proved require limit >= 0
   claim result.is_about(sequences)
 
   outlines = Outlines(sequences)
-  (before, after) = keys_under(sequences, Pairing(sequences, []))
-  keys = slide.Keys { before, after }
-  judge_lines(sequences, outlines, keys, outlines.pair_up(keys, limit))
+  var (before, after) = keys_under(sequences, Pairing(sequences, []))
+  var pairs = outlines.pair_up(slide.Keys { before, after }, limit)
+  var best = judge_lines(sequences, outlines, slide.Keys { before, after }, pairs)
+  for _ in 0..max_rounds {
+    (before, after) = keys_under(sequences, evidence.of_reused_names(sequences, best.votes))
+    pairs = outlines.pair_again(slide.Keys { before, after }, pairs)
+    candidate = judge_lines(sequences, outlines, slide.Keys { before, after }, pairs)
+    if candidate.cost >= best.cost { break }
+    best = candidate
+  }
+
+  best
 }
 
 fn judge_lines(

@@ -33,3 +33,10 @@ test "a proposal pairs the names that stay too, but not the pinned ones" {
   expect proposal.pairs == [(:name("a"), :name("x")), (:name("b"), :name("b"))]
   expect proposal.links == List.filled_by(5, i => Link { before: i, after: i })
 }
+
+test "lines that have the same shape are then told apart by their names" {
+  (head, added) = ("%1 = f\n%2 = g\n", "x\nuse %2\nx\n")
+  after = each("{head}{added}x\nuse %1\nx\n", "{head}x\nuse %1\nx\n{added}")
+  sequences = Sequences(listing("{head}use %1\nend %1 %2\n"), listing("{after}end %1 %2\n"), [])
+  expect start_from_lines(sequences, 100).cost == Cost { distance: 12, torn: 0, renames: 0 }
+}

@@ -116,6 +116,16 @@ fn describe_locals(tokens: [Token]) -> List<Local?> {
   locals
 }
 
+// Returns how often each id is in one of the sequences.
+pub fn Sequences.count_uses(self, ids: [Id]) -> List<Int> {
+  proved require every id in ids { @has_id(id) }
+  claim result.size == @tokens.size and every count in result { 0 <= count <= ids.size }
+
+  var counts = List.filled(@tokens.size, 0)
+  for id in ids { counts[id] += 1 }
+  counts
+}
+
 pub fn Sequences.scope(self, id: Id) -> Id? {
   proved require @has_id(id)
 

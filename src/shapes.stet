@@ -15,7 +15,7 @@ pub fn describe(sequences: Sequences, ids: [Id], detail: Detail) -> List<Int> {
   details = match detail {
     :nothing => List.filled(ids.size, 0)
     :distance_to_last_use => distances(ids, sequences.tokens.size)
-    :number_of_uses => use_counts(ids, sequences.tokens.size)
+    :number_of_uses => use_counts(sequences, ids)
   }
 
   List.filled_by(ids.size, i => if sequences.is_renamable(ids[i]) {
@@ -39,11 +39,10 @@ fn distances(ids: [Id], id_count: Size) -> List<Int> {
   found
 }
 
-fn use_counts(ids: [Id], id_count: Size) -> List<Int> {
-  proved require every id in ids { 0 <= id < id_count }
+fn use_counts(sequences: Sequences, ids: [Id]) -> List<Int> {
+  proved require every id in ids { sequences.has_id(id) }
   claim result.size == ids.size and every detail in result { 0 <= detail <= ids.size }
 
-  var counts = List.filled(id_count, 0)
-  for id in ids { counts[id] += 1 }
+  counts = sequences.count_uses(ids)
   ids.map(id => counts[id])
 }

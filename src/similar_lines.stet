@@ -13,6 +13,9 @@ import ./slide { Keys }
 const tries_per_token = 4
 const extra_tries = 1_000_000
 
+// How many lines are tried on each side of a guide that's expected to be nearly right.
+const near_reach = 16
+
 pub data Outlines { before: Outline, after: Outline }
 
 pub spec fn Outlines.are_covered_by(self, keys: Keys) -> Bool {
@@ -42,6 +45,14 @@ pub fn Outlines.pair_up(self, keys: Keys, limit: Int) -> List<Link> {
   line_count = max(before.size, after.size)
   reach = (tries_per_token * (@before.size + @after.size) + extra_tries) / (line_count + 1)
   best_near(before, after, [], min(min(line_count, limit), reach)).links
+}
+
+// The same, for lines that are already paired roughly.
+pub fn Outlines.pair_again(self, keys: Keys, pairs: [Link]) -> List<Link> {
+  proved require @are_covered_by(keys) and @are_aligned_by(pairs)
+  claim @are_aligned_by(result)
+
+  best_near(@before.sketches(keys.before), @after.sketches(keys.after), pairs, near_reach).links
 }
 
 fn best_near(before: [Sketch], after: [Sketch], guide: [Link], reach: Int) -> band.Best {
