@@ -5,7 +5,8 @@ import renamediff { Comparison, Token }
 import ./listings
 
 // `changes` counts the tokens that were added, and two for each line number that changed.
-pub data Addition { before: Text, after: Text, changes: Int }
+// `needs_locals` is true if the numbering starts again in each function.
+pub data Addition { before: Text, after: Text, changes: Int, needs_locals: Bool = false }
 
 // The ways to compare an addition's two listings.
 pub table Way      | is_removal: Bool | has_locals: Bool {
@@ -47,6 +48,8 @@ pub fn check(case: Str, draws: Size, draw: fn(Int) -> Addition) {
   for seed in 0..draws {
     addition = draw(seed)
     for way in Way.all {
+      if addition.needs_locals and not way.has_locals { continue }
+
       comparison = addition.compare(way)
       (excess, breaks) = (changes_in(comparison) - addition.changes, comparison.breaks.size)
       if excess > 0 or breaks > 0 { fail FalseChanges { case, seed, way, excess, breaks } }
@@ -170,7 +173,7 @@ pub fn among_functions(seed: Int, functions: Size) -> Addition {
     after.add("fn f{i}\n{function.after}")
   }
 
-  Addition(before, after)
+  Addition { ..Addition(before, after), needs_locals: true }
 }
 
 // A drawn body, with one of `block` lines put first.
