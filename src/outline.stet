@@ -8,8 +8,14 @@ import ./sequences { Id, Sequences }
 const max_repeats = 16
 
 // `edges` has the start of each line, and then the end of the last.
-pub type Outline { pub readonly edges: List<Int>, pub readonly size: Size, joints: List<Joint> }
+pub type Outline {
+  pub readonly edges: List<Int>,
+  pub readonly size: Size,
+  joints: List<Joint>,
+  is_line_number: List<Bool>,
+}
   claim are_edges(@edges, @size) and @edges.size == @joints.size + 1
+  claim @is_line_number.size == @size
 
 spec fn are_edges(edges: [Int], size: Int) -> Bool {
   every j, edge in edges {
@@ -22,16 +28,26 @@ spec fn are_edges(edges: [Int], size: Int) -> Bool {
 // use.
 data Joint { back: u64 = 0, forward: u64 = 0 }
 
-// `bits` has a bit for each key, and `whole` is a hash of them all.
+// `bits` has a bit for each key but a line number's, and `whole` is a hash of them all.
 pub type Sketch { bits: [u64; 4] = [0; 4], whole: u64 = 0, joint: Joint }
 
-pub fn Outline.new(sequences: Sequences, ids: [Id], lines: Lines) -> Outline {
+// `line_numbers` is indexed by id.
+pub fn Outline.new(sequences: Sequences, ids: [Id], lines: Lines, line_numbers: [Bool]) -> Outline {
   proved require every id in ids { sequences.has_id(id) }
-  proved require lines.marks.size == ids.size
+  proved require lines.marks.size == ids.size and line_numbers.size == sequences.tokens.size
   claim result.size == ids.size
 
   edges = lines.edges(0, ids.size)
-  Outline { joints: joints_of(sequences, ids, edges), edges, size: ids.size }
+  Outline {
+    joints: joints_of(sequences, ids, edges),
+    edges,
+    size: ids.size,
+    is_line_number: List.filled_by(ids.size, i => {
+      // The blanks that pad a number change with it.
+      is_padding = i + 1 < ids.size and sequences.tokens[ids[i]].spelling().ends_with(" ")
+      line_numbers[ids[i]] or (is_padding and line_numbers[ids[i + 1]])
+    }),
+  }
 }
 
 // `ordinal` counts the names that come earlier in the line.
@@ -74,7 +90,7 @@ pub fn Outline.sketches(self, keys: [Int]) -> List<Sketch> {
     var sketch = Sketch { joint: @joints[line] }
     for i in @edges[line]..@edges[line + 1] {
       sketch.whole = mix(sketch.whole, keys[i])
-      sketch.add(keys[i])
+      if not @is_line_number[i] { sketch.add(keys[i]) }
     }
 
     sketch

@@ -16,6 +16,9 @@ const extra_tries = 1_000_000
 // How many lines are tried on each side of a guide that's expected to be nearly right.
 const near_reach = 16
 
+// A number that's more than one in this many tokens is a constant, and not a line's number.
+const constant_share = 250
+
 pub data Outlines { before: Outline, after: Outline }
 
 pub spec fn Outlines.are_covered_by(self, keys: Keys) -> Bool {
@@ -30,10 +33,25 @@ pub spec fn Outlines.are_aligned_by(self, pairs: [Link]) -> Bool {
 pub fn Outlines.new(sequences: Sequences) -> Outlines {
   claim result.before.size == sequences.before.size and result.after.size == sequences.after.size
 
+  numbers = line_numbers(sequences)
   Outlines {
-    before: Outline(sequences, sequences.before, sequences.before_lines),
-    after: Outline(sequences, sequences.after, sequences.after_lines),
+    before: Outline(sequences, sequences.before, sequences.before_lines, numbers),
+    after: Outline(sequences, sequences.after, sequences.after_lines, numbers),
   }
+}
+
+// Says of each id whether it may be a line's number. Those would pair the wrong lines.
+fn line_numbers(sequences: Sequences) -> List<Bool> {
+  claim result.size == sequences.tokens.size
+
+  (old_uses, new_uses) =
+    (sequences.count_uses(sequences.before), sequences.count_uses(sequences.after))
+  limit = 1 + max(sequences.before.size, sequences.after.size) / constant_share
+  List.filled_by(sequences.tokens.size, id => {
+    max(old_uses[id], new_uses[id]) <= limit
+      and sequences.tokens[id] is :fixed(text)
+      and text.bytes.any(byte => byte.is_digit())
+  })
 }
 
 // Returns links between lines. It needn't find an alignment that has more than `limit` changes.

@@ -26,3 +26,12 @@ test "otherwise there are as few gaps as can be" {
 test "an empty sequence has no lines to pair" {
   expect paired_lines("", each("", "a\n")) == [] and paired_lines("a\n", "") == []
 }
+
+test "a line isn't paired by its number, or by the blanks that pad that" {
+  expect paired_lines("  8: a\n  9: b\n", "  8: x\n  9: y\n 10: a\n 11: b\n")
+    == links_of([(0, 2), (1, 3)])
+}
+
+test "a number that's used often counts like any other token" {
+  expect paired_lines("a 4 4\n", "a 8 8\nb 4 4\n") == links_of([(0, 1)])
+}
