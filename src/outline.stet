@@ -28,8 +28,14 @@ spec fn are_edges(edges: [Int], size: Int) -> Bool {
 // use.
 data Joint { back: u64 = 0, forward: u64 = 0 }
 
-// `bits` has a bit for each key but a line number's, and `whole` is a hash of them all.
-pub type Sketch { bits: [u64; 4] = [0; 4], whole: u64 = 0, joint: Joint }
+// `bits` has a bit for each key, and `form` is a hash of them. Both leave out any line number,
+// which only `whole` includes.
+pub type Sketch {
+  bits: [u64; 4] = [0; 4],
+  pub readonly form: u64 = 0,
+  whole: u64 = 0,
+  joint: Joint,
+}
 
 // `line_numbers` is indexed by id.
 pub fn Outline.new(sequences: Sequences, ids: [Id], lines: Lines, line_numbers: [Bool]) -> Outline {
@@ -98,6 +104,7 @@ pub fn Outline.sketches(self, keys: [Int]) -> List<Sketch> {
 }
 
 fn Sketch.add(edit self, key: Int) {
+  @form = mix(@form, key)
   var hash: u64 = 0
   for _ in 0..max_repeats {
     hash = mix(hash, key)
@@ -108,6 +115,11 @@ fn Sketch.add(edit self, key: Int) {
     }
   }
 }
+
+// A hash of how far back a line's names were last used, which no change to fixed tokens can spoil.
+pub fn Sketch.distances(self) -> u64 { @joint.back }
+
+pub fn Sketch.hash(self) -> u64 { mix(@form, @distances()) }
 
 // What it's worth to pair two lines. Being equal counts too, since two keys can share a bit.
 pub fn likeness(one: Sketch, other: Sketch) -> u32 {

@@ -3,6 +3,7 @@
 
 import ./align
 import ./band
+import ./guides
 import ./link { Link, is_alignment }
 import ./outline { Outline, Sketch }
 import ./sequences { Sequences }
@@ -62,7 +63,25 @@ pub fn Outlines.pair_up(self, keys: Keys, limit: Int) -> List<Link> {
   (before, after) = (@before.sketches(keys.before), @after.sketches(keys.after))
   line_count = max(before.size, after.size)
   reach = (tries_per_token * (@before.size + @after.size) + extra_tries) / (line_count + 1)
-  best_near(before, after, [], min(min(line_count, limit), reach)).links
+  needed = min(line_count, limit)
+  if needed <= reach { return best_near(before, after, [], needed).links }
+
+  // Many changes to fixed tokens spoil the first guide, and many added lines spoil the second.
+  // Added copies of the same code can mislead both.
+  candidates = [
+    guides.by_stretches(before.map(line => line.form), after.map(line => line.form)),
+    guides.by_stretches(before.map(line => line.distances()), after.map(line => line.distances())),
+    guides.by_samples(before.map(line => line.hash()), after.map(line => line.hash())),
+  ]
+
+  var rough = best_near(before, after, [], near_reach)
+  for guide in candidates {
+    if guide.is_empty() { continue }
+    other = best_near(before, after, guide, near_reach)
+    if other.worth > rough.worth { rough = other }
+  }
+
+  best_near(before, after, rough.links, reach).links
 }
 
 // The same, for lines that are already paired roughly.
