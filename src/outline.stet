@@ -4,6 +4,9 @@ import ./hashing { mix }
 import ./lines { Lines }
 import ./sequences { Id, Sequences }
 
+// A sketch of more tokens than this would have nearly every bit set.
+const long_line = 200
+
 // How many of a line's equal tokens, such as its blanks, can each have a bit.
 const max_repeats = 16
 
@@ -43,7 +46,7 @@ pub fn Outline.new(sequences: Sequences, ids: [Id], lines: Lines, line_numbers: 
   proved require lines.marks.size == ids.size and line_numbers.size == sequences.tokens.size
   claim result.size == ids.size
 
-  edges = lines.edges(0, ids.size)
+  edges = split(sequences, ids, lines)
   Outline {
     joints: joints_of(sequences, ids, edges),
     edges,
@@ -54,6 +57,31 @@ pub fn Outline.new(sequences: Sequences, ids: [Id], lines: Lines, line_numbers: 
       line_numbers[ids[i]] or (is_padding and line_numbers[ids[i + 1]])
     }),
   }
+}
+
+// A long line, or a sequence's only one, may hold many statements. So it's cut at each new name.
+fn split(sequences: Sequences, ids: [Id], lines: Lines) -> List<Int> {
+  proved require lines.marks.size == ids.size and every id in ids { sequences.has_id(id) }
+  claim are_edges(result, ids.size) and not result.is_empty()
+
+  whole = lines.edges(0, ids.size)
+  var edges = List<Int>(), is_seen = List.filled(sequences.tokens.size, false)
+  for k in 1..whole.size {
+    invariant are_edges(edges, whole[k - 1])
+
+    (start, end) = (whole[k - 1], whole[k])
+    is_cut = whole.size == 2 or end - start > long_line
+    for i in start..end {
+      invariant are_edges(edges, i)
+
+      is_new = sequences.is_renamable(ids[i]) and not is_seen[ids[i]]
+      if i == start or (is_cut and is_new) { edges.push(i) }
+      is_seen[ids[i]] = true
+    }
+  }
+
+  edges.push(ids.size)
+  edges
 }
 
 // `ordinal` counts the names that come earlier in the line.
