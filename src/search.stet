@@ -38,7 +38,12 @@ spec fn Candidate.is_about(self, sequences: Sequences) -> Bool {
 pub fn propose(before: [Token], after: [Token], pinned: [Text]) -> Proposal {
   claim is_alignment(result.links, before.size, after.size)
 
-  sequences = Sequences(before, after, pinned)
+  best_proposal(Sequences(before, after, pinned))
+}
+
+fn best_proposal(sequences: Sequences) -> Proposal {
+  claim sequences.is_aligned_by(result.links)
+
   by_spelling = start_from_spelling(sequences)
   var best = refine(sequences, by_spelling)
   for detail in shapes.Detail.all {
@@ -66,6 +71,19 @@ pub fn propose(before: [Token], after: [Token], pinned: [Text]) -> Proposal {
   }
 
   Proposal { pairs: spell_out(sequences, best.pairing), links: best.links }
+}
+
+// Two lists of pins that agree about each name in the sequences get the same proposal.
+pub proof fn unused_pins_are_ignored(before: [Token], after: [Token], one: [Text], other: [Text]) {
+  require every token in before + after {
+    if token.is_name() { one.has(token.spelling()) == other.has(token.spelling()) }
+  }
+
+  claim identical(Sequences(before, after, one), Sequences(before, after, other))
+  claim if propose(before, after, one) returns first
+      and propose(before, after, other) returns second {
+    first == second
+  }
 }
 
 fn start_from_spelling(sequences: Sequences) -> Candidate {

@@ -49,18 +49,17 @@ pub const any_local = -(1 << 60)
 pub fn Sequences.new(before: [Token], after: [Token], pinned: [Text]) -> Sequences {
   claim result.before.size == before.size and result.after.size == after.size
 
-  var roles = Map<Token, Role>()
-  pins = Set.of(pinned)
-  before_ids = number(edit roles, before, pins)
-  after_ids = number(edit roles, after, pins)
-  tokens = roles.keys()
+  var seen = Map<Token, ()>()
+  before_ids = number(edit seen, before)
+  after_ids = number(edit seen, after)
+  (tokens, pins) = (seen.keys(), Set.of(pinned))
   locals = describe_locals(tokens)
   has_locals = locals.any(local => local is not none)
   Sequences {
     before: before_ids,
     after: after_ids,
     tokens,
-    roles: roles.values(),
+    roles: tokens.map(token => role_of(token, pins)),
     locals,
     has_locals,
     before_lines: Lines(before),
@@ -68,17 +67,15 @@ pub fn Sequences.new(before: [Token], after: [Token], pinned: [Text]) -> Sequenc
   }
 }
 
-// A token's id is its position in `roles`. The search hashes ids, so nothing but the sequences' own
-// tokens may take one.
-fn number(edit roles: Map<Token, Role>, tokens: [Token], pins: Set<Text>) -> List<Id> {
-  claim result.size == tokens.size and roles.size >= (old roles).size
-  claim every id in result { 0 <= id < roles.size }
+// A token's id is its position in `seen`.
+fn number(edit seen: Map<Token, ()>, tokens: [Token]) -> List<Id> {
+  claim result.size == tokens.size and seen.size >= (old seen).size
+  claim every id in result { 0 <= id < seen.size }
+  claim every token, _ in seen { (old seen).has(token) or tokens.has(token) }
 
   var ids = List<Id>()
   ids.reserve(tokens.size)
-  for token in tokens {
-    ids.push(roles.position_or_insert(token, role_of(token, pins)))
-  }
+  for token in tokens { ids.push(seen.position_or_insert(token, ())) }
 
   ids
 }
