@@ -1,7 +1,7 @@
 # Notes
 
 ## Open questions
-None.
+- **Should a true answer win over a shorter false one, where lines are numbered?** It doesn't, since changes are to be counted as before, and the fewest win. If 1,000 numbered lines all have the same operation and one is put first, the true answer has 2,012 changes. Keeping the numbers has about 1,780, nearly all of them breaks, so that's what is shown. Mending it would take counting a changed line number for less when choosing.
 
 ## Rules that must always hold
 A name is a global or a local. A renaming covers the globals, the scope numbers and each scope's locals.

@@ -1,5 +1,7 @@
 # Reviews
 
+Bugs 1 to 4 below have been mended. README.md says which inputs can still do badly.
+
 ## 2027-01-08, at 7776cdb
 I found two bugs, both in which alignment is chosen, and none in folding. Nothing panicked, and every comparison that I applied gave the second sequence.
 
