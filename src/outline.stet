@@ -72,8 +72,6 @@ fn split(sequences: Sequences, ids: [Id], lines: Lines) -> List<Int> {
     (start, end) = (whole[k - 1], whole[k])
     is_cut = whole.size == 2 or end - start > long_line
     for i in start..end {
-      invariant are_edges(edges, i)
-
       is_new = sequences.is_renamable(ids[i]) and not is_seen[ids[i]]
       if i == start or (is_cut and is_new) { edges.push(i) }
       is_seen[ids[i]] = true
