@@ -70,6 +70,7 @@ fn best_proposal(sequences: Sequences) -> Proposal {
     if plain.cost < best.cost { best = plain }
   }
 
+  best = with_trimmed_edits(sequences, best)
   Proposal { pairs: spell_out(sequences, best.pairing), links: best.links }
 }
 
@@ -254,10 +255,28 @@ fn with_whole_lines(sequences: Sequences, take current: Candidate) -> Candidate 
   (links, guide) = mend.torn_lines(sequences, current.links, current.votes, current.pairing)
   if links == current.links and guide == current.pairing { return current }
 
+  mended = follow(sequences, links, guide)
+  if mended.cost < current.cost { mended } else { current }
+}
+
+// Trimming an edit can bring two more names face to face, which may then be paired.
+fn with_trimmed_edits(sequences: Sequences, take current: Candidate) -> Candidate {
+  proved require current.is_about(sequences)
+  claim result.is_about(sequences)
+
+  trimmed = tears.link_trimmed(sequences, current.pairing, current.links)
+  if trimmed == current.links { return current }
+  follow(sequences, replacements.fill_gaps(sequences, trimmed), current.pairing)
+}
+
+// Like `judge`, but keeps each of the guide's pairs that's still linked.
+fn follow(sequences: Sequences, take links: List<Link>, guide: Pairing) -> Candidate {
+  proved require sequences.is_aligned_by(links) and guide.is_about(sequences)
+  claim result.is_about(sequences)
+
   votes = evidence.gather(sequences, links)
   pairing = evidence.following(sequences, votes, guide)
-  cost = cost_of(sequences, links, pairing)
-  if cost < current.cost { Candidate { cost, links, votes, pairing } } else { current }
+  Candidate { cost: cost_of(sequences, links, pairing), links, votes, pairing }
 }
 
 // Aligns the sequences, given a key for each of their tokens.

@@ -1,7 +1,7 @@
-// Counts the torn edits that an alignment would leave.
+// Trims the edits that an alignment would leave, and counts the torn ones.
 
 import ./evidence { Pairing }
-import ./link { Link, rise_between }
+import ./link { Link, is_alignment, rise_between }
 import ./sequences { Sequences }
 
 // Counts those from `start` up to `end`, given the links between the two.
@@ -26,10 +26,21 @@ pub fn count(
   if is_torn(sequences, pairing, next, end) { torn + 1 } else { torn }
 }
 
-// An edit is trimmed to the tokens that it changes, which can tear it. So this trims a gap as
-// `edits.find` will.
+// An edit is trimmed to the tokens that it changes, which can tear it.
 fn is_torn(sequences: Sequences, pairing: Pairing, start: Link, end: Link) -> Bool {
   proved require pairing.is_about(sequences) and sequences.has_span(start, end)
+
+  (from, to) = trim(sequences, pairing, start, end)
+  sequences.before_lines.are_torn_by(from.before, to.before)
+    or sequences.after_lines.are_torn_by(from.after, to.after)
+}
+
+// Trims a gap as `edits.find` will.
+fn trim(sequences: Sequences, pairing: Pairing, start: Link, end: Link) -> (Link, Link) {
+  proved require pairing.is_about(sequences) and sequences.has_span(start, end)
+  claim sequences.has_span(result.0, result.1)
+  claim 0 <= result.0.before - start.before == result.0.after - start.after
+  claim 0 <= end.before - result.1.before == end.after - result.1.after
 
   var from = start, to = end
   while from.before < to.before and from.after < to.after {
@@ -44,8 +55,49 @@ fn is_torn(sequences: Sequences, pairing: Pairing, start: Link, end: Link) -> Bo
     }
   }
 
-  sequences.before_lines.are_torn_by(from.before, to.before)
-    or sequences.after_lines.are_torn_by(from.after, to.after)
+  (from, to)
+}
+
+// Links the tokens that would be trimmed from each edit, and drops any link that's in their way.
+pub fn link_trimmed(sequences: Sequences, pairing: Pairing, links: [Link]) -> List<Link> {
+  proved require pairing.is_about(sequences) and sequences.is_aligned_by(links)
+  claim sequences.is_aligned_by(result)
+
+  var linked = List<Link>(), next = Link { before: 0, after: 0 }, first = 0
+  for i, link in links {
+    invariant is_alignment(linked, next.before, next.after)
+    invariant 0 <= first <= i
+      and next == if first == 0 { Link { before: 0, after: 0 } } else { links[first - 1].plus(1) }
+
+    if not pairing.keeps(sequences, link) { continue }
+    if link != next {
+      linked.append(links_in_gap(sequences, pairing, links[first..i], next, link))
+    }
+
+    linked.push(link)
+    (next, first) = (link.plus(1), i + 1)
+  }
+
+  linked + links_in_gap(sequences, pairing, links[first..], next, sequences.end())
+}
+
+fn links_in_gap(
+  sequences: Sequences,
+  pairing: Pairing,
+  links: [Link],
+  start: Link,
+  end: Link,
+) -> List<Link> {
+  proved require pairing.is_about(sequences) and sequences.has_span(start, end)
+  proved require rise_between(links, start, end)
+  claim rise_between(result, start, end)
+
+  (from, to) = trim(sequences, pairing, start, end)
+  inside = links.filter(
+    link => from.before <= link.before < to.before and from.after <= link.after < to.after
+  )
+  leading = List.filled_by(from.before - start.before, i => start.plus(i))
+  leading + inside + List.filled_by(end.before - to.before, i => to.plus(i))
 }
 
 // Whether these two tokens would be trimmed from the end of an edit. A name with no counterpart

@@ -47,3 +47,7 @@ test "two locals whose scopes have no partners aren't counted on to be trimmed" 
 test "pinned locals that stand in each other's place aren't lost in an edit" {
   expect check(cases.draw(733_924, 25, :with_locals)) succeeds
 }
+
+test "names that face each other once an edit is trimmed are linked" {
+  expect check(cases.draw(584, 200, :with_locals)) succeeds
+}
