@@ -27,7 +27,7 @@ pub fn best_links<T>(
   run_bonus: fn(T, T) -> u32 = no_bonus,
   lead: Int = 0,
 ) -> Best {
-  require guide.all(link => link.before < before.size and link.after < after.size)
+  require if guide.last() is some(last) { last.before < before.size and last.after < after.size }
   proved require is_alignment(guide, before.size, after.size) and 0 <= reach <= 1 << 60
   proved require 0 <= lead <= reach
   claim is_alignment(result.links, before.size, after.size)
