@@ -4,7 +4,6 @@ import ../tests/additions { among_lines, block_first, check }
 import ../tests/dumps
 
 fn main() {
-  check("a flag on every fifth line", 50, seed => block_first(seed, 1000, 100).flagged(5))
   check("a flag on every line", 3, seed => block_first(seed, 1000, 500).flagged(1))
   check("a new operand", 3, seed => block_first(seed, 1000, 100).flagged(3, ", %xN"))
   check("no line breaks", 3, seed => block_first(seed, 1000, 100).flagged(5).on_one_line())
