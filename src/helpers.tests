@@ -1,5 +1,7 @@
+import ./evidence { Vote }
 import ./lexer
 import ./link { Link }
+import ./sequences { Id, Sequences }
 import ./token { Token, name_in }
 
 // Splits a text at its spaces. A word that starts with a lower-case letter is a name, and `x/1` is
@@ -26,6 +28,23 @@ pub fn tokens_of(symbols: [Symbol]) -> List<Token> {
     :plus => Token.fixed("+")
     :fixed_a => Token.fixed("a")
   })
+}
+
+// Splits two texts into `words`, of which `pin` is pinned.
+pub fn sequences_of(before: Str, after: Str) -> Sequences {
+  Sequences(words(before), words(after), ["pin"])
+}
+
+// The votes of an alignment that links each token to the one at the same index.
+pub fn votes_in(sequences: Sequences) -> List<Vote> {
+  evidence.gather(sequences, List.filled_by(sequences.before.size, i => Link {
+    before: i,
+    after: i,
+  }))
+}
+
+pub fn spelled_pair(sequences: Sequences, from: Id, to: Id) -> Text {
+  "{sequences.tokens[from].spelling()}>{sequences.tokens[to].spelling()}"
 }
 
 pub fn links_of(pairs: [(Int, Int)]) -> List<Link> {

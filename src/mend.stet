@@ -3,8 +3,9 @@
 // which isn't worth mending doesn't hold back the others.
 
 import ./align
-import ./evidence { Pairing, Vote }
+import ./evidence { Vote }
 import ./link { Link, is_alignment, rise_between }
+import ./pairing { Pairing, is_known }
 import ./replacements
 import ./sequences { Id, Sequences, any_name }
 import ./tears
@@ -170,7 +171,7 @@ fn Tally.switch(
   var saved = i128(@pairing.savings(sequences, other) - @pairing.savings(sequences, links))
   @recount(sequences, links, other)
 
-  var changes = List<evidence.Change>()
+  var changes = List<Change>()
   for i, link in other {
     (from, to) = (sequences.before[link.before], sequences.after[link.after])
     if not (sequences.can_pair(from, to) and @pairing.allows(sequences, from, to)) { continue }
@@ -179,7 +180,7 @@ fn Tally.switch(
     wins_tie = i == 0 and link != block.start and tears.is_trimmed(sequences, @pairing, block.start)
     gain = @count(from, to) - @count(from, @pairing.new_of[from]) - @count(@pairing.old_of[to], to)
     if gain > 0 or (gain == 0 and wins_tie) {
-      changes.push(@pairing.pair_anew(sequences, from, to))
+      changes.push(pair_anew(edit @pairing, sequences, from, to))
       saved += gain
     }
   }
@@ -187,7 +188,7 @@ fn Tally.switch(
   mended = torn - @torn(sequences, block, other)
   if saved + mended > 0 or (saved + mended == 0 and mended > 0) { return true }
 
-  for change in reverse changes { @pairing.undo(sequences, change) }
+  for change in reverse changes { undo(edit @pairing, sequences, change) }
   @recount(sequences, other, links)
   false
 }
@@ -211,5 +212,51 @@ fn Tally.recount(edit self, sequences: Sequences, dropped: [Link], added: [Link]
 
   for link in added {
     @counts.increment((sequences.before[link.before], sequences.after[link.after]))
+  }
+}
+
+// Two names that were paired, and the counterparts that they had until then. `pairs_scopes` is
+// true if that made partners of their scopes.
+data Change { from: Id, to: Id, former_to: Id?, former_from: Id?, pairs_scopes: Bool }
+
+spec fn Change.is_about(self, sequences: Sequences) -> Bool {
+  sequences.has_id(@from)
+    and sequences.has_id(@to)
+    and is_known(@former_to, sequences)
+    and is_known(@former_from, sequences)
+}
+
+// Pairs two names, and frees their counterparts.
+fn pair_anew(edit pairing: Pairing, sequences: Sequences, from: Id, to: Id) -> Change {
+  proved require pairing.is_about(sequences) and sequences.has_id(from) and sequences.has_id(to)
+  claim pairing.is_about(sequences) and result.is_about(sequences)
+
+  pairs_scopes = sequences.scope(from) is some(scope) and not pairing.new_scopes.has(scope)
+  change = Change {
+    from,
+    to,
+    former_to: pairing.new_of[from],
+    former_from: pairing.old_of[to],
+    pairs_scopes,
+  }
+
+  if change.former_to is some(id) { pairing.old_of[id] = none }
+  if change.former_from is some(id) { pairing.new_of[id] = none }
+  pairing.pair(sequences, from, to)
+  change
+}
+
+fn undo(edit pairing: Pairing, sequences: Sequences, change: Change) {
+  proved require pairing.is_about(sequences) and change.is_about(sequences)
+  claim pairing.is_about(sequences)
+
+  pairing.new_of[change.from] = change.former_to
+  pairing.old_of[change.to] = change.former_from
+  if change.former_to is some(id) { pairing.old_of[id] = change.from }
+  if change.former_from is some(id) { pairing.new_of[id] = change.to }
+  if change.pairs_scopes
+      and sequences.scope(change.from) is some(scope)
+      and pairing.new_scopes.swap_remove(scope) is some(partner) {
+    _ = pairing.taken_scopes.swap_remove(partner)
   }
 }

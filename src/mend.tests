@@ -1,11 +1,12 @@
-import ./helpers { links_of, listing, repeated, repeated_links }
+import ./helpers { links_of, listing, repeated, repeated_links, sequences_of, votes_in }
+import ./pair_names
 
 // Mends an ordinary diff, and spells the tokens of the second listing that are left unlinked.
 fn unlinked(before: Str, after: Str) -> Text {
   sequences = Sequences(listing(before), listing(after), [])
   plain = align.equal_keys(sequences.before, sequences.after)
   votes = evidence.gather(sequences, plain)
-  (links, _) = torn_lines(sequences, plain, votes, evidence.by_majority(sequences, votes))
+  (links, _) = torn_lines(sequences, plain, votes, pair_names.by_majority(sequences, votes))
 
   var tokens = listing(after)
   for link in reverse links { _ = tokens.remove(link.after) }
@@ -44,4 +45,13 @@ test "mending takes linear time" {
   torn = repeated_links([(0, 0), (1, 3), (2, 4)], (3, 5))
   (links, _) = torn_lines(sequences, torn, [], Pairing(sequences, []))
   expect links == repeated_links([(0, 2), (1, 3), (2, 4)], (3, 5))
+}
+
+test "undoing a pair frees its scopes, unless they were partners already" {
+  sequences = sequences_of("a/1 b/1", "x/2 y/2")
+  start = Pairing(sequences, votes_in(sequences)[..each(0, 1)])
+  var pairing = copy start
+  change = pair_anew(edit pairing, sequences, sequences.before[1], sequences.after[1])
+  undo(edit pairing, sequences, change)
+  expect pairing == start
 }

@@ -2,9 +2,11 @@
 // choice here can make a comparison longer, but not wrong.
 
 import ./align { Weighted }
+import ./evidence { Vote }
 import ./link { Link, is_alignment }
-import ./evidence { Pairing, Vote }
 import ./mend
+import ./pair_names
+import ./pairing { Pairing }
 import ./plain_diff
 import ./replacements
 import ./sections
@@ -102,7 +104,7 @@ fn keep_spellings(sequences: Sequences, take links: List<Link>) -> Candidate {
   claim result.is_about(sequences)
 
   votes = evidence.gather(sequences, links)
-  pairing = evidence.favoring_spelling(sequences, votes)
+  pairing = pair_names.favoring_spelling(sequences, votes)
   Candidate { cost: cost_of(sequences, links, pairing), links, votes, pairing }
 }
 
@@ -142,7 +144,7 @@ fn improve(sequences: Sequences, current: Candidate) -> Candidate? {
   if realigned.cost < current.cost { return realigned }
 
   // An alignment favors the pairs that it was made for, so a rival that still ties is often right.
-  rivals = evidence.favoring_rivals(sequences, current.votes, current.pairing)
+  rivals = pair_names.favoring_rivals(sequences, current.votes, current.pairing)
   if rivals == current.pairing { return none }
   challenger = realign(sequences, rivals)
   if challenger.cost < current.cost { challenger } else { none }
@@ -170,7 +172,7 @@ fn start_from_lines(sequences: Sequences, limit: Int) -> Candidate {
   var pairs = outlines.pair_up(slide.Keys { before, after }, limit)
   var best = judge_lines(sequences, outlines, slide.Keys { before, after }, pairs)
   for _ in 0..max_rounds {
-    (before, after) = keys_under(sequences, evidence.of_reused_names(sequences, best.votes))
+    (before, after) = keys_under(sequences, pair_names.if_reused(sequences, best.votes))
     pairs = outlines.pair_again(slide.Keys { before, after }, pairs)
     candidate = judge_lines(sequences, outlines, slide.Keys { before, after }, pairs)
     if candidate.cost >= best.cost { break }
@@ -199,7 +201,8 @@ fn restore_spellings(sequences: Sequences, current: Candidate, plain: Candidate)
   proved require current.is_about(sequences) and plain.is_about(sequences)
   claim if result is some(better) { better.is_about(sequences) }
 
-  guide = evidence.without_needless_renames(sequences, current.pairing, current.votes, plain.votes)
+  guide =
+    pair_names.without_needless_renames(sequences, current.pairing, current.votes, plain.votes)
   if guide == current.pairing { return none }
 
   other = realign(sequences, guide)
@@ -238,7 +241,7 @@ fn judge(sequences: Sequences, take links: List<Link>) -> Candidate {
   claim result.is_about(sequences)
 
   votes = evidence.gather(sequences, links)
-  pairing = evidence.by_majority(sequences, votes)
+  pairing = pair_names.by_majority(sequences, votes)
   with_whole_lines(sequences, Candidate {
     cost: cost_of(sequences, links, pairing),
     links,
@@ -275,7 +278,7 @@ fn follow(sequences: Sequences, take links: List<Link>, guide: Pairing) -> Candi
   claim result.is_about(sequences)
 
   votes = evidence.gather(sequences, links)
-  pairing = evidence.following(sequences, votes, guide)
+  pairing = pair_names.following(sequences, votes, guide)
   Candidate { cost: cost_of(sequences, links, pairing), links, votes, pairing }
 }
 

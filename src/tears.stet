@@ -1,7 +1,7 @@
 // Trims the edits that an alignment would leave, and counts the torn ones.
 
-import ./evidence { Pairing }
 import ./link { Link, is_alignment, rise_between }
+import ./pairing { Pairing }
 import ./sequences { Sequences }
 
 // Counts those from `start` up to `end`, given the links between the two.
