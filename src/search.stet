@@ -3,6 +3,7 @@
 
 import ./align { Weighted }
 import ./evidence { Vote }
+import ./keys { Keys }
 import ./link { Link, is_alignment }
 import ./mend
 import ./pair_names
@@ -10,7 +11,7 @@ import ./pairing { Pairing }
 import ./plain_diff
 import ./replacements
 import ./sections
-import ./sequences { Sequences, any_name }
+import ./sequences { Sequences }
 import ./shapes
 import ./similar_lines { Outlines }
 import ./slide
@@ -92,9 +93,7 @@ pub proof fn unused_pins_are_ignored(before: [Token], after: [Token], one: [Text
 fn start_from_spelling(sequences: Sequences) -> Candidate {
   claim result.is_about(sequences)
 
-  before = sequences.before.map(id => sequences.spelling(id))
-  after = sequences.after.map(id => sequences.spelling(id))
-  links = link_by(sequences, before, after)
+  links = link_by(sequences, Keys.by_spelling(sequences))
   if sequences.has_locals { judge(sequences, links) } else { keep_spellings(sequences, links) }
 }
 
@@ -111,18 +110,15 @@ fn keep_spellings(sequences: Sequences, take links: List<Link>) -> Candidate {
 fn start_from_shape(sequences: Sequences, detail: shapes.Detail) -> Candidate {
   claim result.is_about(sequences)
 
-  before = shapes.describe(sequences, sequences.before, detail)
-  after = shapes.describe(sequences, sequences.after, detail)
-  judge(sequences, link_by(sequences, before, after))
+  judge(sequences, link_by(sequences, Keys.by_shape(sequences, detail)))
 }
 
 fn start_from_sections(sequences: Sequences) -> Candidate {
   claim result.is_about(sequences)
 
-  before = shapes.describe(sequences, sequences.before, :nothing)
-  after = shapes.describe(sequences, sequences.after, :nothing)
-  equal = align.equal_keys_between(before, after, sections.matching_starts(sequences))
-  judge(sequences, adjusted(sequences, slide.Keys { before, after }, equal))
+  keys = Keys.by_shape(sequences, :nothing)
+  equal = align.equal_keys_between(keys.before, keys.after, sections.matching_starts(sequences))
+  judge(sequences, adjusted(sequences, keys, equal))
 }
 
 // Alternates between realigning and pairing, until that stops helping.
@@ -168,13 +164,13 @@ fn start_from_lines(sequences: Sequences, limit: Int) -> Candidate {
   claim result.is_about(sequences)
 
   outlines = Outlines(sequences)
-  var (before, after) = keys_under(sequences, Pairing(sequences, []))
-  var pairs = outlines.pair_up(slide.Keys { before, after }, limit)
-  var best = judge_lines(sequences, outlines, slide.Keys { before, after }, pairs)
+  var keys = Keys.by_shape(sequences, :nothing)
+  var pairs = outlines.pair_up(keys, limit)
+  var best = judge_lines(sequences, outlines, keys, pairs)
   for _ in 0..max_rounds {
-    (before, after) = keys_under(sequences, pair_names.if_reused(sequences, best.votes))
-    pairs = outlines.pair_again(slide.Keys { before, after }, pairs)
-    candidate = judge_lines(sequences, outlines, slide.Keys { before, after }, pairs)
+    keys = Keys.by_pairing(sequences, pair_names.if_reused(sequences, best.votes))
+    pairs = outlines.pair_again(keys, pairs)
+    candidate = judge_lines(sequences, outlines, keys, pairs)
     if candidate.cost >= best.cost { break }
     best = candidate
   }
@@ -182,12 +178,7 @@ fn start_from_lines(sequences: Sequences, limit: Int) -> Candidate {
   best
 }
 
-fn judge_lines(
-  sequences: Sequences,
-  outlines: Outlines,
-  keys: slide.Keys,
-  pairs: [Link],
-) -> Candidate {
+fn judge_lines(sequences: Sequences, outlines: Outlines, keys: Keys, pairs: [Link]) -> Candidate {
   proved require keys.cover(sequences) and outlines.are_covered_by(keys)
   proved require outlines.are_aligned_by(pairs)
   claim result.is_about(sequences)
@@ -221,18 +212,7 @@ fn realign(sequences: Sequences, guide: Pairing) -> Candidate {
   proved require guide.is_about(sequences)
   claim result.is_about(sequences)
 
-  (before, after) = keys_under(sequences, guide)
-  judge(sequences, link_by(sequences, before, after))
-}
-
-// A name that the guide pairs matches only its counterpart, and the others all match each other.
-fn keys_under(sequences: Sequences, guide: Pairing) -> (List<Int>, List<Int>) {
-  proved require guide.is_about(sequences)
-  claim result.0.size == sequences.before.size and result.1.size == sequences.after.size
-
-  before = sequences.before.map(id => guide.new_of[id] else sequences.shape(id))
-  after = sequences.after.map(id => if guide.old_of[id] is none { sequences.shape(id) } else { id })
-  (before, after)
+  judge(sequences, link_by(sequences, Keys.by_pairing(sequences, guide)))
 }
 
 // Pairs the names as an alignment suggests.
@@ -283,15 +263,15 @@ fn follow(sequences: Sequences, take links: List<Link>, guide: Pairing) -> Candi
 }
 
 // Aligns the sequences, given a key for each of their tokens.
-fn link_by(sequences: Sequences, before: [Int], after: [Int]) -> List<Link> {
-  proved require before.size == sequences.before.size and after.size == sequences.after.size
+fn link_by(sequences: Sequences, keys: Keys) -> List<Link> {
+  proved require keys.cover(sequences)
   claim sequences.is_aligned_by(result)
 
-  adjusted(sequences, slide.Keys { before, after }, align.equal_keys(before, after))
+  adjusted(sequences, keys, align.equal_keys(keys.before, keys.after))
 }
 
 // Adds the names that replace each other to the links between equal keys, and places each gap.
-fn adjusted(sequences: Sequences, keys: slide.Keys, equal: [Link]) -> List<Link> {
+fn adjusted(sequences: Sequences, keys: Keys, equal: [Link]) -> List<Link> {
   proved require keys.cover(sequences) and sequences.is_aligned_by(equal)
   claim sequences.is_aligned_by(result)
 

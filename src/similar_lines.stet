@@ -4,10 +4,10 @@
 import ./align
 import ./band
 import ./guides
+import ./keys { Keys }
 import ./link { Link, is_alignment }
 import ./outline { Outline, Sketch }
 import ./sequences { Sequences }
-import ./slide { Keys }
 
 // How many pairs of lines are tried on each side of a guide, so that the time is in proportion to
 // the number of tokens. With the extra ones, every pair is tried for up to about a thousand lines.

@@ -1,11 +1,9 @@
 import ./helpers { links_of, listing }
-import ./shapes
 
 fn paired_lines(before: Str, after: Str) -> List<Link> {
   sequences = Sequences(listing(before), listing(after), [])
-  first = shapes.describe(sequences, sequences.before, :nothing)
-  second = shapes.describe(sequences, sequences.after, :nothing)
-  Outlines(sequences).pair_up(Keys { before: first, after: second }, first.size + second.size)
+  limit = sequences.before.size + sequences.after.size
+  Outlines(sequences).pair_up(Keys.by_shape(sequences, :nothing), limit)
 }
 
 test "a changed line is paired with the one that's most like it" {

@@ -2,15 +2,9 @@
 // later, and the wrong choice pairs one line's name with the next line's.
 
 import ./align
+import ./keys { Keys }
 import ./link { Link, Step, is_run, is_walk }
 import ./sequences { Sequences }
-
-// A key for each token of the two sequences. A link matches if its two keys are equal.
-pub data Keys { before: [Int], after: [Int] }
-
-pub spec fn Keys.cover(self, sequences: Sequences) -> Bool {
-  @before.size == sequences.before.size and @after.size == sequences.after.size
-}
 
 // Moves each gap to where the most links match. In a tie, it prefers the start of a line.
 pub fn gaps(edit links: [Link], sequences: Sequences, keys: Keys) {
@@ -58,8 +52,8 @@ fn best_pull(sequences: Sequences, previous: Link, run: [Link], step: Step, keys
   for i, link in run {
     moved = previous.plus((i + 1) * step)
     if not sequences.are_alike(moved) { break }
-    if keys.before[moved.before] == keys.after[moved.after] { gain += 1 }
-    if keys.before[link.before] == keys.after[link.after] { gain -= 1 }
+    if keys.match_at(moved) { gain += 1 }
+    if keys.match_at(link) { gain -= 1 }
 
     // Pulling a whole run joins two edits into one.
     score = (gain, i == run.size - 1 or is_at_line_edge(sequences, moved, step))
