@@ -2,10 +2,9 @@
 // choice here can make a comparison longer, but not wrong.
 
 import ./align { Weighted }
-import ./evidence { Vote }
+import ./candidate { Candidate, cheaper, judge }
 import ./keys { Keys }
 import ./link { Link, is_alignment }
-import ./mend
 import ./pair_names
 import ./pairing { Pairing }
 import ./plain_diff
@@ -24,57 +23,10 @@ const max_rounds = 8
 // `pairs` has each old name that has a counterpart, and that counterpart.
 pub data Proposal { pairs: List<(Token, Token)>, links: List<Link> }
 
-// `distance` counts the tokens that are removed, added or replaced, and one more for each torn
-// edit. The other two only break ties.
-type Cost { distance: Int, torn: Int, renames: Int }
-
-Cost is Ordered
-
-type Candidate { cost: Cost, links: List<Link>, votes: List<Vote>, pairing: Pairing }
-
-spec fn Candidate.is_about(self, sequences: Sequences) -> Bool {
-  sequences.is_aligned_by(@links)
-    and evidence.are_about(@votes, sequences)
-    and @pairing.is_about(sequences)
-}
-
 pub fn propose(before: [Token], after: [Token], pinned: [Text]) -> Proposal {
   claim is_alignment(result.links, before.size, after.size)
 
   best_proposal(Sequences(before, after, pinned))
-}
-
-fn best_proposal(sequences: Sequences) -> Proposal {
-  claim sequences.is_aligned_by(result.links)
-
-  by_spelling = start_from_spelling(sequences)
-  var best = refine(sequences, by_spelling)
-  for detail in shapes.Detail.all {
-    candidate = refine(sequences, start_from_shape(sequences, detail))
-    if candidate.cost < best.cost { best = candidate }
-  }
-
-  if sequences.has_locals {
-    candidate = refine(sequences, start_from_sections(sequences))
-    if candidate.cost < best.cost { best = candidate }
-  }
-
-  if restore_spellings(sequences, best, by_spelling) is some(restored) { best = restored }
-  if improve_by_lines(sequences, best) is some(better) {
-    best = restore_spellings(sequences, better, by_spelling) else better
-  }
-
-  // Adjusting an ordinary diff saves tokens, but can tear a line that it had whole. With locals,
-  // that diff also goes by the scope numbers, which nothing above has looked at.
-  if sequences.has_locals
-      or best.cost.distance > i128(by_spelling.cost.distance) - by_spelling.cost.torn {
-    links = plain_diff.kept_items(sequences.before, sequences.after)
-    plain = keep_spellings(sequences, replacements.fill_gaps(sequences, links))
-    if plain.cost < best.cost { best = plain }
-  }
-
-  best = with_trimmed_edits(sequences, best)
-  Proposal { pairs: spell_out(sequences, best.pairing), links: best.links }
 }
 
 // Two lists of pins that agree about each name in the sequences get the same proposal.
@@ -90,21 +42,105 @@ pub proof fn unused_pins_are_ignored(before: [Token], after: [Token], one: [Text
   }
 }
 
+// The order of the stages matters. Each of the first three keeps the earlier answer in a tie, and
+// the second and third go by that answer's cost to skip work. The fourth settles whichever won.
+fn best_proposal(sequences: Sequences) -> Proposal {
+  claim sequences.is_aligned_by(result.links)
+
+  by_spelling = start_from_spelling(sequences)
+  var best = search_by_tokens(sequences, by_spelling)
+  best = try_similar_lines(sequences, best, by_spelling)
+  best = try_ordinary_diff(sequences, best, by_spelling)
+  best = settle_trimming(sequences, best)
+  Proposal { pairs: spell_out(sequences, best.pairing), links: best.links }
+}
+
+// Stage 1 diffs the tokens in several ways, refines each, and takes the cheapest.
+fn search_by_tokens(sequences: Sequences, by_spelling: Candidate) -> Candidate {
+  proved require by_spelling.is_about(sequences)
+  claim result.is_about(sequences)
+
+  var best = refine(sequences, by_spelling)
+  for detail in shapes.Detail.all {
+    best = cheaper(best, refine(sequences, start_from_shape(sequences, detail)))
+  }
+
+  // Only locals divide a sequence into sections.
+  if sequences.has_locals {
+    best = cheaper(best, refine(sequences, start_from_sections(sequences)))
+  }
+
+  restore_spellings(sequences, best, by_spelling)
+}
+
+// Stage 2 starts again from lines that resemble each other, which a diff of tokens can miss.
+fn try_similar_lines(
+  sequences: Sequences,
+  take best: Candidate,
+  by_spelling: Candidate,
+) -> Candidate {
+  proved require best.is_about(sequences) and by_spelling.is_about(sequences)
+  claim result.is_about(sequences)
+
+  // Nothing is shorter than only adding, or only removing.
+  if best.cost.distance <= (sequences.before.size - sequences.after.size).abs() { return best }
+
+  // At the same cost, fewer links means that fewer names are replaced.
+  other = search_by_lines(sequences, best.cost.distance)
+  if (other.cost, other.links.size) >= (best.cost, best.links.size) { return best }
+
+  // This answer owes nothing to stage 1, so it lacks the spellings that were restored there.
+  restore_spellings(sequences, other, by_spelling)
+}
+
+// Stage 3 sees to it that no answer is longer than an ordinary diff.
+fn try_ordinary_diff(
+  sequences: Sequences,
+  take best: Candidate,
+  by_spelling: Candidate,
+) -> Candidate {
+  proved require best.is_about(sequences)
+  claim result.is_about(sequences)
+
+  if ordinary_diff_floor(sequences, by_spelling) is some(floor) and best.cost.distance <= floor {
+    return best
+  }
+
+  links = plain_diff.kept_items(sequences.before, sequences.after)
+  cheaper(best, Candidate(sequences, replacements.fill_gaps(sequences, links), :unchanged))
+}
+
+// Returns a distance that an ordinary diff can't go below, if that's known without running it.
+// `by_spelling` is that diff after adjusting, which only saves tokens, but can tear a line that was
+// whole. So its torn edits are left out. With locals it's another diff, which ignores their scopes.
+fn ordinary_diff_floor(sequences: Sequences, by_spelling: Candidate) -> i128? {
+  if sequences.has_locals { none } else { i128(by_spelling.cost.distance) - by_spelling.cost.torn }
+}
+
+// Stage 4 links the tokens that will be trimmed from each edit, and pairs any names that then face
+// each other. There are no costs to compare, since `edits.find` trims the edits in any case.
+fn settle_trimming(sequences: Sequences, take best: Candidate) -> Candidate {
+  proved require best.is_about(sequences)
+  claim result.is_about(sequences)
+
+  trimmed = tears.link_trimmed(sequences, best.pairing, best.links)
+  if trimmed == best.links { return best }
+
+  links = replacements.fill_gaps(sequences, trimmed)
+  Candidate(sequences, links, :guide(best.pairing))
+}
+
+// Lines up the names that are spelled alike. A global is then paired with itself, but a local's
+// scope may have a new number, so it takes a majority to find its partner.
 fn start_from_spelling(sequences: Sequences) -> Candidate {
   claim result.is_about(sequences)
 
   links = link_by(sequences, Keys.by_spelling(sequences))
-  if sequences.has_locals { judge(sequences, links) } else { keep_spellings(sequences, links) }
-}
-
-// Given the links of an ordinary diff, the result is no longer than that diff.
-fn keep_spellings(sequences: Sequences, take links: List<Link>) -> Candidate {
-  proved require sequences.is_aligned_by(links)
-  claim result.is_about(sequences)
-
-  votes = evidence.gather(sequences, links)
-  pairing = pair_names.favoring_spelling(sequences, votes)
-  Candidate { cost: cost_of(sequences, links, pairing), links, votes, pairing }
+  if sequences.has_locals {
+    judge(sequences, links)
+  } else {
+    Candidate(sequences, links, :unchanged)
+  }
 }
 
 fn start_from_shape(sequences: Sequences, detail: shapes.Detail) -> Candidate {
@@ -146,20 +182,15 @@ fn improve(sequences: Sequences, current: Candidate) -> Candidate? {
   if challenger.cost < current.cost { challenger } else { none }
 }
 
-// Tries pairing whole lines in place of a diff.
-fn improve_by_lines(sequences: Sequences, current: Candidate) -> Candidate? {
-  claim if result is some(better) { better.is_about(sequences) }
+fn realign(sequences: Sequences, guide: Pairing) -> Candidate {
+  proved require guide.is_about(sequences)
+  claim result.is_about(sequences)
 
-  // Nothing is shorter than only adding, or only removing.
-  if current.cost.distance <= (sequences.before.size - sequences.after.size).abs() { return none }
-
-  // At the same cost, fewer links means that fewer names are replaced.
-  other = start_from_lines(sequences, current.cost.distance)
-  if (other.cost, other.links.size) < (current.cost, current.links.size) { other } else { none }
+  judge(sequences, link_by(sequences, Keys.by_pairing(sequences, guide)))
 }
 
 // This has rounds of its own, since `refine` would give up a line's names to keep its number.
-fn start_from_lines(sequences: Sequences, limit: Int) -> Candidate {
+fn search_by_lines(sequences: Sequences, limit: Int) -> Candidate {
   proved require limit >= 0
   claim result.is_about(sequences)
 
@@ -188,13 +219,18 @@ fn judge_lines(sequences: Sequences, outlines: Outlines, keys: Keys, pairs: [Lin
 
 // Shapes can't tell a list of names that gained an item from one whose names all moved along. This
 // goes back to the old spellings wherever that costs nothing.
-fn restore_spellings(sequences: Sequences, current: Candidate, plain: Candidate) -> Candidate? {
-  proved require current.is_about(sequences) and plain.is_about(sequences)
-  claim if result is some(better) { better.is_about(sequences) }
+fn restore_spellings(
+  sequences: Sequences,
+  take current: Candidate,
+  by_spelling: Candidate,
+) -> Candidate {
+  proved require current.is_about(sequences) and by_spelling.is_about(sequences)
+  claim result.is_about(sequences)
 
-  guide =
-    pair_names.without_needless_renames(sequences, current.pairing, current.votes, plain.votes)
-  if guide == current.pairing { return none }
+  guide = pair_names.without_needless_renames(
+    sequences, current.pairing, current.votes, by_spelling.votes,
+  )
+  if guide == current.pairing { return current }
 
   other = realign(sequences, guide)
   proposed = other.links.map(link => other.pairing.saving(sequences, link))
@@ -204,62 +240,7 @@ fn restore_spellings(sequences: Sequences, current: Candidate, plain: Candidate)
     Weighted { links: current.links, weights: existing },
   )
 
-  restored = judge(sequences, links)
-  if restored.cost < current.cost { restored } else { none }
-}
-
-fn realign(sequences: Sequences, guide: Pairing) -> Candidate {
-  proved require guide.is_about(sequences)
-  claim result.is_about(sequences)
-
-  judge(sequences, link_by(sequences, Keys.by_pairing(sequences, guide)))
-}
-
-// Pairs the names as an alignment suggests.
-fn judge(sequences: Sequences, take links: List<Link>) -> Candidate {
-  proved require sequences.is_aligned_by(links)
-  claim result.is_about(sequences)
-
-  votes = evidence.gather(sequences, links)
-  pairing = pair_names.by_majority(sequences, votes)
-  with_whole_lines(sequences, Candidate {
-    cost: cost_of(sequences, links, pairing),
-    links,
-    votes,
-    pairing,
-  })
-}
-
-fn with_whole_lines(sequences: Sequences, take current: Candidate) -> Candidate {
-  proved require current.is_about(sequences)
-  claim result.is_about(sequences)
-
-  if current.cost.torn == 0 { return current }
-  (links, guide) = mend.torn_lines(sequences, current.links, current.votes, current.pairing)
-  if links == current.links and guide == current.pairing { return current }
-
-  mended = follow(sequences, links, guide)
-  if mended.cost < current.cost { mended } else { current }
-}
-
-// Trimming an edit can bring two more names face to face, which may then be paired.
-fn with_trimmed_edits(sequences: Sequences, take current: Candidate) -> Candidate {
-  proved require current.is_about(sequences)
-  claim result.is_about(sequences)
-
-  trimmed = tears.link_trimmed(sequences, current.pairing, current.links)
-  if trimmed == current.links { return current }
-  follow(sequences, replacements.fill_gaps(sequences, trimmed), current.pairing)
-}
-
-// Like `judge`, but keeps each of the guide's pairs that's still linked.
-fn follow(sequences: Sequences, take links: List<Link>, guide: Pairing) -> Candidate {
-  proved require sequences.is_aligned_by(links) and guide.is_about(sequences)
-  claim result.is_about(sequences)
-
-  votes = evidence.gather(sequences, links)
-  pairing = pair_names.following(sequences, votes, guide)
-  Candidate { cost: cost_of(sequences, links, pairing), links, votes, pairing }
+  cheaper(current, judge(sequences, links))
 }
 
 // Aligns the sequences, given a key for each of their tokens.
@@ -280,20 +261,6 @@ fn adjusted(sequences: Sequences, keys: Keys, equal: [Link]) -> List<Link> {
 
   // Sliding can bring two names face to face in a gap.
   replacements.fill_gaps(sequences, links)
-}
-
-fn cost_of(sequences: Sequences, links: [Link], pairing: Pairing) -> Cost {
-  proved require sequences.is_aligned_by(links) and pairing.is_about(sequences)
-
-  var renames = 0
-  for from, to in pairing.new_of {
-    if to is some(id) and sequences.is_respelled(from, id) { renames += 1 }
-  }
-
-  token_count = sequences.before.size + sequences.after.size
-  savings = pairing.savings(sequences, links)
-  torn = tears.count(sequences, pairing, links, Link { before: 0, after: 0 }, sequences.end())
-  Cost { distance: token_count - savings + torn, torn, renames }
 }
 
 fn spell_out(sequences: Sequences, pairing: Pairing) -> List<(Token, Token)> {

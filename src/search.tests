@@ -1,11 +1,6 @@
+import ./candidate { Cost }
+import ./evidence { Vote }
 import ./helpers { listing, words }
-
-test "a cost counts the tokens that are removed, added or replaced, and then the renames" {
-  sequences = Sequences(words("a a a b pin + X"), words("x x y b z + Y Z"), ["pin"])
-  links = List.filled_by(6, i => Link { before: i, after: i })
-  expect judge(sequences, links).cost == Cost { distance: 5, torn: 0, renames: 1 }
-  expect Cost { distance: 1, torn: 1, renames: 9 } < Cost { distance: 2, torn: 0, renames: 0 }
-}
 
 test "a torn edit is one more change, and in a tie it counts for more than renames" {
   sequences = Sequences(listing("%1 = f\n"), listing("%1 = g\n%2 = f\n"), ["%1"])
@@ -38,5 +33,5 @@ test "lines that have the same shape are then told apart by their names" {
   (head, added) = ("%1 = f\n%2 = g\n", "x\nuse %2\nx\n")
   after = each("{head}{added}x\nuse %1\nx\n", "{head}x\nuse %1\nx\n{added}")
   sequences = Sequences(listing("{head}use %1\nend %1 %2\n"), listing("{after}end %1 %2\n"), [])
-  expect start_from_lines(sequences, 100).cost == Cost { distance: 12, torn: 0, renames: 0 }
+  expect search_by_lines(sequences, 100).cost == Cost { distance: 12, torn: 0, renames: 0 }
 }
