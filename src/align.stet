@@ -1,8 +1,9 @@
 // Lines up two lists of keys.
 
 import ./anchors
-import ./link { Link, Step, is_alignment, is_run, is_walk, rise }
+import ./link { Link, Step, is_alignment, rise }
 import ./plain_diff
+import ./runs
 
 // The diff package promises a shortest diff only up to this many changes.
 const exact_diff_limit = 500
@@ -35,11 +36,23 @@ fn joined(take found: List<Link>, before: [Int], after: [Int]) -> List<Link> {
   claim is_alignment(result, before.size, after.size)
 
   var links = found
-  join_runs(edit links, before, after, Link { before: -1, after: -1 }, 1)
-  links.reverse()
-  join_runs(edit links, before, after, Link { before: before.size, after: after.size }, -1)
-  links.reverse()
+  end = Link { before: before.size, after: after.size }
+  runs.pull_both_ways(edit links, end, (previous, run, step) => {
+    joining_pull(before, after, previous, run, step)
+  })
+
   links
+}
+
+// A whole run is pulled up against the previous one if its keys match there too. A diff often
+// matches a few tokens with their like in the middle of an added line, which would split the edit
+// and pair the wrong names.
+fn joining_pull(before: [Int], after: [Int], previous: Link, run: [Link], step: Step) -> Int {
+  proved require runs.can_pull(previous, run, step, before.size, after.size)
+  claim 0 <= result <= run.size
+
+  moved = List.filled_by(run.size, i => previous.plus((i + 1) * step))
+  if moved.all(link => before[link.before] == after[link.after]) { run.size } else { 0 }
 }
 
 fn diff_in_pieces(before: [Int], after: [Int], cuts: [Link]) -> List<Link> {
@@ -60,57 +73,6 @@ fn diff_in_pieces(before: [Int], after: [Int], cuts: [Link]) -> List<Link> {
   }
 
   links
-}
-
-// Moves each run of links up against the previous one, or against `edge`, if its keys match there
-// too. A diff often matches a few tokens with their like in the middle of an added line, which
-// would split the edit and pair the wrong names. `step` is -1 if the links are in reverse.
-fn join_runs(edit links: [Link], before: [Int], after: [Int], edge: Link, step: Step) {
-  proved require is_walk(links, before.size, after.size, step)
-  proved require edge.is_edge(before.size, after.size, step)
-  claim is_walk(links, before.size, after.size, step)
-
-  var start = 0, previous = edge
-  while start < links.size {
-    invariant previous == if start == 0 { edge } else { links[start - 1] }
-
-    size = run_size(links[start..], step)
-    moved = List.filled_by(size, i => previous.plus((i + 1) * step))
-    if moved.all(link => before[link.before] == after[link.after]) {
-      pull(edit links, start, size, previous, step)
-    }
-
-    start += size
-    previous = links[start - 1]
-  }
-}
-
-// Moves `count` links, from the one at `start`, so that they follow `previous` with no gap.
-pub fn pull(edit links: [Link], start: Size, count: Size, previous: Link, step: Step) {
-  proved require start + count <= links.size
-  proved require -1 <= previous.before <= 1 << 56 and -1 <= previous.after <= 1 << 56
-  claim every k, link in links {
-    if start <= k < start + count {
-      link.is_steps_from(previous, k - start + 1, step)
-    } else {
-      link == (old links)[k]
-    }
-  }
-
-  for i in 0..count { links[start + i] = previous.plus((i + 1) * step) }
-}
-
-// Counts the links, from the first, that have no gap between them.
-pub fn run_size(links: [Link], step: Step = 1) -> Int {
-  require not links.is_empty()
-  proved require every link in links { link.is_inside(1 << 56, 1 << 56) }
-  claim 1 <= result <= links.size
-  claim is_run(links[..result], step)
-
-  var size = 1
-  while size < links.size and links[size] == links[size - 1].plus(step) { size += 1 }
-
-  size
 }
 
 // An alignment, and what each of its links is worth.

@@ -70,13 +70,13 @@ test "joining runs takes linear time, in either direction, whether they move or 
   filler = if can_move { 1 } else { 2 }
   (before, after) = (repeated([1]), repeated([filler, 1, filler]))
   var links = repeated_links([(0, 1)], (1, 3))
-  if step == 1 {
-    join_runs(edit links, before, after, Link { before: -1, after: -1 }, 1)
-  } else {
-    links.reverse()
-    join_runs(edit links, before, after, Link { before: before.size, after: after.size }, -1)
-    links.reverse()
-  }
+  end = Link { before: before.size, after: after.size }
+  if step == -1 { links.reverse() }
+  runs.pull_runs(edit links, end, step, (previous, run, _) => {
+    joining_pull(before, after, previous, run, step)
+  })
+
+  if step == -1 { links.reverse() }
 
   joined = repeated_links([(0, if step == 1 { 0 } else { 2 * many_runs })], (1, 1))
   expect links == if can_move { joined } else { repeated_links([(0, 1)], (1, 3)) }

@@ -1,7 +1,7 @@
 // Finds the places where one name was replaced by another, which a diff leaves in its gaps.
 
-import ./align
 import ./link { Link, Step, is_alignment }
+import ./runs { run_size }
 import ./sequences { Sequences }
 
 // Adds links between tokens that stand in the same place in a gap and are alike.
@@ -14,7 +14,7 @@ pub fn link_up(sequences: Sequences, links: [Link]) -> List<Link> {
   while not rest.is_empty() {
     invariant sequences.has_span(gap_start, rest.first() else end)
 
-    run = rest[..align.run_size(rest)]
+    run = rest[..run_size(rest)]
     rest = rest[run.size..]
     next = rest.first() else end
     if is_detour(sequences, gap_start, run, next) {
