@@ -64,15 +64,40 @@ fn diff_in_pieces(before: [Int], after: [Int], cuts: [Link]) -> List<Link> {
   for end in ends {
     invariant is_alignment(links, start.before, start.after)
 
-    piece = plain_diff.kept_items(before[start.before..end.before], after[start.after..end.after])
-    links.append(piece.map(link => {
-      Link { before: start.before + link.before, after: start.after + link.after }
-    }))
-
+    (one, other) = (before[start.before..end.before], after[start.after..end.after])
+    link_piece(edit links, start, one, other, plain_diff.kept_items)
     start = end
   }
 
   links
+}
+
+// Diffs the keys of a piece that begins at `start`, and adds its links to those that come before
+// it.
+pub fn link_piece(
+  edit links: List<Link>,
+  start: Link,
+  before: [Int],
+  after: [Int],
+  diff: fn([Int], [Int]) -> List<Link>,
+) {
+  proved require start.is_inside(1 << 57, 1 << 57)
+    and is_alignment(links, start.before, start.after)
+  claim is_alignment(links, start.before + before.size, start.after + after.size)
+  claim every link in links {
+    (old links).has(link) or (start.before <= link.before and start.after <= link.after)
+  }
+
+  // Most pieces are unchanged, and a diff of each would be slow.
+  piece = if before == after {
+    List.filled_by(before.size, i => Link { before: i, after: i })
+  } else {
+    diff(before, after)
+  }
+
+  links.append(piece.map(link => {
+    Link { before: start.before + link.before, after: start.after + link.after }
+  }))
 }
 
 // An alignment, and what each of its links is worth.

@@ -1,7 +1,7 @@
 // Two ways to line up long lists of hashes roughly, so that only a band around that need be tried.
 
 import ./hashing { mix }
-import ./link { Link, is_alignment }
+import ./link { Link, is_alignment, rise_below }
 import ./plain_diff
 
 // A diff is exact for more changes than this, which leaves room for some to be removals.
@@ -93,9 +93,7 @@ pub fn by_samples(before: [u64], after: [u64]) -> List<Link> {
 }
 
 fn indexes_up_to(hashes: [u64], highest: u64) -> List<Int> {
-  claim every j, later in result {
-    0 <= later < hashes.size and every i in 0..j { result[i] < later }
-  }
+  claim rise_below(result, hashes.size)
 
   var indexes = List<Int>()
   for i, hash in hashes {

@@ -39,6 +39,13 @@ pub spec fn rise_between(links: [Link], start: Link, end: Link) -> Bool {
   }
 }
 
+// Whether some indexes could be one side of an alignment, in a sequence whose size is `end`.
+pub spec fn rise_below(indexes: [Int], end: Int) -> Bool {
+  every j, later in indexes {
+    0 <= later < end and every i in 0..j { indexes[i] < later }
+  }
+}
+
 pub spec fn Link.is_inside(self, before_size: Int, after_size: Int) -> Bool {
   0 <= @before < before_size and 0 <= @after < after_size
 }

@@ -135,13 +135,9 @@ fn line_by_line(sequences: Sequences, block: Block, side: Side) -> List<Link> {
     })
 
     start = Link { before: before[i + k - 1], after: after[j + k - 1] }
-    piece = align.equal_keys(
-      likenesses(sequences, sequences.before[start.before..before[i + k]]),
-      likenesses(sequences, sequences.after[start.after..after[j + k]]),
-    )
-    links.append(piece.map(link => {
-      Link { before: start.before + link.before, after: start.after + link.after }
-    }))
+    one = likenesses(sequences, sequences.before[start.before..before[i + k]])
+    other = likenesses(sequences, sequences.after[start.after..after[j + k]])
+    align.link_piece(edit links, start, one, other, align.equal_keys)
   }
 
   links

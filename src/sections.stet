@@ -4,7 +4,7 @@
 import ./align
 import ./band
 import ./hashing { multiplier }
-import ./link { Link }
+import ./link { Link, rise_below }
 import ./sequences { Id, Sequences }
 
 // How many pairs of sections are tried on each side of a guide. It depends on the number of tokens,
@@ -61,12 +61,6 @@ fn split(sequences: Sequences, ids: [Id]) -> Sections {
     k => sketch_of(sequences, ids[starts[k]..starts.get(k + 1) else ids.size]),
   )
   Sections { starts, sketches }
-}
-
-spec fn rise_below(indexes: [Int], end: Int) -> Bool {
-  every j, later in indexes {
-    0 <= later < end and every i in 0..j { indexes[i] < later }
-  }
 }
 
 fn sketch_of(sequences: Sequences, ids: [Id]) -> Sketch {

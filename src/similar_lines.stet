@@ -113,18 +113,7 @@ pub fn Outlines.link_tokens(self, keys: Keys, pairs: [Link]) -> List<Link> {
 
     (start, end) = (@start_of(pair), @start_of(pair.plus(1)))
     (one, other) = (keys.before[start.before..end.before], keys.after[start.after..end.after])
-
-    // Most lines are unchanged, and a diff of each would be slow.
-    piece = if one == other {
-      List.filled_by(one.size, i => Link { before: i, after: i })
-    } else {
-      align.equal_keys(one, other)
-    }
-
-    links.append(piece.map(link => {
-      Link { before: start.before + link.before, after: start.after + link.after }
-    }))
-
+    align.link_piece(edit links, start, one, other, align.equal_keys)
     spec reached = end
   }
 
