@@ -12,12 +12,12 @@ import ./src/exact
 import ./src/findings
 import ./src/folding
 import ./src/lexer
+import ./src/lines/sole_edit
 import ./src/link { Link }
 import ./src/numbered
 import ./src/renaming { Renaming }
 import ./src/search
 import ./src/token
-import ./src/whole_lines
 
 pub type Token = token.Token
 pub type ScopePair = findings.ScopePair
@@ -126,7 +126,7 @@ pub fn compare(before: [Token], after: [Token], pinned: [Text] = []) -> Comparis
 
   // If the only change is one run of added or removed lines, no edit is torn.
   claim every place: Int {
-    if whole_lines.differ_at(before, after, pinned, place) {
+    if sole_edit.differ_at(before, after, pinned, place) {
       every change in result.edits { not edits.is_torn(change, before, after) }
     }
   }
@@ -205,7 +205,7 @@ fn choose(before: [Token], after: [Token], pinned: [Text]) -> (Renaming, List<Li
   changes = edits.find(before, after, renaming, links)
 
   // No answer is shorter than one run of whole lines, but the search's may be as good.
-  if whole_lines.find(before, after, pinned) is some((found, change)) {
+  if sole_edit.find(before, after, pinned) is some((found, change)) {
     is_better = edits.has_torn(changes, before, after)
       or sizes(before, found, [change]) < sizes(before, renaming, changes)
     if is_better { return (found, [], [change]) }

@@ -1,12 +1,12 @@
 // One answer that the search could give, and what it costs.
 
 import ./evidence { Vote }
+import ./lines/count_torn { count_torn_edits }
+import ./lines/mend_torn { mend_torn_edits }
 import ./link { Link }
-import ./mend
 import ./pair_names
 import ./pairing { Pairing }
 import ./sequences { Sequences }
-import ./tears
 
 // `distance` counts the tokens that are removed, added or replaced, and one more for each torn
 // edit. The other two only break ties.
@@ -55,7 +55,7 @@ pub fn judge(sequences: Sequences, take links: List<Link>) -> Candidate {
   found = Candidate(sequences, links, :majority)
   if found.cost.torn == 0 { return found }
 
-  (mended, guide) = mend.torn_lines(sequences, found.links, found.votes, found.pairing)
+  (mended, guide) = mend_torn_edits(sequences, found.links, found.votes, found.pairing)
   if mended == found.links and guide == found.pairing { return found }
 
   other = Candidate(sequences, mended, :guide(guide))
@@ -77,6 +77,6 @@ fn cost_of(sequences: Sequences, links: [Link], pairing: Pairing) -> Cost {
 
   token_count = sequences.before.size + sequences.after.size
   savings = pairing.savings(sequences, links)
-  torn = tears.count(sequences, pairing, links, Link { before: 0, after: 0 }, sequences.end())
+  torn = count_torn_edits(sequences, pairing, links, Link { before: 0, after: 0 }, sequences.end())
   Cost { distance: token_count - savings + torn, torn, renames }
 }

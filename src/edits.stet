@@ -1,6 +1,6 @@
 // The changes that remain after renaming: reading them off an alignment, and applying them.
 
-import ./lines { Lines }
+import ./lines/boundaries { Lines }
 import ./link { Link, is_alignment }
 import ./renaming { Renaming }
 import ./token { Token, quoted }
@@ -161,8 +161,8 @@ pub spec fn is_tight(change: Edit, renaming: Renaming) -> Bool {
 }
 
 pub spec fn is_torn(change: Edit, before: [Token], after: [Token]) -> Bool {
-  lines.is_torn_run(before, change.before_index, change.before_index + change.removed.size)
-    or lines.is_torn_run(after, change.after_index, change.after_index + change.added.size)
+  boundaries.is_torn_run(before, change.before_index, change.before_index + change.removed.size)
+    or boundaries.is_torn_run(after, change.after_index, change.after_index + change.added.size)
 }
 
 // Whether one of the edits removes the token at this index.

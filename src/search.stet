@@ -4,6 +4,7 @@
 import ./align { Weighted }
 import ./candidate { Candidate, cheaper, judge }
 import ./keys { Keys }
+import ./lines/pair_similar { Outlines }
 import ./link { Link, is_alignment }
 import ./pair_names
 import ./pairing { Pairing }
@@ -12,10 +13,9 @@ import ./replacements
 import ./sections
 import ./sequences { Sequences }
 import ./shapes
-import ./similar_lines { Outlines }
 import ./slide
-import ./tears
 import ./token { Token }
+import ./trimming
 
 // Related sequences settle in a few rounds. Unrelated ones could go on gaining a token at a time.
 const max_rounds = 8
@@ -123,7 +123,7 @@ fn settle_trimming(sequences: Sequences, take best: Candidate) -> Candidate {
   proved require best.is_about(sequences)
   claim result.is_about(sequences)
 
-  trimmed = tears.link_trimmed(sequences, best.pairing, best.links)
+  trimmed = trimming.link_trimmed(sequences, best.pairing, best.links)
   if trimmed == best.links { return best }
 
   links = replacements.fill_gaps(sequences, trimmed)

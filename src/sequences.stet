@@ -1,6 +1,6 @@
 // The two sequences with a number in place of each token, which is how the search sees them.
 
-import ./lines { Lines }
+import ./lines/boundaries { Lines }
 import ./link { Link, is_alignment }
 import ./token { Token }
 

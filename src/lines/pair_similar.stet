@@ -1,13 +1,13 @@
 // Lines up whole lines, by how alike they are. A diff of tokens loses its place among very many
 // changes, and can't tell which of two equally short answers keeps each name with its uses.
 
-import ./align
-import ./band
-import ./guides
-import ./keys { Keys }
-import ./link { Link, is_alignment }
-import ./outline { Outline, Sketch }
-import ./sequences { Sequences }
+import ../align
+import ../band
+import ../guides
+import ../keys { Keys }
+import ../link { Link, is_alignment }
+import ../sequences { Sequences }
+import ./sketches { Outline, Sketch }
 
 // How many pairs of lines are tried on each side of a guide, so that the time is in proportion to
 // the number of tokens. With the extra ones, every pair is tried for up to about a thousand lines.
@@ -96,7 +96,7 @@ fn best_near(before: [Sketch], after: [Sketch], guide: [Link], reach: Int) -> ba
   proved require is_alignment(guide, before.size, after.size) and 0 <= reach <= 1 << 60
   claim is_alignment(result.links, before.size, after.size)
 
-  band.best_links(before, after, guide, reach, outline.likeness, outline.run_bonus, lead: reach)
+  band.best_links(before, after, guide, reach, sketches.likeness, sketches.run_bonus, lead: reach)
 }
 
 // Links the tokens that have equal keys, within each pair of lines.

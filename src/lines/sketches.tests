@@ -1,4 +1,4 @@
-import ./helpers { listing }
+import ../helpers { listing }
 
 fn edges_of(text: Str) -> List<Int> {
   sequences = Sequences(listing(text), [], [])

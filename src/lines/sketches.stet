@@ -1,8 +1,8 @@
 // Sums up each line of one sequence in a few words, so that two lines are quick to compare.
 
-import ./hashing { mix }
-import ./lines { Lines }
-import ./sequences { Id, Sequences }
+import ../hashing { mix }
+import ../sequences { Id, Sequences }
+import ./boundaries { Lines }
 
 // A sketch of more tokens than this would have nearly every bit set.
 const long_line = 200

@@ -1,4 +1,4 @@
-import ./helpers { links_of, listing }
+import ../helpers { links_of, listing }
 
 fn paired_lines(before: Str, after: Str) -> List<Link> {
   sequences = Sequences(listing(before), listing(after), [])

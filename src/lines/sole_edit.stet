@@ -1,12 +1,12 @@
 // Recognizes sequences that differ only by a renaming and one run of whole lines. The search can
 // miss that answer, so the promise that such a line is never torn doesn't depend on it.
 
-import ./edits { Edit }
-import ./exact
-import ./lines { Lines, is_whole_run }
-import ./link { Link }
-import ./renaming { Renaming }
-import ./token { Token }
+import ../edits { Edit }
+import ../exact
+import ../link { Link }
+import ../renaming { Renaming }
+import ../token { Token }
+import ./boundaries { Lines, is_whole_run }
 
 // Whether the longer sequence has whole lines at `place`, without which only a renaming is left.
 pub spec fn differ_at(before: [Token], after: [Token], pinned: [Text], place: Int) -> Bool {

@@ -1,12 +1,12 @@
-import ./helpers { links_of, listing, repeated, repeated_links, sequences_of, votes_in }
-import ./pair_names
+import ../helpers { links_of, listing, repeated, repeated_links, sequences_of, votes_in }
+import ../pair_names
 
 // Mends an ordinary diff, and spells the tokens of the second listing that are left unlinked.
 fn unlinked(before: Str, after: Str) -> Text {
   sequences = Sequences(listing(before), listing(after), [])
   plain = align.equal_keys(sequences.before, sequences.after)
   votes = evidence.gather(sequences, plain)
-  (links, _) = torn_lines(sequences, plain, votes, pair_names.by_majority(sequences, votes))
+  (links, _) = mend_torn_edits(sequences, plain, votes, pair_names.by_majority(sequences, votes))
 
   var tokens = listing(after)
   for link in reverse links { _ = tokens.remove(link.after) }
@@ -28,14 +28,14 @@ test "a name that's given up elsewhere counts against mending" {
 test "a line that's scattered over added lines is found in the gap after them" {
   sequences = Sequences(listing("(a)\nend"), listing("(\n-a)\nb\n(a)\nend"), [])
   scattered = links_of([(0, 0), (1, 3), (2, 4), (3, 5), (4, 12)])
-  (links, _) = torn_lines(sequences, scattered, [], Pairing(sequences, []))
+  (links, _) = mend_torn_edits(sequences, scattered, [], Pairing(sequences, []))
   expect links.map(link => link.after) == [8, 9, 10, 11, 12]
 }
 
 test "so are two lines" {
   sequences = Sequences(listing("(a)\n[b]\n"), listing("(\n-a)\n[\n-b]\n(a)\n[b]\n"), [])
   scattered = links_of([(0, 0), (1, 3), (2, 4), (3, 5), (4, 6), (5, 9), (6, 10), (7, 11)])
-  (links, _) = torn_lines(sequences, scattered, [], Pairing(sequences, []))
+  (links, _) = mend_torn_edits(sequences, scattered, [], Pairing(sequences, []))
   expect links.map(link => link.after) == [12, 13, 14, 15, 16, 17, 18, 19]
 }
 
@@ -43,7 +43,7 @@ test "mending takes linear time" {
   (before, after) = (listing("(a\n"), listing("(\n(a\n"))
   sequences = Sequences(repeated(before), repeated(after), [])
   torn = repeated_links([(0, 0), (1, 3), (2, 4)], (3, 5))
-  (links, _) = torn_lines(sequences, torn, [], Pairing(sequences, []))
+  (links, _) = mend_torn_edits(sequences, torn, [], Pairing(sequences, []))
   expect links == repeated_links([(0, 2), (1, 3), (2, 4)], (3, 5))
 }
 

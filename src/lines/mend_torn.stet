@@ -2,13 +2,14 @@
 // the search wouldn't find by changing each in turn. Each place is decided by itself, so that one
 // which isn't worth mending doesn't hold back the others.
 
-import ./align
-import ./evidence { Vote }
-import ./link { Link, is_alignment, rise_between }
-import ./pairing { Pairing, is_known }
-import ./replacements
-import ./sequences { Id, Sequences, any_name }
-import ./tears
+import ../align
+import ../evidence { Vote }
+import ../link { Link, is_alignment, rise_between }
+import ../pairing { Pairing, is_known }
+import ../replacements
+import ../sequences { Id, Sequences, any_name }
+import ../trimming
+import ./count_torn { count_torn_edits }
 
 // The lines from one linked line break to the next.
 data Block { start: Link, end: Link }
@@ -20,7 +21,7 @@ type Side = top | bottom
 type Tally { pairing: Pairing, counts: Map<(Id, Id), Int> }
 
 // Returns the mended alignment, and the pairing that it was made for.
-pub fn torn_lines(
+pub fn mend_torn_edits(
   sequences: Sequences,
   links: [Link],
   votes: [Vote],
@@ -173,7 +174,8 @@ fn Tally.switch(
     if not (sequences.can_pair(from, to) and @pairing.allows(sequences, from, to)) { continue }
 
     // While the block's first tokens are paired, trimming tears the edit again. So they lose a tie.
-    wins_tie = i == 0 and link != block.start and tears.is_trimmed(sequences, @pairing, block.start)
+    wins_tie =
+      i == 0 and link != block.start and trimming.is_trimmed(sequences, @pairing, block.start)
     gain = @count(from, to) - @count(from, @pairing.new_of[from]) - @count(@pairing.old_of[to], to)
     if gain > 0 or (gain == 0 and wins_tie) {
       changes.push(pair_anew(edit @pairing, sequences, from, to))
@@ -192,7 +194,7 @@ fn Tally.switch(
 fn Tally.torn(self, sequences: Sequences, block: Block, links: [Link]) -> Size {
   proved require block.holds(sequences, links) and @pairing.is_about(sequences)
 
-  tears.count(sequences, @pairing, links, block.start, block.end)
+  count_torn_edits(sequences, @pairing, links, block.start, block.end)
 }
 
 fn Tally.count(self, from: Id?, to: Id?) -> i128 {

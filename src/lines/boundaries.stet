@@ -1,6 +1,6 @@
 // Where lines start, and which runs of tokens tear one.
 
-import ./token { Token }
+import ../token { Token }
 
 // Whether a token starts with a line break, and whether it ends with one.
 pub data Mark { starts_break: Bool, ends_line: Bool }
