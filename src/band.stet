@@ -27,6 +27,8 @@ pub fn best_links<T>(
   run_bonus: fn(T, T) -> u32 = no_bonus,
   lead: Int = 0,
 ) -> Best {
+  // This repeats part of the `proved require`, which never runs. A thorough test damages the lists
+  // that band.tests passes, and only a check that runs tells it that no caller passes such a guide.
   require if guide.last() is some(last) { last.before < before.size and last.after < after.size }
   proved require is_alignment(guide, before.size, after.size) and 0 <= reach <= 1 << 60
   proved require 0 <= lead <= reach
@@ -69,6 +71,8 @@ pub fn best_links<T>(
 
 pub fn no_bonus<T>(_one: T, _other: T) -> u32 { 0 }
 
+// `max` also looks for a NaN or a negative zero, which no total is. With it, `best_links` can take
+// 1.6 times as long.
 fn larger(one: F64, other: F64) -> F64 {
   if one > other { one } else { other }
 }

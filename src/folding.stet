@@ -4,7 +4,7 @@ import json { quote }
 import ./findings { Rename }
 import ./numbered { Number, Step, step_between }
 import ./renaming { Renaming }
-import ./spans { Place, Span, place_of }
+import ./spans { Slot, Span, slot_of }
 import ./token { Token, quoted_name }
 
 const min_rows = 3
@@ -60,10 +60,10 @@ pub spec fn TableRow.covers(self, name: Token) -> Bool {
 }
 
 pub spec fn Fold.covers(self, name: Token) -> Bool {
-  place_of(name) is some(place)
-    and place.scope == @scope
-    and place.stem == @stem
-    and @lowest <= place.number <= @highest
+  slot_of(name) is some(slot)
+    and slot.scope == @scope
+    and slot.stem == @stem
+    and @lowest <= slot.number <= @highest
 }
 
 // Whether each row of the full table is covered by exactly one row of the folded table.
@@ -142,27 +142,25 @@ pub fn step_of(name: Token, renaming: Renaming) -> Step? {
   step_between(name.spelling(), renaming.new_token(name).spelling())
 }
 
-fn steps_of(names: [Token], renaming: Renaming) -> Map<Place, Step?> {
+fn steps_of(names: [Token], renaming: Renaming) -> Map<Slot, Step?> {
   claim every name in names {
-    if place_of(name) is some(place) {
-      result.get(place) is some(step) and step == step_of(name, renaming)
+    if slot_of(name) is some(slot) {
+      result.get(slot) is some(step) and step == step_of(name, renaming)
     }
   }
 
-  var steps = Map<Place, Step?>()
+  var steps = Map<Slot, Step?>()
   for name in names {
-    place = place_of(name) else continue
-    steps[place] = step_of(name, renaming)
+    slot = slot_of(name) else continue
+    steps[slot] = step_of(name, renaming)
   }
 
   steps
 }
 
-fn span_of(row: Rename, found: Map<Place, Span>) -> Span? {
-  found.get(try place_of(row.old_token()))
-}
+fn span_of(row: Rename, found: Map<Slot, Span>) -> Span? { found.get(try slot_of(row.old_token())) }
 
-fn count_rows(rows: [Rename], found: Map<Place, Span>) -> Map<Span, Int> {
+fn count_rows(rows: [Rename], found: Map<Slot, Span>) -> Map<Span, Int> {
   var sizes = Map<Span, Int>()
   for row in rows {
     if span_of(row, found) is some(span) { sizes.increment(span) }
@@ -177,14 +175,14 @@ type Group = alone(Rename) | within(Span)
 spec fn Group.covers(self, name: Token) -> Bool {
   match self {
     :alone(row) => row.old_token() == name
-    :within(span) => place_of(name) is some(place) and span.covers(place)
+    :within(span) => slot_of(name) is some(slot) and span.covers(slot)
   }
 }
 
 // The groups are in the order of their earliest rows.
 fn group_rows(
   rows: [Rename],
-  found: Map<Place, Span>,
+  found: Map<Slot, Span>,
   sizes: Map<Span, Int>,
 ) -> Map<Group, List<Rename>> {
   proved require rows.all_distinct(row => row.old_token())
@@ -257,7 +255,7 @@ fn group_rows(
   groups
 }
 
-fn group_of(row: Rename, found: Map<Place, Span>, sizes: Map<Span, Int>) -> Group {
+fn group_of(row: Rename, found: Map<Slot, Span>, sizes: Map<Span, Int>) -> Group {
   if span_of(row, found) is some(span) and sizes.get(span) is some(size) and size >= min_rows {
     :within(span)
   } else {

@@ -14,11 +14,11 @@ const tries_per_token = 8
 const extra_tries = 4_000_000
 
 // A section's tokens, counted by a hash of each one's shape and the three before it.
-type Sketch = [u16; 32]
+type Histogram = [u16; 32]
 
 // A section ends with a local if the next local is in another scope. So a function's first line is
 // in its own section, unless that has no locals.
-type Sections { starts: List<Int>, sketches: List<Sketch> }
+type Sections { starts: List<Int>, histograms: List<Histogram> }
 
 // Returns the starts of sections that resemble each other.
 pub fn matching_starts(sequences: Sequences) -> List<Link> {
@@ -27,16 +27,16 @@ pub fn matching_starts(sequences: Sequences) -> List<Link> {
   (before, after) = (split(sequences, sequences.before), split(sequences, sequences.after))
   if before.starts.is_empty() { return [] }
 
-  var numbers = Map<Sketch, Int>()
-  before_keys = before.sketches.map(sketch => numbers.get_or_insert(sketch, numbers.size))
-  after_keys = after.sketches.map(sketch => numbers.get_or_insert(sketch, numbers.size))
+  var numbers = Map<Histogram, Int>()
+  before_keys = before.histograms.map(histogram => numbers.get_or_insert(histogram, numbers.size))
+  after_keys = after.histograms.map(histogram => numbers.get_or_insert(histogram, numbers.size))
   unchanged = align.equal_keys(before_keys, after_keys)
 
   reach = (tries_per_token * sequences.before.size + extra_tries) / before.starts.size
-  guided = band.best_links(before.sketches, after.sketches, unchanged, reach, tokens_in_common)
+  guided = band.best_links(before.histograms, after.histograms, unchanged, reach, tokens_in_common)
 
   // Where most sections have changed, that diff loses its way too. Then a straight line is better.
-  straight = band.best_links(before.sketches, after.sketches, [], reach, tokens_in_common)
+  straight = band.best_links(before.histograms, after.histograms, [], reach, tokens_in_common)
   best = if straight.worth > guided.worth { straight } else { guided }
   best.links.map(link => {
     Link { before: before.starts[link.before], after: after.starts[link.after] }
@@ -45,7 +45,7 @@ pub fn matching_starts(sequences: Sequences) -> List<Link> {
 
 fn split(sequences: Sequences, ids: [Id]) -> Sections {
   proved require every id in ids { sequences.has_id(id) }
-  claim result.sketches.size == result.starts.size and rise_below(result.starts, ids.size)
+  claim result.histograms.size == result.starts.size and rise_below(result.starts, ids.size)
 
   var starts = List<Int>(), scope: Id? = none, end = 0
   for i, id in ids {
@@ -56,29 +56,29 @@ fn split(sequences: Sequences, ids: [Id]) -> Sections {
     (scope, end) = (found, i + 1)
   }
 
-  sketches = List.filled_by(
+  histograms = List.filled_by(
     starts.size,
-    k => sketch_of(sequences, ids[starts[k]..starts.get(k + 1) else ids.size]),
+    k => histogram_of(sequences, ids[starts[k]..starts.get(k + 1) else ids.size]),
   )
-  Sections { starts, sketches }
+  Sections { starts, histograms }
 }
 
-fn sketch_of(sequences: Sequences, ids: [Id]) -> Sketch {
+fn histogram_of(sequences: Sequences, ids: [Id]) -> Histogram {
   proved require every id in ids { sequences.has_id(id) }
 
-  var sketch: Sketch = [0; 32], recent: u64 = 0
+  var histogram: Histogram = [0; 32], recent: u64 = 0
   for id in ids {
     recent = (recent <<% 16) ^ ((u64.wrap(sequences.shape(id)) *% multiplier) >> 48)
-    edit count = sketch[Int((recent *% multiplier) >> 59)]
+    edit count = histogram[Int((recent *% multiplier) >> 59)]
 
     // A count only fills up in a section of over 65,000 tokens, and then it still says "very many".
     count = count.saturating_add(1)
   }
 
-  sketch
+  histogram
 }
 
-fn tokens_in_common(one: Sketch, other: Sketch) -> u32 {
+fn tokens_in_common(one: Histogram, other: Histogram) -> u32 {
   var total: u32 = 0
   for i, count in one { total += min(count, other[i]) }
   total

@@ -2,11 +2,9 @@ import ./helpers { words }
 
 // Lists the span of each name, or `-` if it has none.
 fn spans_of(names: Str, steps: [Step?]) -> Text {
-  places = words(names).filter_map(place_of)
-  spans = find(Map.of_pairs(List.filled_by(places.size, i => (places[i], steps[i]))))
-  places
-    .map(place => spans.get(place).map(span => "{span.lowest}..{span.highest}") else "-")
-    .join(" ")
+  slots = words(names).filter_map(slot_of)
+  spans = find(Map.of_pairs(List.filled_by(slots.size, i => (slots[i], steps[i]))))
+  slots.map(slot => spans.get(slot).map(span => "{span.lowest}..{span.highest}") else "-").join(" ")
 }
 
 test "a span takes its names in any order, and reaches over skipped numbers" {

@@ -136,8 +136,8 @@ fn line_by_line(sequences: Sequences, block: Block, side: Side) -> List<Link> {
     })
 
     start = Link { before: before[i + k - 1], after: after[j + k - 1] }
-    one = likenesses(sequences, sequences.before[start.before..before[i + k]])
-    other = likenesses(sequences, sequences.after[start.after..after[j + k]])
+    one = nameless_keys(sequences, sequences.before[start.before..before[i + k]])
+    other = nameless_keys(sequences, sequences.after[start.after..after[j + k]])
     align.link_piece(edit links, start, one, other, align.equal_keys)
   }
 
@@ -145,7 +145,7 @@ fn line_by_line(sequences: Sequences, block: Block, side: Side) -> List<Link> {
 }
 
 // Keys by which any name matches any other, even if it's pinned.
-fn likenesses(sequences: Sequences, ids: [Id]) -> List<Int> {
+fn nameless_keys(sequences: Sequences, ids: [Id]) -> List<Int> {
   proved require every id in ids { sequences.has_id(id) }
 
   ids.map(id => if sequences.roles[id] == :fixed { id } else { any_name })

@@ -96,7 +96,7 @@ fn best_near(before: [Sketch], after: [Sketch], guide: [Link], reach: Int) -> ba
   proved require is_alignment(guide, before.size, after.size) and 0 <= reach <= 1 << 60
   claim is_alignment(result.links, before.size, after.size)
 
-  band.best_links(before, after, guide, reach, sketches.likeness, sketches.run_bonus, lead: reach)
+  band.best_links(before, after, guide, reach, sketches.pair_worth, sketches.run_bonus, lead: reach)
 }
 
 // Links the tokens that have equal keys, within each pair of lines.

@@ -10,6 +10,18 @@ const long_line = 200
 // How many of a line's equal tokens, such as its blanks, can each have a bit.
 const max_repeats = 16
 
+// Pairing lines is worth the changes that it saves, which these count in quarters. A shared token
+// saves two changes, since it would be removed and added. A name that's used in two neighboring
+// lines sets a bit on each side of their joint, and the two together save one, which is a break.
+const shared_token_worth = 8
+const shared_joint_bit_worth = 2
+
+// These save no change that's known, so together they're worth less than one, and settle near ties.
+// Being equal is the larger, since lines that only seem to match may hide a change.
+const equal_line_worth = 2
+const no_gap_worth = 1
+
+// One sequence's lines, with all that their sketches need but the keys, which change in each round.
 // `edges` has the start of each line, and then the end of the last.
 pub type Outline {
   pub readonly edges: List<Int>,
@@ -148,10 +160,10 @@ pub fn Sketch.distances(self) -> u64 { @joint.back }
 pub fn Sketch.hash(self) -> u64 { mix(@form, @distances()) }
 
 // What it's worth to pair two lines. Being equal counts too, since two keys can share a bit.
-pub fn likeness(one: Sketch, other: Sketch) -> u32 {
+pub fn pair_worth(one: Sketch, other: Sketch) -> u32 {
   var shared: u32 = 0
   for i, word in one.bits { shared += bits_in_common(word, other.bits[i]) }
-  8 * shared + if one.whole == other.whole { 2 } else { 0 }
+  shared_token_worth * shared + if one.whole == other.whole { equal_line_worth } else { 0 }
 }
 
 // What it's worth to leave no gap before two lines that are paired. A gap where their joints agree
@@ -159,7 +171,7 @@ pub fn likeness(one: Sketch, other: Sketch) -> u32 {
 pub fn run_bonus(one: Sketch, other: Sketch) -> u32 {
   back = bits_in_common(one.joint.back, other.joint.back)
   forward = bits_in_common(one.joint.forward, other.joint.forward)
-  2 * (back + forward) + 1
+  shared_joint_bit_worth * (back + forward) + no_gap_worth
 }
 
 fn bits_in_common(one: u64, other: u64) -> u32 { u32((one & other).count_ones()) }

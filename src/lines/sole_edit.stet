@@ -179,11 +179,12 @@ fn Pair.clash(self, i: Size, j: Size, place: Int) -> Bool {
   proved require i < @size() and j < @size()
 
   (one, other) = (@link(i, place), @link(j, place))
-  likeness(@before[one.before], @before[other.before])
-    != likeness(@after[one.after], @after[other.after])
+  relation(@before[one.before], @before[other.before])
+    != relation(@after[one.after], @after[other.after])
 }
 
-fn likeness(one: Token, other: Token) -> (Bool, Bool) {
+// Whether two tokens are equal, and whether they share a scope. No renaming changes either.
+fn relation(one: Token, other: Token) -> (Bool, Bool) {
   (one == other, one.scope() == other.scope())
 }
 
