@@ -1,6 +1,8 @@
 import random
-import ./src/helpers { Letter, Symbol, listing, tokens_of, words }
-import ./tests/measure
+import ./src/helpers { Letter, Symbol, tokens_of, words }
+import ./tests/cases { Case }
+import ./tests/rules
+import ./tests/texts { listing }
 
 fn spelled(tokens: [Token]) -> Text { tokens.map(token => token.spelling()).join(" ") }
 
@@ -49,38 +51,25 @@ test "renaming and then editing gives the second sequence" (
   second: [Symbol],
   pins: [Letter],
 ) {
-  (before, after) = (tokens_of(first), tokens_of(second))
-  comparison = compare(before, after, names_of(pins))
-  expect comparison.apply_edits(comparison.rename(before)) == after
+  case = case_of(first, second, pins)
+  comparison = case.compare()
+  expect comparison.apply_edits(comparison.rename(case.before)) == case.after
 }
 
-fn names_of(letters: [Letter]) -> List<Text> { letters.map(letter => "{letter.name}") }
+fn case_of(first: [Symbol], second: [Symbol], pins: [Letter]) -> Case {
+  pinned = pins.map(letter => "{letter.name}")
+  Case { before: tokens_of(first), after: tokens_of(second), pinned }
+}
 
 test "the table and the edits are enough to do that by hand" (
   first: [Symbol],
   second: [Symbol],
   pins: [Letter],
 ) {
-  comparison = compare(tokens_of(first), tokens_of(second), names_of(pins))
-  rows = comparison.renames
-  expect Set.of(rows.map(row => row.from)).size == rows.size
-  expect Set.of(rows.map(row => row.to)).size == rows.size
-
-  var tokens = tokens_of(first), untouched = tokens_of(first)
-  for edit token in tokens {
-    if rows.find_where(row => token == :name(row.from)) is some(i) { token = :name(rows[i].to) }
-  }
-
-  for change in reverse comparison.edits {
-    end = change.before_index + change.removed.size
-    tokens = tokens[..change.before_index] + change.added + tokens[end..]
-    untouched.remove_range(change.before_index, end)
-  }
-
-  expect tokens == tokens_of(second)
-  for row in rows {
-    expect 0 < row.uses == untouched.count(token => token == :name(row.from))
-  }
+  case = case_of(first, second, pins)
+  comparison = case.compare()
+  expect rules.check_edits(case, comparison) succeeds
+  expect rules.check_table(case, comparison) succeeds
 }
 
 test "names may trade places" {
@@ -194,21 +183,8 @@ test "a break is inside an edit, and one of its names is taken" (
   second: [Symbol],
   pins: [Letter],
 ) {
-  comparison = compare(tokens_of(first), tokens_of(second), names_of(pins))
-  var taken = tokens_of(first)
-  for change in reverse comparison.edits {
-    taken.remove_range(change.before_index, change.before_index + change.removed.size)
-  }
-
-  for name in names_of(pins) { taken.push(:name(name)) }
-  for place in comparison.breaks {
-    expect (place.expected is not none) == taken.has(:name(place.name))
-    expect place.expected is not none or comparison.rename(taken).has(:name(place.found))
-    expect comparison.edits.any(change => {
-      0 <= place.before_index - change.before_index < change.removed.size
-        and 0 <= place.after_index - change.after_index < change.added.size
-    })
-  }
+  case = case_of(first, second, pins)
+  expect rules.check_breaks(case, case.compare()) succeeds
 }
 
 test "a removed line takes its own name with it" {
@@ -304,9 +280,8 @@ test "it never reports more than an ordinary diff" (
   second: [Symbol],
   pins: [Letter],
 ) {
-  (before, after) = (tokens_of(first), tokens_of(second))
-  comparison = compare(before, after, names_of(pins))
-  expect measure.distance_of(comparison, before, after) <= measure.plain_distance(before, after)
+  case = case_of(first, second, pins)
+  expect rules.check_length(case, case.compare()) succeeds
 }
 
 test "a comparison prints as a report" {

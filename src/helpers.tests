@@ -1,5 +1,4 @@
 import ./evidence { Vote }
-import ./lexer
 import ./link { Link }
 import ./sequences { Id, Sequences }
 import ./token { Token, name_in }
@@ -11,11 +10,6 @@ pub fn words(text: Str) -> List<Token> {
     (spelling, scope) = word.cut('/')
     if word[0] is 'a'..='z' { name_in(spelling, scope?.to_int()) } else { Token.fixed(word) }
   })
-}
-
-// Splits a text as README.md's example does.
-pub fn listing(text: Str) -> List<Token> {
-  lexer.tokenize(text, word => word.starts_with("%"), "%")
 }
 
 // There are so few of these that generated sequences often share some.

@@ -1,6 +1,7 @@
+import ../tests/texts { listing }
 import ./candidate { Cost }
 import ./evidence { Vote }
-import ./helpers { listing, words }
+import ./helpers { words }
 
 test "a torn edit is one more change, and in a tie it counts for more than renames" {
   sequences = Sequences(listing("%1 = f\n"), listing("%1 = g\n%2 = f\n"), ["%1"])

@@ -4,6 +4,7 @@ import random
 import renamediff { Token }
 import ../tests/listings
 import ../tests/programs { Recipe, generate }
+import ../tests/texts { listing }
 import ../tests/timed { check }
 
 fn check_program(case: Str, recipe: Recipe) {
@@ -32,19 +33,14 @@ fn main() {
 
   // Any of these lines could be the added one, until the last is read.
   body = "print %2\n".repeat(100_000)
-  same_lines = listings.tokens("%1 = load x\n{body}return %1\n")
+  same_lines = listing("%1 = load x\n{body}return %1\n")
   check(
     "one line among its like",
     same_lines,
-    listings.tokens("%3 = load x\n{body}print %2\nreturn %3\n"),
+    listing("%3 = load x\n{body}print %2\nreturn %3\n"),
     4,
   )
-  check(
-    "and a stale use",
-    same_lines,
-    listings.tokens("%3 = load x\n{body}print %2\nreturn %1\n"),
-    5,
-  )
+  check("and a stale use", same_lines, listing("%3 = load x\n{body}print %2\nreturn %1\n"), 5)
 
   size = 200_000
   var rng = random.new(1)

@@ -2,7 +2,7 @@
 
 import random
 import renamediff { Comparison, Token }
-import ./listings
+import ./texts { listing, scoped_listing }
 
 // `changes` counts the tokens that were added, and two for each line number that changed.
 // `needs_locals` is true if the numbering starts again in each function.
@@ -17,7 +17,7 @@ pub table Way      | is_removal: Bool | has_locals: Bool {
 }
 
 pub fn Addition.new(take before: Text, take after: Text) -> Addition {
-  changes = listings.tokens(after).size - listings.tokens(before).size
+  changes = listing(after).size - listing(before).size
   Addition { before, after, changes }
 }
 
@@ -27,7 +27,7 @@ pub fn Addition.tokens(self, way: Way) -> (List<Token>, List<Token>) {
 }
 
 fn tokens_of(text: Str, way: Way) -> List<Token> {
-  if way.has_locals { listings.scoped_tokens(text) } else { listings.tokens(text) }
+  if way.has_locals { scoped_listing(text) } else { listing(text) }
 }
 
 pub fn Addition.compare(self, way: Way, pinned: [Text] = []) -> Comparison {
@@ -74,7 +74,7 @@ fn draw_body(edit rng: random.Rng, size: Size) -> Body {
 }
 
 // Numbers the names from the top.
-fn listing(bodies: [Body]) -> Text {
+fn spell_bodies(bodies: [Body]) -> Text {
   var text = "", first = 1
   for body in bodies {
     for i, line in body {
@@ -96,7 +96,10 @@ pub fn among_copies(seed: Int, copies: Size = 50, extra: Size = 1) -> Addition {
   kept = List.filled_by(copies, _ => bodies[rng.below(2)])
   first = List.filled_by(2 * extra, i => bodies[i % 2])
   line: List<Body> = [[Line { operation: "div" }]]
-  Addition(listing(kept), listing(first + kept[..copies / 2] + line + kept[copies / 2..] + line))
+  Addition(
+    spell_bodies(kept),
+    spell_bodies(first + kept[..copies / 2] + line + kept[copies / 2..] + line),
+  )
 }
 
 // Copies of three bodies, with `added` more put in at drawn places.
@@ -109,7 +112,7 @@ pub fn more_copies(seed: Int, copies: Size, added: Size, lines: Size) -> Additio
     after.insert(rng.below(after.size + 1), bodies[rng.below(3)])
   }
 
-  Addition(listing(before), listing(after))
+  Addition(spell_bodies(before), spell_bodies(after))
 }
 
 // Each line negates the one before. A call is added after one in every `period`.
@@ -140,7 +143,7 @@ fn draw_word(edit rng: random.Rng, words: Str) -> Text {
   choices[rng.below(choices.size)]
 }
 
-fn spelled(statements: [Statement]) -> Text {
+fn spell_statements(statements: [Statement]) -> Text {
   var text = "", latest = 0
   for statement in statements {
     for line in statement {
@@ -161,7 +164,7 @@ pub fn among_statements(seed: Int, kept: Size = 6, added: Size = 2) -> Addition 
     after.insert(rng.below(after.size + 1), draw_statement(edit rng))
   }
 
-  Addition(spelled(before), spelled(after))
+  Addition(spell_statements(before), spell_statements(after))
 }
 
 // Functions that each number their names afresh. Every other one gains a statement.
@@ -180,7 +183,7 @@ pub fn among_functions(seed: Int, functions: Size) -> Addition {
 pub fn block_first(seed: Int, lines: Size, block: Size) -> Addition {
   var rng = random.new(seed)
   kept = draw_body(edit rng, lines)
-  Addition(listing([kept]), listing([draw_body(edit rng, block), kept]))
+  Addition(spell_bodies([kept]), spell_bodies([draw_body(edit rng, block), kept]))
 }
 
 // Puts `flag` at the end of one old line in every `period`. Any added lines have to come first. `N`
@@ -232,5 +235,5 @@ pub fn among_lines(seed: Int, lines: Size, block: Size, period: Size) -> Additio
     }
   }
 
-  Addition(listing([kept]), listing([draw_body(edit rng, block), body]))
+  Addition(spell_bodies([kept]), spell_bodies([draw_body(edit rng, block), body]))
 }

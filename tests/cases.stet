@@ -1,9 +1,18 @@
 // Draws inputs for `compare` that are longer and more varied than a test's own parameters.
 
 import random
-import renamediff { Token }
+import renamediff { Comparison, Token }
 
-pub data Case { before: List<Token>, after: List<Token>, pinned: List<Text> }
+// Every generator in this folder gives what's to be compared as one of these.
+pub data Case { before: List<Token>, after: List<Token>, pinned: List<Text> = [] }
+
+pub fn Case.compare(self) -> Comparison { renamediff.compare(@before, @after, @pinned) }
+
+// Returns a local, or a global if there's no scope. The checks that use this mustn't share the
+// package's own `name_in`, or one slip would change both.
+pub fn named(spelling: Str, scope: Int?) -> Token {
+  if scope is some(number) { :local(spelling, number) } else { :name(spelling) }
+}
 
 // Fixed tokens and names both use these.
 const odd_spellings: List<Text> = ["x", "\n", "", "X", "é", "e\u{301}"]

@@ -2,7 +2,7 @@
 
 import random
 import renamediff { Comparison, Fold, Rename, TableRow, Token }
-import ./cases { Case }
+import ./cases { Case, named }
 
 pub fn folded_table(case: Case, comparison: Comparison) -> List<TableRow> {
   var folded = List<TableRow>()
@@ -94,8 +94,4 @@ pub fn draw(seed: Int) -> Case {
   }
 
   case
-}
-
-fn named(spelling: Str, scope: Int?) -> Token {
-  if scope is some(number) { :local(spelling, number) } else { :name(spelling) }
 }

@@ -2,7 +2,7 @@
 
 import renamediff { Comparison, Fold, Rename, Token, compare }
 import ../src/helpers { words }
-import ./listings { scoped_tokens, tokens }
+import ./texts { listing, scoped_listing }
 
 // Every word is a global.
 fn compared(before: Str, after: Str, pinned: [Text] = []) -> Comparison {
@@ -10,8 +10,8 @@ fn compared(before: Str, after: Str, pinned: [Text] = []) -> Comparison {
 }
 
 test "the names after an added or removed line fold into one row" {
-  before = tokens("%1 = load x\n%2 = neg %1\n%3 = abs %2\nreturn %3\n")
-  after = tokens("%1 = call puts\n%2 = load x\n%3 = neg %2\n%4 = abs %3\nreturn %4\n")
+  before = listing("%1 = load x\n%2 = neg %1\n%3 = abs %2\nreturn %3\n")
+  after = listing("%1 = call puts\n%2 = load x\n%3 = neg %2\n%4 = abs %3\nreturn %4\n")
   comparison = compare(before, after)
   expect comparison.folded_report() == """
     renamed "%1".."%3" to "%2".."%4" (3 names, 6 uses)
@@ -64,8 +64,8 @@ test "a stray use of a folded name is still a break" {
 
 test "the globals and each scope's locals fold separately" {
   comparison = compare(
-    scoped_tokens("fn @1\n%1 = add %2, %3\nfn @2\n%4 = neg %5\nfn @3\n"),
-    scoped_tokens("fn @2\n%2 = add %3, %4\nfn @3\n%5 = neg %6\nfn @4\n"),
+    scoped_listing("fn @1\n%1 = add %2, %3\nfn @2\n%4 = neg %5\nfn @3\n"),
+    scoped_listing("fn @2\n%2 = add %3, %4\nfn @3\n%5 = neg %6\nfn @4\n"),
   )
 
   expect comparison.folded_report() == """

@@ -3,9 +3,9 @@
 
 import random
 import renamediff { Token }
-import ./listings { scoped_tokens }
 import ./measure { distance_of }
 import ./programs { Versions }
+import ./texts { scoped_listing }
 
 // How a function is named: by a fixed word, by a global, by a global that counts the functions
 // before it, or not at all.
@@ -138,5 +138,5 @@ fn tokens_of(file: [Function], recipe: Recipe) -> List<Token> {
     }
   }
 
-  scoped_tokens(text)
+  scoped_listing(text)
 }

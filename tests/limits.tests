@@ -1,7 +1,7 @@
 // Answers that could surprise a user, and that README.md or NOTES.md warns of.
 
 import renamediff { Comparison, Token }
-import ./listings { scoped_tokens }
+import ./texts { scoped_listing }
 
 fn globals(text: Str) -> List<Token> {
   renamediff.tokenize(text, word => word[0] is '%' | '@', sigils: "%@")
@@ -84,6 +84,6 @@ test "the fewest changes win, even if that tears a line to keep its number" {
 }
 
 test "a byte order mark hides the start of the first scope" {
-  expect scoped_tokens("\u{feff}fn f\n%1\nfn g\n%1\n").filter(token => token.is_name())
+  expect scoped_listing("\u{feff}fn f\n%1\nfn g\n%1\n").filter(token => token.is_name())
     == [:local("%1", 0), :local("%1", 3)]
 }

@@ -4,21 +4,7 @@
 import random
 import renamediff { Token }
 import ./programs { Versions }
-
-pub fn tokens(listing: Str) -> List<Token> {
-  renamediff.tokenize(listing, word => word.starts_with("%"), sigils: "%")
-}
-
-// Splits a listing of functions. `%1` is a local, `@1` is a global, and `fn ` starts a scope.
-pub fn scoped_tokens(listing: Str) -> List<Token> {
-  renamediff.tokenize(
-    listing,
-    word => word[0] is '%' | '@',
-    sigils: "%@",
-    is_local: name => name.starts_with("%"),
-    starts_scope: line => line.starts_with("fn "),
-  )
-}
+import ./texts { listing, scoped_listing }
 
 // `R` stands for a line's result, `U` for a use of an earlier one, and `V` for a variable.
 const forms: List<Text> = [
@@ -47,7 +33,7 @@ fn Numbering.line(edit self, form: Str, choices: [Int]) -> List<Token> {
     })
   }
 
-  tokens(text)
+  listing(text)
 }
 
 // `extra` of the lines are in only one version. Then up to `stale` of the uses that were renumbered
@@ -100,7 +86,7 @@ pub fn with_many_calls(lines: Size) -> (List<Token>, List<Token>) {
     after.add("%{line + calls} = load v{line}\n")
   }
 
-  (tokens(before), tokens(after))
+  (listing(before), listing(after))
 }
 
 // Each function loads a value and returns it. In the second version, one in every `period` starts
@@ -113,5 +99,5 @@ pub fn with_many_functions(count: Size, period: Size) -> (List<Token>, List<Toke
     after.add("fn f{number}\n{if number % period == 0 { changed } else { plain }}")
   }
 
-  (scoped_tokens(before), scoped_tokens(after))
+  (scoped_listing(before), scoped_listing(after))
 }

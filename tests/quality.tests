@@ -104,7 +104,7 @@ test "a short case is nearly always as short as it can be, and never far off" {
   var longer = 0
   for seed in 0..2000 {
     case = cases.draw(seed, 8, kinds)
-    comparison = compare(case.before, case.after, case.pinned)
+    comparison = case.compare()
     excess = distance_of(comparison, case.before, case.after) - shortest.distance(case)
     expect 0 <= excess <= 3
     if excess > 0 { longer += 1 }

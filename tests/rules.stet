@@ -1,7 +1,7 @@
 // Checks a comparison against every rule that a user can see, with only the package's public calls.
 
 import renamediff { Comparison, Token }
-import ./cases { Case }
+import ./cases { Case, named }
 import ./measure { distance_of, is_torn, plain_distance }
 
 pub data BrokenRule { rule: Text }
@@ -30,13 +30,16 @@ pub fn check_many(kinds: cases.Names, from_percent: Int = 0, to_percent: Int = 1
 
 // It fails with the first rule that's broken.
 pub fn check(case: Case) {
-  comparison = renamediff.compare(case.before, case.after, case.pinned)
+  comparison = case.compare()
   check_edits(case, comparison)
   check_pairs(case, comparison)
   check_table(case, comparison)
   check_breaks(case, comparison)
   check_no_break_is_missed(case, comparison)
+  check_length(case, comparison)
+}
 
+pub fn check_length(case: Case, comparison: Comparison) {
   distance = distance_of(comparison, case.before, case.after)
   insist(
     "it's no longer than an ordinary diff",
@@ -46,7 +49,7 @@ pub fn check(case: Case) {
 
 // For sequences that differ by a renaming and at most one stray use of a name.
 pub fn check_stray_use(case: Case) {
-  comparison = renamediff.compare(case.before, case.after, case.pinned)
+  comparison = case.compare()
   insist(
     "one stray use is at most one change",
     distance_of(comparison, case.before, case.after) <= 1,
@@ -57,13 +60,13 @@ pub fn check_stray_use(case: Case) {
 // For sequences that differ by a renaming and one added or removed line.
 pub fn check_one_line(case: Case) {
   (before, after) = (case.before, case.after)
-  comparison = renamediff.compare(before, after, case.pinned)
+  comparison = case.compare()
   insist("one line isn't torn", not comparison.edits.any(change => is_torn(change, before, after)))
   distance = distance_of(comparison, before, after)
   insist("nothing else is changed", distance == (after.size - before.size).abs())
 }
 
-fn check_edits(case: Case, comparison: Comparison) {
+pub fn check_edits(case: Case, comparison: Comparison) {
   // This does by hand what `rename` and `apply_edits` do, from just the pairs, the table and the
   // edits.
   new_names =
@@ -92,10 +95,6 @@ fn check_edits(case: Case, comparison: Comparison) {
   insist("renaming and then editing gives the second sequence", applied == case.after)
 }
 
-fn named(spelling: Str, scope: Int?) -> Token {
-  if scope is some(number) { :local(spelling, number) } else { :name(spelling) }
-}
-
 fn check_pairs(case: Case, comparison: Comparison) {
   kept = untouched(case, comparison).filter(token => token is :local(_, _))
   insist(
@@ -115,7 +114,7 @@ fn scope_moves(comparison: Comparison, tokens: [Token]) -> List<(Int?, Int?)> {
   Set.of(tokens.map(token => (token.scope(), comparison.new_token(token).scope()))).keys()
 }
 
-fn check_table(case: Case, comparison: Comparison) {
+pub fn check_table(case: Case, comparison: Comparison) {
   var uses = Map<Token, Int>()
   for token in untouched(case, comparison) {
     if comparison.new_token(token).spelling() != token.spelling() { uses.increment(token) }
@@ -127,6 +126,9 @@ fn check_table(case: Case, comparison: Comparison) {
       == uses.map((name, count) => (name, count)),
   )
 
+  new_names = Set.of(comparison.renames.map(row => named(row.to, row.scope)))
+  insist("no two rows give one name", new_names.size == comparison.renames.size)
+
   tokens = Set.of(case.before + case.after).keys()
   insist("no two names merge", Set.of(comparison.rename(tokens)).size == tokens.size)
   insist("pinned names stay", case.pinned.all(name => comparison.new_name(name) == name))
@@ -137,7 +139,7 @@ fn check_table(case: Case, comparison: Comparison) {
   }))
 }
 
-fn check_breaks(case: Case, comparison: Comparison) {
+pub fn check_breaks(case: Case, comparison: Comparison) {
   pattern = Pattern(case, comparison)
   for i, place in comparison.breaks {
     (name, found) = (named(place.name, place.scope), named(place.found, place.found_scope))

@@ -2,7 +2,7 @@
 
 import renamediff { Break, Comparison, Mismatch, Rename, Token, compare }
 import ../src/helpers { words }
-import ./listings { scoped_tokens }
+import ./texts { listing, scoped_listing }
 
 const f = "fn f\n%1 = load x\nreturn %1\n"
 const g = "fn g\n%1 = load y\nreturn %1\n"
@@ -16,7 +16,7 @@ fn checked(before: [Token], after: [Token], pinned: [Text] = []) -> Comparison {
 }
 
 fn compared(before: Str, after: Str, pinned: [Text] = []) -> Comparison {
-  checked(scoped_tokens(before), scoped_tokens(after), pinned)
+  checked(scoped_listing(before), scoped_listing(after), pinned)
 }
 
 fn paired(comparison: Comparison) -> Text {
@@ -44,7 +44,7 @@ test "only the pairs with a kept use are listed, in order of the first such use"
 }
 
 test "a text with scopes is split into the same tokens, and only its names can be local" {
-  tokens = scoped_tokens("% %1 @1\n{f}{g}{h}")
+  tokens = scoped_listing("% %1 @1\n{f}{g}{h}")
   expect tokens.size == 6 + 3 * 16
   expect tokens[..5] == [:fixed("%"), :fixed(" "), :local("%1", 0), :fixed(" "), :name("@1")]
   expect tokens.filter_map(token => token.scope()) == [0, 2, 2, 5, 5, 8, 8]
@@ -112,7 +112,7 @@ test "an added function is one edit, and renumbers the scopes after it" {
   comparison = compared(g + h, f + g + h)
   expect paired(comparison) == "1>4 4>7"
   expect comparison.text() == `at 0: added "fn f\n%1 = load x\nreturn %1\n"`
-  expect comparison.apply_edits(scoped_tokens(g + h)) fails Mismatch { index: 4 }
+  expect comparison.apply_edits(scoped_listing(g + h)) fails Mismatch { index: 4 }
 }
 
 test "a removed function's scope gets a free number" {
@@ -140,7 +140,7 @@ test "a stale use is blamed within its function, which takes scopes" {
     `break at 34: "%1" became "%1", where "%2" was expected`,
   ]
 
-  unscoped = checked(listings.tokens(before), listings.tokens(after))
+  unscoped = checked(listing(before), listing(after))
   expect unscoped.pairs == []
   expect unscoped.text().lines() == [
     `at 24: added "call puts\n%2 = "`,

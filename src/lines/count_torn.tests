@@ -1,5 +1,5 @@
+import ../../tests/texts { listing }
 import ../evidence { Vote }
-import ../helpers { listing }
 
 test "a gap is torn if what's left of it is, once it's trimmed" {
   sequences = Sequences(listing("%a;\n%b"), listing(each("%a", "%c")), [])

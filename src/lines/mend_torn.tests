@@ -1,4 +1,5 @@
-import ../helpers { links_of, listing, repeated, repeated_links, sequences_of, votes_in }
+import ../../tests/texts { listing }
+import ../helpers { links_of, repeated, repeated_links, sequences_of, votes_in }
 import ../pair_names
 
 // Mends an ordinary diff, and spells the tokens of the second listing that are left unlinked.

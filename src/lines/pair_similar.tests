@@ -1,4 +1,5 @@
-import ../helpers { links_of, listing }
+import ../../tests/texts { listing }
+import ../helpers { links_of }
 
 fn paired_lines(before: Str, after: Str) -> List<Link> {
   sequences = Sequences(listing(before), listing(after), [])

@@ -1,4 +1,4 @@
-import ../helpers { listing }
+import ../../tests/texts { listing }
 
 fn edges_of(text: Str) -> List<Int> {
   sequences = Sequences(listing(text), [], [])

@@ -1,5 +1,5 @@
 import ../../tests/cases
-import ../helpers { listing }
+import ../../tests/texts { listing }
 
 test "of two lines that could be the added one, it takes the one with fewer renames" {
   (after, index) = each(("f %1\nf %2\n", 4), ("f %2\nf %1\n", 0))
