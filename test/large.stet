@@ -7,9 +7,9 @@ import ../tests/programs { Recipe, generate }
 import ../tests/texts { listing }
 import ../tests/timed { check }
 
-fn check_program(case: Str, recipe: Recipe) {
-  versions = generate(recipe, 0)
-  check(case, versions.before, versions.after, versions.distance, versions.pinned)
+fn check_program(title: Str, recipe: Recipe) {
+  (case, distance) = generate(recipe, 0)
+  check(title, case.before, case.after, distance, case.pinned)
 }
 
 fn names(size: Size, number_at: fn(Int) -> Int) -> List<Token> {
@@ -28,8 +28,9 @@ fn main() {
 
   check("only renumbered", names(1_000_000, i => i), names(1_000_000, i => i + 1), 0)
 
-  (loads, with_calls) = listings.with_many_calls(80_000)
-  check("many added lines", loads, with_calls, with_calls.size - loads.size)
+  calls = listings.with_many_calls(80_000)
+  added = calls.after.size - calls.before.size
+  check("many added lines", calls.before, calls.after, added)
 
   // Any of these lines could be the added one, until the last is read.
   body = "print %2\n".repeat(100_000)

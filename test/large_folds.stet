@@ -4,7 +4,7 @@ import renamediff { Token }
 import ../tests/timed { WrongResult }
 
 // `name_at` makes the token at an index, with a step added to its number.
-fn check(case: Str, size: Size, expected_rows: Int, name_at: fn(Int, Int) -> Token) {
+fn check(title: Str, size: Size, expected_rows: Int, name_at: fn(Int, Int) -> Token) {
   comparison = renamediff.compare(
     List.filled_by(size, i => name_at(i, 0)),
     List.filled_by(size, i => name_at(i, size)),
@@ -12,8 +12,8 @@ fn check(case: Str, size: Size, expected_rows: Int, name_at: fn(Int, Int) -> Tok
 
   start = Clock.monotonic()
   rows = comparison.folded_report().lines().size
-  Console.print("{case}: {comparison.renames.size} rows to {rows}, {Clock.monotonic() - start}")
-  if rows != expected_rows { fail WrongResult { case } }
+  Console.print("{title}: {comparison.renames.size} rows to {rows}, {Clock.monotonic() - start}")
+  if rows != expected_rows { fail WrongResult { title } }
 }
 
 fn main() {

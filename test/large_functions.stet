@@ -4,9 +4,9 @@
 import ../tests/functions { Recipe, generate }
 import ../tests/timed { check }
 
-fn check_file(case: Str, recipe: Recipe) {
-  versions = generate(recipe, 0)
-  check(case, versions.before, versions.after, versions.distance)
+fn check_file(title: Str, recipe: Recipe) {
+  (case, distance) = generate(recipe, 0)
+  check(title, case.before, case.after, distance)
 }
 
 fn main() {

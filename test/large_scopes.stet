@@ -13,8 +13,9 @@ fn locals(size: Size, scope_at: fn(Int) -> Int) -> List<Token> {
 
 fn main() {
   for (count, period) in [(20_000, 100), (60_000, 1)] {
-    (before, after) = listings.with_many_functions(count, period)
-    check("one function in {period} changed", before, after, after.size - before.size)
+    case = listings.with_many_functions(count, period)
+    added = case.after.size - case.before.size
+    check("one function in {period} changed", case.before, case.after, added)
   }
 
   // Any of these lines could be the added one, but for its scope.

@@ -1,12 +1,14 @@
 // Generates listings to which things were only added, so that any break is a false one.
 
 import random
-import renamediff { Comparison, Token }
-import ./texts { listing, scoped_listing }
+import renamediff { Comparison }
+import ./cases { Case }
+import ./texts { listing, scoped_listing, text_of }
 
-// `changes` counts the tokens that were added, and two for each line number that changed.
-// `needs_locals` is true if the numbering starts again in each function.
-pub data Addition { before: Text, after: Text, changes: Int, needs_locals: Bool = false }
+// `case` goes from the shorter listing to the longer, and its names are globals. `changes` counts
+// the tokens that were added, and two for each line number that changed. `needs_locals` is true if
+// the numbering starts again in each function.
+pub data Addition { case: Case, changes: Int, needs_locals: Bool = false }
 
 // The ways to compare an addition's two listings.
 pub table Way      | is_removal: Bool | has_locals: Bool {
@@ -16,23 +18,28 @@ pub table Way      | is_removal: Bool | has_locals: Bool {
   removing_locals  | true             | true
 }
 
-pub fn Addition.new(take before: Text, take after: Text) -> Addition {
-  changes = listing(after).size - listing(before).size
-  Addition { before, after, changes }
+pub fn Addition.new(before: Str, after: Str, renumbered_lines: Int = 0) -> Addition {
+  case = Case { before: listing(before), after: listing(after) }
+  changes = case.after.size - case.before.size + 2 * renumbered_lines
+  Addition { case, changes }
 }
 
-pub fn Addition.tokens(self, way: Way) -> (List<Token>, List<Token>) {
-  (short, long) = (tokens_of(@before, way), tokens_of(@after, way))
-  if way.is_removal { (long, short) } else { (short, long) }
-}
+fn Addition.texts(self) -> (Text, Text) { (text_of(@case.before), text_of(@case.after)) }
 
-fn tokens_of(text: Str, way: Way) -> List<Token> {
-  if way.has_locals { scoped_listing(text) } else { listing(text) }
+fn Addition.case_for(self, way: Way) -> Case {
+  var case = if way.has_locals {
+    (before, after) = @texts()
+    Case { before: scoped_listing(before), after: scoped_listing(after) }
+  } else {
+    @case
+  }
+
+  if way.is_removal { swap(edit case.before, edit case.after) }
+  case
 }
 
 pub fn Addition.compare(self, way: Way, pinned: [Text] = []) -> Comparison {
-  (before, after) = @tokens(way)
-  renamediff.compare(before, after, pinned)
+  Case { ..@case_for(way), pinned }.compare()
 }
 
 // Counts the tokens that are removed or added. A break counts once, and a torn edit adds nothing.
@@ -171,9 +178,9 @@ pub fn among_statements(seed: Int, kept: Size = 6, added: Size = 2) -> Addition 
 pub fn among_functions(seed: Int, functions: Size) -> Addition {
   var before = "", after = ""
   for i in 0..functions {
-    function = among_statements(seed * functions + i, kept: 3, added: i % 2)
-    before.add("fn f{i}\n{function.before}")
-    after.add("fn f{i}\n{function.after}")
+    (short, long) = among_statements(seed * functions + i, kept: 3, added: i % 2).texts()
+    before.add("fn f{i}\n{short}")
+    after.add("fn f{i}\n{long}")
   }
 
   Addition { ..Addition(before, after), needs_locals: true }
@@ -189,8 +196,9 @@ pub fn block_first(seed: Int, lines: Size, block: Size) -> Addition {
 // Puts `flag` at the end of one old line in every `period`. Any added lines have to come first. `N`
 // in the flag stands for the line's number.
 pub fn Addition.flagged(self, period: Size, flag: Str = " nsw") -> Addition {
-  lines = @after.lines()
-  block = lines.size - @before.lines().size
+  (before, unflagged) = @texts()
+  lines = unflagged.lines()
+  block = lines.size - before.lines().size
   var after = ""
   for i, line in lines {
     after.add(line)
@@ -198,19 +206,19 @@ pub fn Addition.flagged(self, period: Size, flag: Str = " nsw") -> Addition {
     after.add("\n")
   }
 
-  Addition(@before, after)
+  Addition(before, after)
 }
 
 pub fn Addition.on_one_line(self) -> Addition {
-  Addition { ..self, before: @before.replace("\n", ";"), after: @after.replace("\n", ";") }
+  (before, after) = @texts()
+  Addition { ..self, case: Addition(before.replace("\n", ";"), after.replace("\n", ";")).case }
 }
 
 // Gives each line its number, which stands at `N` in the form. The line itself stands at `L`. The
 // first line has to be an added one, so that every number changes.
 pub fn Addition.numbered(self, form: Str = "N: L") -> Addition {
-  var addition = Addition(with_numbers(@before, form), with_numbers(@after, form))
-  addition.changes += 2 * @before.lines().size
-  addition
+  (before, after) = @texts()
+  Addition(with_numbers(before, form), with_numbers(after, form), before.lines().size)
 }
 
 fn with_numbers(text: Str, form: Str) -> Text {

@@ -33,9 +33,7 @@ pub fn check(format: Format, draws: Size, kept: Size, added: Size) {
 fn generate(seed: Int, format: Format, kept: Size, added: Size) -> Addition {
   statements = draw_statements(seed, added + kept)
   (before, after) = (dump(statements[added..], format), dump(statements, format))
-  var addition = Addition(before.text, after.text)
-  addition.changes += 2 * before.numbered_lines
-  addition
+  Addition(before.text, after.text, before.numbered_lines)
 }
 
 // gcc counts the temporaries of the source, and then its own registers.

@@ -3,8 +3,8 @@
 
 import random
 import renamediff { Token }
+import ./cases { Case }
 import ./measure { distance_of }
-import ./programs { Versions }
 import ./texts { scoped_listing }
 
 // How a function is named: by a fixed word, by a global, by a global that counts the functions
@@ -36,8 +36,8 @@ const forms: List<Text> = [
 data Line { form: Size, values: List<Int> }
 data Function { id: Int, lines: List<Line> }
 
-// `distance` is the total for the right functions, compared one at a time.
-pub fn generate(recipe: Recipe, seed: Int) -> Versions {
+// Also returns the total distance for the right functions, compared one at a time.
+pub fn generate(recipe: Recipe, seed: Int) -> (Case, Int) {
   var rng = random.new(seed), files = [List<Function>(), List<Function>()], distance = 0, id = 0
   templates = List.filled_by(recipe.templates, _ => rng.below(1 << 30))
   for _ in 0..recipe.functions {
@@ -66,19 +66,14 @@ pub fn generate(recipe: Recipe, seed: Int) -> Versions {
     var versions = [original, original]
     if is_touched {
       for _ in 0..=rng.below(2) { change(edit rng, edit versions[rng.below(2)].lines) }
-      (before, after) = (alone(versions[0], recipe), alone(versions[1], recipe))
-      distance += distance_of(renamediff.compare(before, after), before, after)
+      case = Case { before: alone(versions[0], recipe), after: alone(versions[1], recipe) }
+      distance += distance_of(case, case.compare())
     }
 
     for side in 0..2 { files[side].push(versions[side]) }
   }
 
-  Versions {
-    before: tokens_of(files[0], recipe),
-    after: tokens_of(files[1], recipe),
-    pinned: [],
-    distance,
-  }
+  (Case { before: tokens_of(files[0], recipe), after: tokens_of(files[1], recipe) }, distance)
 }
 
 fn draw_body(template: Int, recipe: Recipe) -> List<Line> {

@@ -3,7 +3,7 @@
 
 import random
 import renamediff { Token }
-import ./programs { Versions }
+import ./cases { Case }
 import ./texts { listing, scoped_listing }
 
 // `R` stands for a line's result, `U` for a use of an earlier one, and `V` for a variable.
@@ -37,8 +37,8 @@ fn Numbering.line(edit self, form: Str, choices: [Int]) -> List<Token> {
 }
 
 // `extra` of the lines are in only one version. Then up to `stale` of the uses that were renumbered
-// get their old numbers back.
-pub fn generate(seed: Int, lines: Size, extra: Size, stale: Size) -> Versions {
+// get their old numbers back. Also returns how many tokens that removed, added or replaced.
+pub fn generate(seed: Int, lines: Size, extra: Size, stale: Size) -> (Case, Int) {
   var rng = random.new(seed), numberings = [Numbering {}, Numbering {}], distance = 0
   var versions = [List<Token>(), List<Token>()], renumbered = List<(Int, Token)>()
   extra_lines = Set.of(rng.sample(List.filled_by(lines, i => i), extra))
@@ -70,11 +70,11 @@ pub fn generate(seed: Int, lines: Size, extra: Size, stale: Size) -> Versions {
     distance += 1
   }
 
-  Versions { before: versions[0], after: versions[1], pinned: [], distance }
+  (Case { before: versions[0], after: versions[1] }, distance)
 }
 
 // Each line of the first version is a load. The second has a call before every other one.
-pub fn with_many_calls(lines: Size) -> (List<Token>, List<Token>) {
+pub fn with_many_calls(lines: Size) -> Case {
   var before = "", after = "", calls = 0
   for line in 1..=lines {
     if line % 2 == 1 {
@@ -86,12 +86,12 @@ pub fn with_many_calls(lines: Size) -> (List<Token>, List<Token>) {
     after.add("%{line + calls} = load v{line}\n")
   }
 
-  (listing(before), listing(after))
+  Case { before: listing(before), after: listing(after) }
 }
 
 // Each function loads a value and returns it. In the second version, one in every `period` starts
 // with a call.
-pub fn with_many_functions(count: Size, period: Size) -> (List<Token>, List<Token>) {
+pub fn with_many_functions(count: Size, period: Size) -> Case {
   (plain, changed) = ("%1 = load x\nreturn %1\n", "%1 = call puts\n%2 = load x\nreturn %2\n")
   var before = "", after = ""
   for number in 1..=count {
@@ -99,5 +99,5 @@ pub fn with_many_functions(count: Size, period: Size) -> (List<Token>, List<Toke
     after.add("fn f{number}\n{if number % period == 0 { changed } else { plain }}")
   }
 
-  (scoped_listing(before), scoped_listing(after))
+  Case { before: scoped_listing(before), after: scoped_listing(after) }
 }

@@ -2,11 +2,12 @@
 
 import diff
 import renamediff { Comparison, Edit, Token }
+import ./cases { Case }
 
 // Counts the tokens that a comparison removes, adds or replaces, and one more for each torn edit. A
 // break is one replacement.
-pub fn distance_of(comparison: Comparison, before: [Token], after: [Token]) -> Int {
-  comparison.edits.sum(change => size_of(change, before, after)) - comparison.breaks.size
+pub fn distance_of(case: Case, comparison: Comparison) -> Int {
+  comparison.edits.sum(change => size_of(change, case.before, case.after)) - comparison.breaks.size
 }
 
 // The same count for an ordinary diff.

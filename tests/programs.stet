@@ -3,6 +3,7 @@
 
 import random
 import renamediff { Token }
+import ./cases { Case }
 
 pub data Recipe {
   lines: Size,
@@ -16,9 +17,6 @@ pub data Recipe {
   // The first few temporaries are inputs, which are pinned, and which any line may use.
   inputs: Size = 0,
 }
-
-// `distance` counts the tokens that were removed, added or replaced.
-pub data Versions { before: List<Token>, after: List<Token>, pinned: List<Text>, distance: Int }
 
 // `numbers` has the number of the temporary that holds each value.
 type Listing { tokens: List<Token> = [], numbers: Map<Int, Int> = Map() }
@@ -34,7 +32,8 @@ fn Listing.add_value(edit self, value: Int) {
   @tokens.push(:name("t{@numbers.get_or_insert(value, @numbers.size)}"))
 }
 
-pub fn generate(recipe: Recipe, seed: Int) -> Versions {
+// Also returns how many tokens were removed, added or replaced.
+pub fn generate(recipe: Recipe, seed: Int) -> (Case, Int) {
   var rng = random.new(seed), listings = [Listing {}, Listing {}], distance = 0
   changed_lines = Set.of(rng.sample(List.filled_by(recipe.lines, i => i + 1), recipe.changes))
 
@@ -68,7 +67,7 @@ pub fn generate(recipe: Recipe, seed: Int) -> Versions {
   }
 
   pinned = List.filled_by(recipe.inputs, i => "t{i}")
-  Versions { before: listings[0].tokens, after: listings[1].tokens, pinned, distance }
+  (Case { before: listings[0].tokens, after: listings[1].tokens, pinned }, distance)
 }
 
 fn input_value(recipe: Recipe, input: Int) -> Int { recipe.lines + 1 + input }

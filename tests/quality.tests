@@ -5,7 +5,7 @@ import ./cases
 import ./functions
 import ./listings
 import ./measure { distance_of, is_torn }
-import ./programs { Recipe, Versions, generate }
+import ./programs { Recipe, generate }
 import ./shortest
 
 // The size of the reported changes, as a percentage of those that were really made. Each sample has
@@ -13,13 +13,13 @@ import ./shortest
 fn percent_reported(recipe: Recipe, samples: Int) -> Int {
   var made = 0, reported = 0
   for seed in 0..samples {
-    versions = generate(recipe, seed)
-    comparison = compare(versions.before, versions.after, versions.pinned)
-    expect comparison.apply_edits(comparison.rename(versions.before)) == versions.after
-    distance = distance_of(comparison, versions.before, versions.after)
-    expect distance <= versions.distance + 2
-    made += versions.distance
-    reported += distance
+    (case, distance) = generate(recipe, seed)
+    comparison = case.compare()
+    expect comparison.apply_edits(comparison.rename(case.before)) == case.after
+    found = distance_of(case, comparison)
+    expect found <= distance + 2
+    made += distance
+    reported += found
   }
 
   (100 * reported).ceil_div(made)
@@ -47,9 +47,8 @@ test "so is a single change" {
 }
 
 test "so are changes among lines that only the counts of their names tell apart" {
-  versions = generate(Recipe { lines: 10, changes: 2, operations: 1, reach: 1000 }, 899)
-  (before, after) = (versions.before, versions.after)
-  expect distance_of(compare(before, after), before, after) <= versions.distance
+  (case, distance) = generate(Recipe { lines: 10, changes: 2, operations: 1, reach: 1000 }, 899)
+  expect distance_of(case, case.compare()) <= distance
 }
 
 test "so are large blocks of added and removed lines" {
@@ -65,19 +64,19 @@ test "so are large blocks of added and removed lines" {
 }
 
 test "a listing's one added or removed line is its one edit, and is whole" (seed: u32) {
-  Versions { before, after, distance, .. } = listings.generate(seed, each(2, 8, 40), 1, 0)
-  changes = compare(before, after).edits
+  (case, distance) = listings.generate(seed, each(2, 8, 40), 1, 0)
+  changes = case.compare().edits
   expect changes.map(change => change.removed.size + change.added.size) == [distance]
-  expect not is_torn(changes[0], before, after)
+  expect not is_torn(changes[0], case.before, case.after)
 }
 
 test "a use that was left behind isn't hidden by tearing that line" {
   var longer = 0, breaks = 0
   for seed in 0..1000 {
-    Versions { before, after, distance, .. } = listings.generate(seed, 3 + seed % 10, 1, 1)
-    comparison = compare(before, after)
-    expect not comparison.edits.any(change => is_torn(change, before, after))
-    excess = distance_of(comparison, before, after) - distance
+    (case, distance) = listings.generate(seed, 3 + seed % 10, 1, 1)
+    comparison = case.compare()
+    expect not comparison.edits.any(change => is_torn(change, case.before, case.after))
+    excess = distance_of(case, comparison) - distance
     expect excess <= 2
     if excess > 0 { longer += 1 }
     breaks += comparison.breaks.size
@@ -89,10 +88,10 @@ test "a use that was left behind isn't hidden by tearing that line" {
 
 test "names that kept their spelling stay out of the table, while others are renumbered" {
   lines = each(100, 1000)
-  versions = generate(Recipe { lines, changes: lines / 25, operations: 1 }, each(0..20))
+  (case, _) = generate(Recipe { lines, changes: lines / 25, operations: 1 }, each(0..20))
   comparison = compare(
-    words("USE red ; USE green ; USE blue ; BEGIN") + versions.before,
-    words("USE red ; USE pink ; USE green ; USE blue ; BEGIN") + versions.after,
+    words("USE red ; USE green ; USE blue ; BEGIN") + case.before,
+    words("USE red ; USE pink ; USE green ; USE blue ; BEGIN") + case.after,
   )
 
   expect comparison.renames.filter(row => not row.from.starts_with("t")) == []
@@ -105,7 +104,7 @@ test "a short case is nearly always as short as it can be, and never far off" {
   for seed in 0..2000 {
     case = cases.draw(seed, 8, kinds)
     comparison = case.compare()
-    excess = distance_of(comparison, case.before, case.after) - shortest.distance(case)
+    excess = distance_of(case, comparison) - shortest.distance(case)
     expect 0 <= excess <= 3
     if excess > 0 { longer += 1 }
   }
@@ -114,9 +113,9 @@ test "a short case is nearly always as short as it can be, and never far off" {
 }
 
 test "one stray use among renumbered names is the only edit, and is a break" (seed: u32) {
-  versions = generate(Recipe { lines: 30, changes: 0, inputs: 3 }, seed)
-  before = versions.before
-  var after = before.map(token => renumbered(token, versions.pinned)), rng = random.new(seed)
+  (case, _) = generate(Recipe { lines: 30, changes: 0, inputs: 3 }, seed)
+  before = case.before
+  var after = before.map(token => renumbered(token, case.pinned)), rng = random.new(seed)
 
   // With fewer uses, the stray one could just as well be the rule.
   places = List
@@ -127,7 +126,7 @@ test "one stray use among renumbered names is the only edit, and is a break" (se
 
   (name, expected, found) = (before[at].spelling(), copy after[at], copy after[other])
   after[at] = found
-  comparison = compare(before, after, versions.pinned)
+  comparison = compare(before, after, case.pinned)
   expect comparison.edits.map(change => (change.removed, change.added)) == [([before[at]], [found])]
   expect comparison.breaks == [
     Break {
@@ -154,8 +153,8 @@ test "a file of functions is about as short as the right ones, compared one at a
   }
 
   for seed in 0..3 {
-    Versions { before, after, distance, .. } = functions.generate(recipe, seed)
-    expect distance_of(compare(before, after), before, after) <= distance + 2
+    (case, distance) = functions.generate(recipe, seed)
+    expect distance_of(case, case.compare()) <= distance + 2
   }
 }
 
@@ -169,6 +168,6 @@ test "so it is if they have no landmarks, and too many changes for an exact diff
     templates: 3,
   }
 
-  Versions { before, after, distance, .. } = functions.generate(recipe, each(0..3))
-  expect distance_of(compare(before, after), before, after) <= distance
+  (case, distance) = functions.generate(recipe, each(0..3))
+  expect distance_of(case, case.compare()) <= distance
 }

@@ -40,7 +40,7 @@ pub fn check(case: Case) {
 }
 
 pub fn check_length(case: Case, comparison: Comparison) {
-  distance = distance_of(comparison, case.before, case.after)
+  distance = distance_of(case, comparison)
   insist(
     "it's no longer than an ordinary diff",
     distance <= plain_distance(case.before, case.after),
@@ -50,10 +50,7 @@ pub fn check_length(case: Case, comparison: Comparison) {
 // For sequences that differ by a renaming and at most one stray use of a name.
 pub fn check_stray_use(case: Case) {
   comparison = case.compare()
-  insist(
-    "one stray use is at most one change",
-    distance_of(comparison, case.before, case.after) <= 1,
-  )
+  insist("one stray use is at most one change", distance_of(case, comparison) <= 1)
   insist("that change is a break", comparison.breaks.size == comparison.edits.size)
 }
 
@@ -62,7 +59,7 @@ pub fn check_one_line(case: Case) {
   (before, after) = (case.before, case.after)
   comparison = case.compare()
   insist("one line isn't torn", not comparison.edits.any(change => is_torn(change, before, after)))
-  distance = distance_of(comparison, before, after)
+  distance = distance_of(case, comparison)
   insist("nothing else is changed", distance == (after.size - before.size).abs())
 }
 

@@ -29,10 +29,10 @@ test "files of functions keep every rule" (
   naming: functions.Naming,
   pins_argument: Bool,
 ) {
-  versions =
+  (case, _) =
     functions.generate(functions.Recipe { functions: 8, percent: 40, naming, templates: 3 }, seed)
   pinned: List<Text> = if pins_argument { ["%0"] } else { [] }
-  expect check(Case { before: versions.before, after: versions.after, pinned }) succeeds
+  expect check(Case { ..case, pinned }) succeeds
 }
 
 test "two locals whose scopes have no partners aren't counted on to be trimmed" {

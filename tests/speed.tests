@@ -14,8 +14,8 @@ test "a long list of renamed names doesn't take minutes" {
 }
 
 test "ten thousand added lines are each shown whole" {
-  (before, after) = listings.with_many_calls(20_000)
-  comparison = compare(before, after)
+  case = listings.with_many_calls(20_000)
+  comparison = case.compare()
   expect comparison.renames.size == 20_000 and comparison.renames.all(row => row.uses == 1)
   expect comparison.edits.size == 10_000 and comparison.breaks.is_empty()
   for i, change in comparison.edits {
@@ -24,9 +24,9 @@ test "ten thousand added lines are each shown whole" {
 }
 
 test "twenty thousand functions are each paired, and the changed ones each have one edit" {
-  (before, after) = listings.with_many_functions(20_000, 100)
-  comparison = compare(before, after)
-  expect comparison.apply_edits(comparison.rename(before)) == after
+  case = listings.with_many_functions(20_000, 100)
+  comparison = case.compare()
+  expect comparison.apply_edits(comparison.rename(case.before)) == case.after
   expect comparison.pairs.size == 20_000
   expect comparison.renames.size == 200 and comparison.renames.all(row => row.uses == 2)
   expect comparison.edits.size == 200 and comparison.breaks.is_empty()

@@ -17,3 +17,5 @@ pub fn scoped_listing(text: Str) -> List<Token> {
     starts_scope: line => line.starts_with("fn "),
   )
 }
+
+pub fn text_of(tokens: [Token]) -> Text { tokens.map(token => token.spelling()).join("") }
