@@ -3,6 +3,7 @@
 import random
 import renamediff { Comparison }
 import ./cases { Case }
+import ./instructions { Instruction, has_result }
 import ./texts { listing, scoped_listing, text_of }
 
 // `case` goes from the shorter listing to the longer, and its names are globals. `changes` counts
@@ -136,7 +137,7 @@ pub fn among_negations(lines: Size, period: Size) -> Addition {
   Addition(before, after)
 }
 
-// A statement's lines. In each, `R` stands for a new name, and `U` for the latest one before that.
+// The forms of a statement's instructions. Each use is of the latest result.
 type Statement = List<Text>
 
 fn draw_statement(edit rng: random.Rng) -> Statement {
@@ -153,9 +154,9 @@ fn draw_word(edit rng: random.Rng, words: Str) -> Text {
 fn spell_statements(statements: [Statement]) -> Text {
   var text = "", latest = 0
   for statement in statements {
-    for line in statement {
-      text.add("{line.replace("U", "%{latest}").replace("R", "%{latest + 1}")}\n")
-      if line.contains("R") { latest += 1 }
+    for form in statement {
+      text.add("{Instruction(form, latest + 1, _ => latest).spelled()}\n")
+      if has_result(form) { latest += 1 }
     }
   }
 

@@ -4,6 +4,7 @@
 import random
 import renamediff { Token }
 import ./cases { Case }
+import ./instructions { Instruction }
 import ./measure { distance_of }
 import ./texts { scoped_listing }
 
@@ -27,14 +28,11 @@ pub data Recipe {
   block_size: Size = 1,
 }
 
-// `R` stands for a line's result, and `U` for a use of an earlier one.
 const forms: List<Text> = [
   "R = load x", "R = load y", "R = neg U", "R = add U, U", "print U", "store U, x",
 ]
 
-// `values` has a value for each `R` and `U`.
-data Line { form: Size, values: List<Int> }
-data Function { id: Int, lines: List<Line> }
+data Function { id: Int, lines: List<Instruction> }
 
 // Also returns the total distance for the right functions, compared one at a time.
 pub fn generate(recipe: Recipe, seed: Int) -> (Case, Int) {
@@ -76,26 +74,21 @@ pub fn generate(recipe: Recipe, seed: Int) -> (Case, Int) {
   (Case { before: tokens_of(files[0], recipe), after: tokens_of(files[1], recipe) }, distance)
 }
 
-fn draw_body(template: Int, recipe: Recipe) -> List<Line> {
-  var rng = random.new(template), lines = List<Line>()
+fn draw_body(template: Int, recipe: Recipe) -> List<Instruction> {
+  var rng = random.new(template), lines = List<Instruction>()
   for value in 1..=1 + rng.below(recipe.max_lines) { lines.push(draw_line(edit rng, lines, value)) }
 
   lines
 }
 
 // A use is of the function's argument, which is the value 0, or of a value in an earlier line.
-fn draw_line(edit rng: random.Rng, earlier: [Line], value: Int) -> Line {
+fn draw_line(edit rng: random.Rng, earlier: [Instruction], value: Int) -> Instruction {
   usable = [0] + earlier.last_items(4).map(line => line.values[0])
-  form = rng.below(forms.size)
-  slots = forms[form].char_list().filter(char => char is 'R' | 'U')
-  Line {
-    form,
-    values: slots.map(slot => if slot == 'R' { value } else { usable[rng.below(usable.size)] }),
-  }
+  Instruction(forms[rng.below(forms.size)], value, _ => usable[rng.below(usable.size)])
 }
 
 // Adds a line, or makes the last name in one the function's argument.
-fn change(edit rng: random.Rng, edit lines: List<Line>) {
+fn change(edit rng: random.Rng, edit lines: List<Instruction>) {
   if rng.below(4) == 0 {
     edit values = lines[rng.below(lines.size)].values
     values[values.size - 1] = 0
@@ -119,17 +112,8 @@ fn tokens_of(file: [Function], recipe: Recipe) -> List<Token> {
 
     var numbers = Map.of_pairs([(0, 0)])
     for line in function.lines {
-      var values = line.values[..]
-      for char in forms[line.form].chars {
-        if char is 'R' | 'U' {
-          text.add("%{numbers.get_or_insert(values[0], numbers.size)}")
-          values = values[1..]
-        } else {
-          text.push_char(char)
-        }
-      }
-
-      text.add("\n")
+      values = line.values.map(value => numbers.get_or_insert(value, numbers.size))
+      text.add("{Instruction { ..line, values }.spelled()}\n")
     }
   }
 

@@ -4,9 +4,10 @@
 import random
 import renamediff { Token }
 import ./cases { Case }
+import ./instructions { Instruction, has_result }
 import ./texts { listing, scoped_listing }
 
-// `R` stands for a line's result, `U` for a use of an earlier one, and `V` for a variable.
+// These are an `Instruction`'s forms, in which `V` also stands for a variable.
 const forms: List<Text> = [
   "R = load V\n",
   "R = call V\n",
@@ -22,18 +23,12 @@ type Numbering { latest: Int = 0, usable: List<Int> = [0] }
 
 // `choices` has a number for each of the form's characters.
 fn Numbering.line(edit self, form: Str, choices: [Int]) -> List<Token> {
-  var text = ""
-  for i, char in form.char_list() {
-    if char == 'R' { @latest += 1 }
-    text.add(match char {
-      'R' => "%{@latest}"
-      'U' => "%{@usable[@usable.size - 1 - choices[i] % @usable.size]}"
-      'V' => "v{choices[i]}"
-      else => "{char}"
-    })
-  }
+  instruction =
+    Instruction(form, @latest + 1, i => @usable[@usable.size - 1 - choices[i] % @usable.size])
+  if has_result(form) { @latest += 1 }
 
-  listing(text)
+  text = instruction.spelled()
+  listing(if form.find('V') is some(i) { text.replace("V", "v{choices[i]}") } else { text })
 }
 
 // `extra` of the lines are in only one version. Then up to `stale` of the uses that were renumbered
@@ -60,7 +55,7 @@ pub fn generate(seed: Int, lines: Size, extra: Size, stale: Size) -> (Case, Int)
 
     versions[0].extend(first)
     versions[1].extend(second)
-    if form.starts_with("R") {
+    if has_result(form) {
       for edit numbering in numberings { numbering.usable.push(numbering.latest) }
     }
   }
