@@ -48,10 +48,16 @@ pub fn changes_in(comparison: Comparison) -> Int {
   comparison.edits.sum(change => change.removed.size + change.added.size) - comparison.breaks.size
 }
 
-pub data FalseChanges { case: Text, seed: Int, way: Way, excess: Int, breaks: Int }
+pub data FalseChanges { title: Text, seed: Int, way: Way, excess: Int, breaks: Int }
 
-// Compares each draw in every way. It fails at a break, or at more changes than were made.
-pub fn check(case: Str, draws: Size, draw: fn(Int) -> Addition) {
+// How many more changes than were made an answer may have, and whether some may be breaks.
+pub table Standard | excess_percent: Int | allows_breaks: Bool {
+  exact            | 0                   | false
+  close            | 5                   | true
+}
+
+// Compares each draw in every way, and fails at the first answer that misses the standard.
+pub fn check(title: Str, draws: Size, draw: fn(Int) -> Addition, standard: Standard = :exact) {
   start = Clock.monotonic()
   for seed in 0..draws {
     addition = draw(seed)
@@ -60,11 +66,14 @@ pub fn check(case: Str, draws: Size, draw: fn(Int) -> Addition) {
 
       comparison = addition.compare(way)
       (excess, breaks) = (changes_in(comparison) - addition.changes, comparison.breaks.size)
-      if excess > 0 or breaks > 0 { fail FalseChanges { case, seed, way, excess, breaks } }
+      is_too_long = 100 * excess > standard.excess_percent * addition.changes
+      if is_too_long or (breaks > 0 and not standard.allows_breaks) {
+        fail FalseChanges { title, seed, way, excess, breaks }
+      }
     }
   }
 
-  Console.print("{case}: {draws.with_noun("draw")}, {Clock.monotonic() - start}")
+  Console.print("{title}: {draws.with_noun("draw")}, {Clock.monotonic() - start}")
 }
 
 // A line such as `%7 = add %5, %1`, whose operands are `near` and `far` lines back.

@@ -1,7 +1,7 @@
 // Imitates two of gcc's dumps, for a function that gains statements at its start.
 
 import random
-import ./additions { Addition, FalseChanges, Way, changes_in }
+import ./additions { Addition }
 
 // A statement is `x = ((x A y) B (y C z)) D x` if it's long, and otherwise `y = (y A z) B x`.
 data Statement { is_long: Bool, operators: List<Char> }
@@ -16,18 +16,10 @@ fn draw_statements(seed: Int, count: Size) -> List<Statement> {
 
 pub type Format = source_lines | numbered_instructions
 
-// Fails at over 5% more changes than were made. Near the start, a break can be shorter than those.
+// An answer only has to be close, since near the start a break can be shorter than the true
+// changes.
 pub fn check(format: Format, draws: Size, kept: Size, added: Size) {
-  for seed in 0..draws {
-    addition = generate(seed, format, kept, added)
-    for way in Way.all {
-      comparison = addition.compare(way)
-      (excess, breaks) = (changes_in(comparison) - addition.changes, comparison.breaks.size)
-      if 20 * excess > addition.changes {
-        fail FalseChanges { case: format.name, seed, way, excess, breaks }
-      }
-    }
-  }
+  additions.check(format.name, draws, seed => generate(seed, format, kept, added), :close)
 }
 
 fn generate(seed: Int, format: Format, kept: Size, added: Size) -> Addition {
