@@ -1,5 +1,5 @@
-// The package's promises, stated with only the calls that its users can make. This file is only
-// here for its proofs.
+// The package's promises. All but the one about unused pins are stated with the calls that its
+// users can make. This file is only here for its proofs.
 
 // Otherwise a claim here could hold only because its function panics.
 must only panic explicitly
@@ -9,6 +9,8 @@ import ./src/breaks
 import ./src/edits { edited, is_removed }
 import ./src/exact { differ_only_by_renaming }
 import ./src/numbered { step_between }
+import ./src/search { propose }
+import ./src/sequences { Sequences }
 
 pub fn renaming_then_editing_gives_the_second(
   before: [Token],
@@ -144,6 +146,20 @@ pub proof fn pinned_names_stay(
     comparison.new_name(name) == name
       and comparison.new_token(:local(name, scope)).spelling() == name
       and every row in comparison.renames { row.from != name and row.to != name }
+  }
+}
+
+// Two lists of pins that agree about each name in the sequences get the same proposal from the
+// search. That the rest of `compare` treats them alike too is only tested.
+pub proof fn unused_pins_are_ignored(before: [Token], after: [Token], one: [Text], other: [Text]) {
+  require every token in before + after {
+    if token.is_name() { one.has(token.spelling()) == other.has(token.spelling()) }
+  }
+
+  claim identical(Sequences(before, after, one), Sequences(before, after, other))
+  claim if propose(before, after, one) returns first
+      and propose(before, after, other) returns second {
+    first == second
   }
 }
 

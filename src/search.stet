@@ -29,19 +29,6 @@ pub fn propose(before: [Token], after: [Token], pinned: [Text]) -> Proposal {
   best_proposal(Sequences(before, after, pinned))
 }
 
-// Two lists of pins that agree about each name in the sequences get the same proposal.
-pub proof fn unused_pins_are_ignored(before: [Token], after: [Token], one: [Text], other: [Text]) {
-  require every token in before + after {
-    if token.is_name() { one.has(token.spelling()) == other.has(token.spelling()) }
-  }
-
-  claim identical(Sequences(before, after, one), Sequences(before, after, other))
-  claim if propose(before, after, one) returns first
-      and propose(before, after, other) returns second {
-    first == second
-  }
-}
-
 // The order of the stages matters. Each of the first three keeps the earlier answer in a tie, and
 // the second and third go by that answer's cost to skip work. The fourth settles whichever won.
 fn best_proposal(sequences: Sequences) -> Proposal {
