@@ -16,10 +16,11 @@ pub fn run_size(links: [Link], step: Step = 1) -> Int {
   size
 }
 
-// Pulls runs toward the start of the sequences, and then toward `end`, which has their sizes.
+// Pulls runs toward the start of the sequences, and then toward `end`, which has their sizes. This
+// and `pull_runs` have no claim, since the prover would then try a caller's closure on any values
+// that it could have captured. Each caller claims that its links are still an alignment.
 pub fn pull_both_ways(edit links: [Link], end: Link, count_to_pull: fn(Link, [Link], Step) -> Int) {
   proved require is_alignment(links, end.before, end.after)
-  claim is_alignment(links, end.before, end.after)
 
   pull_runs(edit links, end, 1, count_to_pull)
   links.reverse()
@@ -37,7 +38,6 @@ pub fn pull_runs(
   count_to_pull: fn(Link, [Link], Step) -> Int,
 ) {
   proved require is_walk(links, end.before, end.after, step)
-  claim is_walk(links, end.before, end.after, step)
 
   edge = if step == 1 { Link { before: -1, after: -1 } } else { end }
   var start = 0, previous = edge
