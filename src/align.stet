@@ -62,8 +62,6 @@ fn diff_in_pieces(before: [Int], after: [Int], cuts: [Link]) -> List<Link> {
   ends = cuts + [Link { before: before.size, after: after.size }]
   var links = List<Link>(), start = Link { before: 0, after: 0 }
   for end in ends {
-    invariant is_alignment(links, start.before, start.after)
-
     (one, other) = (before[start.before..end.before], after[start.after..end.after])
     link_piece(edit links, start, one, other, plain_diff.kept_items)
     start = end

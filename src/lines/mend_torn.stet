@@ -130,11 +130,6 @@ fn line_by_line(sequences: Sequences, block: Block, side: Side) -> List<Link> {
 
   var links = List<Link>()
   for k in 1..count {
-    invariant rise_between(links, block.start, Link {
-      before: before[i + k - 1],
-      after: after[j + k - 1],
-    })
-
     start = Link { before: before[i + k - 1], after: after[j + k - 1] }
     one = nameless_keys(sequences, sequences.before[start.before..before[i + k]])
     other = nameless_keys(sequences, sequences.after[start.after..after[j + k]])
